@@ -1,0 +1,34 @@
+// What is left of a trap once Loki has thrown it on the fire.
+import ./parts { Part }
+import ./traps { Trap }
+
+// Loki burns what is still secret, and the slowest of those parts outlasts the night. If the trap
+// holds no secrets, its slowest part is left all the same.
+pub fn clue(trap: Trap, known: [Part]) -> Part {
+  claim trap.parts().has(result)
+
+  // Every trap brings the gods a part nearer to building it, unless they can already.
+  claim trap.is_made_from(known) or not known.has(result)
+  claim every part in trap.parts() {
+    if known.has(part) == known.has(result) { part.minutes_to_burn <= result.minutes_to_burn }
+  }
+
+  first = lasts_longer(trap.cord, trap.weight, known)
+  second = lasts_longer(trap.bait, trap.hinge, known)
+  lasts_longer(first, second, known)
+}
+
+fn lasts_longer(a: Part, b: Part, known: [Part]) -> Part {
+  if known.has(a) != known.has(b) {
+    return if known.has(a) { b } else { a }
+  }
+
+  if a.minutes_to_burn > b.minutes_to_burn { a } else { b }
+}
+
+const snare = Trap { cord: :linen, weight: :anvil, bait: :apple, hinge: :drawstring }
+
+expect clue(snare, []) == :anvil
+expect clue(snare, [:anvil]) == :apple
+expect clue(snare, [:anvil, :apple, :drawstring]) == :linen
+expect clue(snare, snare.parts()) == :anvil

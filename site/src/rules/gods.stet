@@ -1,0 +1,65 @@
+// What the gods know, and how they choose a trap.
+import ./parts { Part }
+import ./shapes { Shape }
+import ./traps { Trap, all_made_from }
+
+// The only trap that anyone had thought of before Loki ran.
+pub const first_trap = Trap { cord: :rope, weight: :log, bait: :honey, hinge: :gate }
+
+// `parts` has the newest find first, and `seen` has the shapes in which they have seen Loki flee.
+pub type Gods { pub readonly parts: List<Part>, pub readonly seen: List<Shape> }
+  claim first_trap.is_made_from(@parts)
+
+pub fn Gods.new() -> Gods {
+  claim result.parts == first_trap.parts() and result.seen.is_empty()
+
+  Gods { parts: first_trap.parts(), seen: [] }
+}
+
+// A part that they knew already becomes their newest find again.
+pub fn Gods.find(edit self, found: Part) {
+  claim every part: Part { @parts.has(part) == (part == found or old @parts.has(part)) }
+  claim @parts.first() == found and @seen == old @seen
+
+  @parts = [found] + @parts.filter(part => part != found)
+}
+
+pub fn Gods.see(edit self, taken: Shape) {
+  claim every shape: Shape { @seen.has(shape) == (shape == taken or old @seen.has(shape)) }
+  claim @parts == old @parts
+
+  if not @seen.has(taken) { @seen.push(taken) }
+}
+
+// How many of the shapes that they have seen the trap would catch. Each shape counts once.
+pub fn Gods.score(self, trap: Trap) -> Int {
+  Shape.all.count(shape => @seen.has(shape) and trap.catches(shape))
+}
+
+pub fn Gods.buildable(self) -> List<Trap> { all_made_from(@parts) }
+
+// Of the traps that score best, they choose the one with the newest cord, then the newest weight,
+// bait and hinge.
+pub fn Gods.choose(self) -> Trap {
+  claim result.is_made_from(@parts)
+  claim every other: Trap {
+    if other.is_made_from(@parts) { @score(other) <= @score(result) }
+  }
+
+  var best = first_trap
+  for trap in @buildable() {
+    if @prefer(trap, best) { best = trap }
+  }
+
+  best
+}
+
+fn Gods.prefer(self, trap: Trap, other: Trap) -> Bool {
+  claim if result { @score(trap) >= @score(other) } else { @score(trap) <= @score(other) }
+
+  if @score(trap) != @score(other) { return @score(trap) > @score(other) }
+  @ages(trap) < @ages(other)
+}
+
+// How long ago each of the trap's parts was found.
+fn Gods.ages(self, trap: Trap) -> List<Int> { trap.parts().filter_map(part => @parts.find(part)) }
