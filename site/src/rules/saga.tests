@@ -1,0 +1,83 @@
+import ./traps { all_made_from }
+
+// Imagines traps until there is a way out, and takes the one that `pick` selects.
+fn spend_night(edit saga: Saga, pick: Int) {
+  traps = all_made_from(saga.camp().parts)
+  while saga.choices().is_empty() {
+    saga.imagine(traps[(pick + saga.tonight().size) % traps.size])
+  }
+
+  saga.flee(saga.choices()[pick % saga.choices().size])
+}
+
+test "a shape has to slip one of tonight's traps, and suit the place" {
+  var saga = Saga(1)
+  expect saga.flee(:hare) fails :no_way_out
+  saga.imagine(first_trap)
+  expect saga.choices() == [:falcon, :mare, :hare]
+  expect saga.flee(:adder) fails :no_way_out
+  expect saga.flee(:himself) fails :no_way_out
+  saga.flee(:hare)
+  expect saga.captures() == 0
+  saga.make_camp()
+  expect saga.choices().is_empty()
+}
+
+test "a night has room for three different traps, made of what is at hand" {
+  var saga = Saga(1)
+  at_hand = all_made_from(saga.camp().parts)
+  elsewhere = all_made_from(Part.all).filter(trap => not at_hand.has(trap))
+  expect saga.imagine(elsewhere[0]) fails :not_at_hand
+  saga.imagine(at_hand[0])
+  expect saga.imagine(at_hand[0]) fails :already_imagined
+  saga.imagine(at_hand[1])
+  saga.imagine(at_hand[2])
+  expect saga.imagine(at_hand[3]) fails :too_late
+}
+
+test "nothing can be done out of turn" {
+  var saga = Saga(1)
+  expect saga.make_camp() fails :not_now
+  spend_night(edit saga, 0)
+  expect saga.flee(:hare) fails :not_now
+  expect saga.imagine(first_trap) fails :not_now
+}
+
+test "every saga ends, at the third capture or on the ninth morning" (seed: Int, picks: [u8; 9]) {
+  var saga = Saga(seed)
+  for pick in picks {
+    spend_night(edit saga, pick)
+    if saga.ending() is not none { break }
+    saga.make_camp()
+  }
+
+  match saga.ending() else panic("the saga goes on") {
+    :bound => expect saga.captures() == 3 and saga.mornings.last()?.is_capture() == true
+    :free => expect saga.captures() < 3 and saga.mornings.size == 9
+  }
+
+  expect saga.make_camp() fails :not_now
+}
+
+// Searches for a way to the end, with one trap a night and at most `captures` captures.
+fn can_finish(saga: Saga, captures: Int) -> Bool {
+  for trap in all_made_from(saga.camp().parts) {
+    var dawn = saga
+    dawn.imagine(trap)
+    for shape in dawn.choices() {
+      var day = copy dawn
+      day.flee(shape)
+      if day.captures() > captures { continue }
+      if day.ending() == :free { return true }
+      day.make_camp()
+      if can_finish(day, captures) { return true }
+    }
+  }
+
+  false
+}
+
+test "a road can be run without a single capture" {
+  set_time_limit(120s)
+  expect can_finish(Saga(each(0..20)), 0)
+}
