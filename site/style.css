@@ -6,7 +6,11 @@
   --ink: #231a17;
   --vellum: #f1e4c6;
   --gold: #f2c14e;
+  --flame: #f08130;
+  --madder: #b23a28;
   --night: #11131f;
+  --panel: #1c2036;
+  --dim: #b4b1c4;
   --font-sans: "Iowan Old Style", "Palatino Linotype", Palatino, Charter, Georgia, "Liberation Serif", serif;
   --font-heading: var(--font-sans);
   --font-size: 17px;
@@ -15,10 +19,22 @@
 
 :root, .page { background: var(--night) }
 h1, h2, h3 { font-weight: 600; letter-spacing: 0.01em }
+h3 { color: var(--gold); font-size: 1.15rem }
+h4 { color: var(--dim); font-size: 0.72rem; font-weight: 600; letter-spacing: 0.14em; text-transform: uppercase }
 button { font-size: 1rem }
+.page { min-height: 100dvh }
 
 /* Scenes. */
 .scene { display: block; width: 100%; border-radius: 12px; overflow: hidden }
+
+/* A heading that lies over the corner of its scene. */
+.titled { position: relative }
+.titled h2 { position: absolute; z-index: 1; top: 0.7rem; left: 1rem; outline: none; font-size: 1.6rem; line-height: 1.15; text-shadow: 0 1px 6px #000 }
+.titled h2 small { display: block; color: inherit; font-size: 1rem; font-style: italic; font-weight: 400 }
+
+@media (max-width: 720px) {
+  .titled h2 { position: static; margin-bottom: 0.5rem }
+}
 
 .by-night {
   --far: #2b315c;

@@ -1,0 +1,32 @@
+// The screen for a night by the fire.
+import ../art/fireside { Fireside }
+import ../game
+import ../rules/parts { Part }
+import ../rules/saga { Saga }
+import ../rules/traps { assemble }
+import ../words/phrases { capitalized, ordinal, the_parts }
+import ./bench { Bench }
+
+pub view Night(saga: Saga) {
+  var chosen: List<Part> = saga.tonight().last()?.trap.parts() else []
+  live place = saga.camp().place
+  live smoke = if @chosen.is_empty() { "nothing yet" } else { the_parts(@chosen) }
+
+  <div class="night">
+    <div class="camp">
+      <div class="titled">
+        <h2 id="stage-title" tabindex="-1">
+          "The {ordinal(saga.night())} night " <small>{capitalized(@place.label)}</small>
+        </h2>
+        <Fireside
+          place={@place}
+          parts={@chosen}
+          is_sprung={saga.tonight().any(vision => assemble(@chosen) == vision.trap)}
+          ashes={saga.tonight().map(vision => vision.clue)}
+          description="Loki looks into the smoke, and sees {@smoke}."
+        />
+      </div>
+      <Bench saga={saga} chosen={edit @chosen} on.imagine={game.play(:imagine(value))}/>
+    </div>
+  </div>
+}

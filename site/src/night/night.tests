@@ -1,0 +1,59 @@
+import test_tabs { css, open_tab }
+import ../playing { choose, imagine, old_trap, open_road, parts_in, shapes_in, text_of }
+
+with test_tabs
+
+test "a trap can't be imagined until it has a part of each kind" {
+  tab = open_road()
+  expect text_of(tab, ".advice") == "Choose a cord, a weight, a bait and a hinge."
+  choose(tab, ["bast rope", "gold ring", "iron chain"])
+  expect text_of(tab, ".advice") == "Choose a weight and a hinge."
+  expect parts_in(tab, ".contraption > ") == "chain gold"
+  expect tab.is_disabled("Imagine it")
+}
+
+test "imagining shows which shapes slip, and leaves the part that it warned of" {
+  tab = open_road()
+  choose(tab, ["iron chain", "river stones", "honeycomb", "wicker gate"])
+  expect text_of(tab, ".advice")
+    == "The fire will leave the iron chain, and the gods will learn that secret."
+  expect shapes_in(tab, ".runaway") == ""
+  tab.click("Imagine it")
+  expect shapes_in(tab, ".runaway") == "salmon seal falcon fly mare adder"
+  expect shapes_in(tab, ".held") == "hare crone"
+  expect parts_in(tab, ".clue") == "chain"
+  expect text_of(tab, ".advice")
+    == "The salmon, the seal, the falcon, the fly, the mare and the adder slipped it. The fire left the iron chain."
+}
+
+test "a part's flaws are hidden until it is tried, and it is secret until it is left" {
+  tab = open_road()
+  expect text_of(tab, "#flaws-stones") == "untried"
+  expect shapes_in(tab, "#flaws-rope ") == "hare adder"
+  expect text_of(tab, "#owner-chain") == "secret"
+  imagine(tab, ["iron chain", "river stones", "honeycomb", "wicker gate"])
+  expect shapes_in(tab, "#flaws-stones ") == "salmon adder"
+  expect text_of(tab, "#owner-stones") == "secret" and text_of(tab, "#owner-chain") == ""
+}
+
+test "the same trap can't be imagined twice, and the night ends after three" {
+  tab = open_road()
+  imagine(tab, old_trap)
+  expect tab.is_disabled("Imagine it")
+  expect text_of(tab, ".remaining") == "Time for 2 more traps tonight"
+  imagine(tab, ["iron chain"])
+  imagine(tab, ["gold ring"])
+  tab.click("iron jaws")
+  expect tab.is_disabled("Imagine it")
+  expect text_of(tab, ".advice") == "The sky is turning gray. It is time to flee."
+  expect parts_in(tab, ".clue") == "chain log gold"
+}
+
+test "a reload doesn't take a trap back" {
+  tab = open_tab("/")
+  tab.click("Light the fire")
+  imagine(tab, old_trap)
+  tab.reload()
+  expect parts_in(tab, ".clue") == "log"
+  expect shapes_in(tab, ".runaway") == "seal falcon mare hare adder"
+}

@@ -1,0 +1,43 @@
+// Steps that the page tests share. They play road 1, which begins with these parts at hand:
+//
+//   1. The House of Four Doors: rope, chain; log, stones; honey, gold; gate, jaws.
+//   2. Frigg's Fen: linen, rope; pot, anvil; apple, honey; drawstring, bough.
+//   3. Ironwood: chain, rope; log, stones; herring, apple; bough, jaws.
+import test_tabs { BrowserTab, css, open_blank_tab }
+import ./rules/parts { Part }
+import ./rules/shapes { Shape }
+
+pub const old_trap: List<Str> = ["bast rope", "driftwood log", "honeycomb", "wicker gate"]
+
+pub fn open_saved(progress: Str) -> BrowserTab {
+  tab = open_blank_tab()
+  tab.store(:local, "progress", progress)
+  tab.visit("/")
+  tab
+}
+
+pub fn open_road() -> BrowserTab { open_saved(`{"journal": {"seed": 1}}`) }
+
+pub fn choose(tab: BrowserTab, parts: [Str]) {
+  for part in parts { tab.click(part) }
+}
+
+pub fn imagine(tab: BrowserTab, parts: [Str]) {
+  choose(tab, parts)
+  tab.click("Imagine it")
+}
+
+pub fn text_of(tab: BrowserTab, selector: Str) -> Text { tab.texts(css(selector)).join(" | ") }
+
+// Which of `names` the elements that match `selector` have as their data-shape or data-part.
+fn drawn(tab: BrowserTab, selector: Str, attribute: Str, names: [Text]) -> Text {
+  names.filter(name => tab.count(css("{selector}[{attribute}={name}]")) > 0).join(" ")
+}
+
+pub fn shapes_in(tab: BrowserTab, selector: Str) -> Text {
+  drawn(tab, selector, "data-shape", Shape.all.map(shape => "{shape.name}"))
+}
+
+pub fn parts_in(tab: BrowserTab, selector: Str) -> Text {
+  drawn(tab, selector, "data-part", Part.all.map(part => "{part.name}"))
+}

@@ -1,0 +1,32 @@
+// What Loki can tell before he acts. None of it gives away which trap the gods will choose.
+import ./gods { Gods, first_trap }
+import ./parts { Part }
+import ./saga { Saga }
+import ./shapes { Shape }
+
+// He knows which shapes slip a part once he has imagined it, and he knows the gods' first trap.
+pub fn has_tried(saga: Saga, part: Part) -> Bool {
+  // So the gods never have a part whose flaws are hidden from him.
+  claim if saga.gods.parts.has(part) { result }
+
+  first_trap.parts().has(part) or saga.visions.any(vision => vision.trap.parts().has(part))
+}
+
+pub type Outlook = safe | uncertain | doomed
+
+pub fn outlook(gods: Gods, shape: Shape) -> Outlook {
+  claim if result == :safe { not gods.choose().catches(shape) }
+  claim if result == :doomed { gods.choose().catches(shape) }
+
+  traps = gods.buildable()
+  if traps.all(trap => trap.catches(shape)) { return :doomed }
+  if traps.any(trap => trap.catches(shape)) { :uncertain } else { :safe }
+}
+
+test "a shape is safe only while it slips every part of some kind" {
+  var gods = Gods()
+  expect outlook(gods, :hare) == :safe and outlook(gods, :fly) == :doomed
+  gods.find(:chain)
+  expect outlook(gods, :hare) == :uncertain and outlook(gods, :fly) == :uncertain
+  expect outlook(gods, :adder) == :safe and outlook(gods, :crone) == :doomed
+}
