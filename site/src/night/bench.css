@@ -29,7 +29,7 @@ header { display: flex; flex-wrap: wrap; justify-content: space-between; align-i
 .tile[aria-pressed="true"] { background: var(--vellum); box-shadow: 0 0 0 3px var(--flame), 0 0 18px #f0813066 }
 .secret { padding: 0 0.45rem; border-radius: 1rem; background: #3d4690; color: #fff; font-size: 0.72rem; line-height: 1.35 }
 
-footer { display: flex; justify-content: space-between; align-items: center; gap: 1rem; min-height: 3.2rem }
+footer { display: flex; justify-content: space-between; align-items: center; gap: 1rem; min-height: 3.2rem; margin-top: 0.4rem }
 footer button { flex: none; min-height: 2.7rem; padding-inline: 1.6rem }
 .advice { line-height: 1.3 }
 

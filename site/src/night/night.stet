@@ -3,12 +3,16 @@ import ../art/fireside { Fireside }
 import ../game
 import ../rules/parts { Part }
 import ../rules/saga { Saga }
+import ../rules/shapes { Shape }
 import ../rules/traps { assemble }
 import ../words/phrases { capitalized, ordinal, the_parts }
 import ./bench { Bench }
+import ./ledger { Ledger }
+import ./ways { Ways }
 
 pub view Night(saga: Saga) {
   var chosen: List<Part> = saga.tonight().last()?.trap.parts() else []
+  var considered: Shape? = none
   live place = saga.camp().place
   live smoke = if @chosen.is_empty() { "nothing yet" } else { the_parts(@chosen) }
 
@@ -27,6 +31,10 @@ pub view Night(saga: Saga) {
         />
       </div>
       <Bench saga={saga} chosen={edit @chosen} on.imagine={game.play(:imagine(value))}/>
+    </div>
+    <div class="plans">
+      <Ledger gods={saga.gods} considered={@considered}/>
+      <Ways saga={saga} considered={edit @considered} on.flee={game.play(:flee(value))}/>
     </div>
   </div>
 }

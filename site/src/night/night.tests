@@ -57,3 +57,36 @@ test "a reload doesn't take a trap back" {
   expect parts_in(tab, ".clue") == "log"
   expect shapes_in(tab, ".runaway") == "seal falcon mare hare adder"
 }
+
+test "the gods' shelves gain only what was left in the ashes, newest first" {
+  tab = open_road()
+  expect text_of(tab, ".find small") == "bast rope | driftwood log | honeycomb | wicker gate"
+  imagine(tab, ["iron chain", "river stones", "gold ring", "iron jaws"])
+  imagine(tab, ["wicker gate"])
+  expect text_of(tab, ".find small")
+    == "iron chain | bast rope | driftwood log | honeycomb | iron jaws | wicker gate"
+  expect shapes_in(tab, ".find[data-part=chain] ") == "salmon fly"
+}
+
+test "only a shape that has slipped one of tonight's traps can flee" {
+  tab = open_road()
+  expect tab.is_disabled("Flee")
+  tab.click("Hare")
+  expect tab.is_disabled("Flee as a hare")
+  imagine(tab, old_trap)
+  expect not tab.is_disabled("Flee as a hare")
+  tab.click("Fly")
+  expect tab.is_disabled("Flee as a fly")
+  expect text_of(tab, ".counsel") == "The fly hasn’t slipped any of tonight’s traps."
+}
+
+test "the ways out say how they stand against what the gods can build" {
+  tab = open_road()
+  imagine(tab, ["bast rope", "driftwood log", "gold ring", "iron jaws"])
+  expect text_of(tab, ".way b") == "Falcon | Fly | Mare | Hare"
+  expect text_of(tab, ".way small") == "not revealed | doomed | safe | safe"
+  imagine(tab, ["iron chain", "wicker gate"])
+  expect text_of(tab, ".way small") == "risky | risky | safe | risky"
+  tab.click("Mare")
+  expect parts_in(tab, ".find.slipped") == "log gate"
+}

@@ -1,0 +1,41 @@
+.ledger { display: grid; gap: 0.3rem; padding: 0.6rem 0.8rem 0.7rem; border-radius: 12px; background: var(--panel) }
+header { display: flex; flex-wrap: wrap; justify-content: space-between; align-items: center; column-gap: 0.6rem; min-height: 30px }
+.sightings { --token-size: 27px; display: flex; align-items: center; gap: 0.4rem; color: var(--dim); font-size: 0.85rem }
+.shelf { display: grid; grid-template-columns: 1.1rem 1fr; gap: 0.2rem }
+h4 { writing-mode: vertical-rl; rotate: 180deg; font-size: 0.6rem; letter-spacing: 0.06em; text-align: center }
+p { margin-top: 0.15rem; color: var(--dim); font-size: 0.82rem; line-height: 1.3 }
+
+/* Faint boxes stand for the parts that the gods have yet to find. */
+ol {
+  display: grid;
+  grid-template-columns: repeat(4, minmax(0, 1fr));
+  margin: 0;
+  padding: 0;
+  background: linear-gradient(90deg, #0000 2px, #ffffff0a 0 calc(100% - 2px), #0000 0) 0 / 25%;
+  list-style: none;
+}
+
+.find {
+  --picture-size: 32px;
+  --token-size: 29px;
+  display: grid;
+  grid-template: "picture name" 38px "flaws flaws" / auto 1fr;
+  align-items: center;
+  margin-inline: 2px;
+  overflow: hidden;
+  border-radius: 6px;
+  background: #d6c9ad;
+  color: var(--ink);
+  transition: background 0.15s;
+}
+
+.find > :global(.picture) { margin-inline: 3px }
+.find small { grid-area: name; color: inherit; font-size: 0.74rem; font-weight: 600; line-height: 1.05 }
+.flaws { grid-area: flaws; display: flex; justify-content: center; padding-block: 1px; background: #fff6 }
+.slipped { background: #9fdc86 }
+
+@media (max-width: 480px) {
+  .ledger { padding-inline: 0.4rem }
+  .find { --picture-size: 22px }
+  .find small { font-size: 0.64rem }
+}

@@ -1,0 +1,85 @@
+// Where Loki picks the shape in which to flee.
+import ../art/beasts { ShapePicture }
+import ../rules/foresight { Outlook, outlook }
+import ../rules/saga { Saga }
+import ../rules/shapes { Shape }
+import ../words/phrases { as_shape, capitalized }
+
+pub view Ways(saga: Saga, edit considered: Shape?, on.flee: Shape) {
+  live is_cornered = saga.choices().has(:himself)
+  live runner: Shape? = if @is_cornered { :himself } else { @considered }
+  live can_flee = @runner.map(shape => saga.choices().has(shape)) else false
+
+  <section class="ways" aria-labelledby="ways-title">
+    <h3 id="ways-title">"Ways out of here"</h3>
+    <div class="shapes">
+      for shape in saga.camp().place.ways_out() {
+        <Way
+          saga={saga}
+          shape={shape}
+          is_chosen={@considered == shape}
+          on.choose={@considered = shape}
+        />
+      }
+    </div>
+    <p class="counsel" role="status">{counsel(saga, @runner)}</p>
+    <button
+      class="primary"
+      disabled={not @can_flee}
+      on.click={if @runner is some(shape) { on.flee(shape) }}
+    >
+      if @runner is some(shape) { "Flee {as_shape(shape)}" } else { "Flee" }
+    </button>
+  </section>
+}
+
+view Way(saga: Saga, shape: Shape, is_chosen: Bool, on.choose) {
+  live is_revealed = saga.has_revealed(shape)
+  live chances = outlook(saga.gods, shape)
+
+  <button
+    class="plain way"
+    class.revealed={@is_revealed}
+    data-shape={shape.name}
+    aria-label={capitalized(shape.label)}
+    aria-describedby="chances-{shape.name}"
+    aria-pressed={is_chosen}
+    on.click={on.choose()}
+  >
+    <ShapePicture shape={shape}/>
+    <b>{capitalized(shape.label)}</b>
+    <small id="chances-{shape.name}" class={if @is_revealed { "is-{@chances.name}" } else { "" }}>
+      if @is_revealed { {verdict(@chances)} } else { "not revealed" }
+    </small>
+  </button>
+}
+
+table verdict(chances: Outlook) -> Str {
+  :safe      => "safe"
+  :uncertain => "risky"
+  :doomed    => "doomed"
+}
+
+fn counsel(saga: Saga, runner: Shape?) -> Text {
+  shape = runner else {
+    return if saga.choices().is_empty() {
+      "You can take a shape only if you see it slip one of tonight’s traps."
+    } else {
+      "Pick a shape, or imagine on and leave another clue."
+    }
+  }
+
+  if shape == :himself {
+    return "No shape that suits this place slipped tonight’s traps. You must run as yourself."
+  }
+
+  if not saga.has_revealed(shape) {
+    return "The {shape.label} hasn’t slipped any of tonight’s traps."
+  }
+
+  match outlook(saga.gods, shape) {
+    :safe => "The {shape.label} slips every trap that they can build."
+    :uncertain => "The {shape.label} gets away only if they use a part that is marked in green."
+    :doomed => "Every trap that they can build would catch the {shape.label}."
+  }
+}
