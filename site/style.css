@@ -44,8 +44,21 @@ button { font-size: 1rem }
   background: linear-gradient(#212a55, #4b477a 80%);
 }
 
+.by-dawn {
+  --far: #dfa183;
+  --near: #a8776f;
+  --ground: #a6a665;
+  --pale: #fbeedd;
+  background: linear-gradient(#f8dfae, #f6bd8a 75%);
+}
+
+.vellum { border-radius: 12px; background: var(--vellum); color: var(--ink) }
+
 @media (prefers-reduced-motion: no-preference) {
   .fitted { animation: drop-in 0.35s ease-out backwards }
+
+  /* Whatever would give away how the chase ends waits until it has been acted out. */
+  .after-chase { animation: drop-in 0.5s 2.1s ease-out backwards }
 }
 
 @keyframes drop-in { from { translate: 0 -14px; opacity: 0 } }

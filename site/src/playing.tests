@@ -41,3 +41,18 @@ pub fn shapes_in(tab: BrowserTab, selector: Str) -> Text {
 pub fn parts_in(tab: BrowserTab, selector: Str) -> Text {
   drawn(tab, selector, "data-part", Part.all.map(part => "{part.name}"))
 }
+
+// `shape` is as its button names it, such as "Hare".
+pub fn flee(tab: BrowserTab, shape: Str) {
+  tab.click(shape)
+  tab.click(css(".ways > button"))
+}
+
+// On the first night the gods find the chain, and Loki escapes as a fly. On the second they find
+// the pot, and he is about to choose between the fly and the adder.
+pub fn reach_second_dawn(tab: BrowserTab) {
+  imagine(tab, ["iron chain", "driftwood log", "honeycomb", "wicker gate"])
+  flee(tab, "Fly")
+  tab.click("Run until nightfall")
+  imagine(tab, ["bast rope", "clay pot", "honeycomb", "drawstring"])
+}

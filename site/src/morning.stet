@@ -1,0 +1,84 @@
+// The screen for a morning: what happened, and why the gods built what they did.
+import ./art/chase { Chase }
+import ./art/pieces { PartPicture }
+import ./game
+import ./night/tokens { Tokens }
+import ./rules/chapters { Chapter }
+import ./rules/parts { Part }
+import ./rules/saga { Ending }
+import ./words/phrases { capitalized, ordinal }
+import ./words/telling
+
+pub view Morning(chapter: Chapter, ending: Ending?) {
+  <div class="morning">
+    <div class="tale">
+      <div class="titled">
+        <h2 id="stage-title" tabindex="-1">
+          "The {ordinal(chapter.night)} morning " <small>{capitalized(chapter.place.label)}</small>
+        </h2>
+        <Chase
+          place={chapter.place}
+          trap={chapter.morning.trap}
+          shape={chapter.morning.shape}
+          is_playing={true}
+          description={telling.title(chapter)}
+        />
+      </div>
+      <article class="vellum after-chase" class.capture={chapter.morning.is_capture()}>
+        <h3>{telling.title(chapter)}</h3>
+        for paragraph in telling.paragraphs(chapter) { <p>{paragraph}</p> }
+      </article>
+    </div>
+    <div class="aftermath">
+      <Reasons chapter={chapter}/>
+      if ending is none {
+        <button class="primary after-chase" on.click={game.play(:make_camp)}>
+          "Run until nightfall"
+        </button>
+      }
+    </div>
+  </div>
+}
+
+view Reasons(chapter: Chapter) {
+  live gods = chapter.morning.gods
+
+  <section class="reasons">
+    <h3>"What the gods built"</h3>
+    <ul>
+      for part in chapter.morning.trap.parts() {
+        <li>
+          <PartPicture part={part}/>
+          <div><b>{capitalized(part.label)}</b> <small>{origin(chapter, part)}</small></div>
+          <span class="sr-only">"slipped by"</span>
+          <Tokens shapes={part.slipped_by()} seen={@gods.seen}/>
+        </li>
+      }
+    </ul>
+    <p>{reasoning(chapter)}</p>
+  </section>
+}
+
+fn origin(chapter: Chapter, part: Part) -> Text {
+  night = chapter.source_of(part) else return "known of old"
+  "from your ashes, on the {ordinal(night)} night"
+}
+
+fn reasoning(chapter: Chapter) -> Text {
+  gods = chapter.morning.gods
+  traps = gods.buildable()
+  if traps.size == 1 { return "It was the only trap that they could build." }
+  if gods.seen.is_empty() {
+    return "They had seen none of your shapes, so they took their newest parts."
+  }
+
+  best = chapter.quarry().size
+  rivals = traps.count(trap => gods.score(trap) == best)
+  standing = if rivals == 1 {
+    "It was the best of the {traps.size} traps that they could build."
+  } else {
+    "Of the {traps.size} traps that they could build, {rivals} tied for best, so they took the newest parts."
+  }
+
+  "It catches {best} of the {gods.seen.size.with_noun("shape", "shapes")} that they had seen. {standing}"
+}

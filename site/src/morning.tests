@@ -1,0 +1,68 @@
+import test_tabs { css }
+import ./playing {
+  flee, imagine, old_trap, open_road, parts_in, reach_second_dawn, shapes_in, text_of,
+}
+
+with test_tabs
+
+test "a trap works for the gods as it did in the smoke" {
+  tab = open_road()
+  imagine(tab, old_trap)
+  flee(tab, "Mare")
+  expect parts_in(tab, ".contraption > ") == "rope log honey gate"
+  expect shapes_in(tab, ".runner.dashing") == "mare"
+  expect text_of(tab, "article h3") == "The mare slips the wicker gate"
+  expect tab.is_visible(
+    "It was a trap of his own devising. Loki fled as a mare, and cleared the gate with a yard to spare."
+  )
+  expect text_of(tab, ".reasons p") == "It was the only trap that they could build."
+}
+
+test "the gods use what they found, and not what burned" {
+  tab = open_road()
+  imagine(tab, ["bast rope", "river stones", "gold ring", "iron jaws"])
+  flee(tab, "Hare")
+  expect parts_in(tab, ".contraption > ") == "rope log honey jaws"
+  expect text_of(tab, ".reasons small")
+    == "known of old | known of old | known of old | from your ashes, on the first night"
+  expect text_of(tab, ".reasons p")
+    == "They had seen none of your shapes, so they took their newest parts."
+}
+
+test "the gods pass over their newest parts to catch a shape that they have seen" {
+  tab = open_road()
+  reach_second_dawn(tab)
+  expect shapes_in(tab, ".sightings ") == "fly"
+  flee(tab, "Fly")
+  expect parts_in(tab, ".contraption > ") == "rope log honey gate"
+  expect shapes_in(tab, ".runner.trapped") == "fly"
+  expect text_of(tab, "article h3") == "The fly is caught"
+  expect text_of(tab, ".reasons p")
+    == "It catches 1 of the 1 shape that they had seen. It was the best of the 4 traps that they could build."
+  expect tab.texts(css("article p"))[0]
+    == "On the second night Loki hid in Frigg’s own fen, because no one would think him fool enough. "
+      + "He imagined one trap and burned it, but at dawn wise Kvasir raked the clay pot out of the ashes. "
+      + "The gods wove a cage of bast rope, weighted it with the driftwood log, baited it with the honeycomb and rigged it with the wicker gate. "
+      + "They meant it for the fly."
+}
+
+test "a tie is counted, and goes to the newest parts" {
+  tab = open_road()
+  reach_second_dawn(tab)
+  imagine(tab, ["anvil"])
+  flee(tab, "Adder")
+  expect parts_in(tab, ".contraption > ") == "rope anvil honey gate"
+  expect text_of(tab, ".reasons p").ends_with(
+    "Of the 6 traps that they could build, 2 tied for best, so they took the newest parts."
+  )
+}
+
+test "each night starts with an empty bench, and nothing revealed" {
+  tab = open_road()
+  imagine(tab, old_trap)
+  flee(tab, "Hare")
+  tab.click("Run until nightfall")
+  expect text_of(tab, "h2") == "The second night Frigg’s Fen"
+  expect parts_in(tab, ".contraption > ") == "" and parts_in(tab, ".clue") == ""
+  expect tab.count(css(".way.revealed")) == 0 and tab.is_disabled("Flee")
+}
