@@ -6,6 +6,7 @@ article h3 { color: #2f6a2c; font-size: 1.6rem }
 article p { font-size: 1.05rem }
 .capture { border-color: var(--madder) }
 .capture h3 { color: var(--madder) }
+.gift { padding: 0.8rem 1rem }
 .primary { min-height: 2.9rem }
 
 .reasons { display: grid; gap: 0.5rem; padding: 0.6rem 0.8rem 0.8rem; border-radius: 12px; background: var(--panel) }

@@ -2,6 +2,7 @@
 import ./art/chase { Chase }
 import ./art/pieces { PartPicture }
 import ./game
+import ./invention { Invention }
 import ./night/tokens { Tokens }
 import ./rules/chapters { Chapter }
 import ./rules/parts { Part }
@@ -31,6 +32,13 @@ pub view Morning(chapter: Chapter, ending: Ending?) {
     </div>
     <div class="aftermath">
       <Reasons chapter={chapter}/>
+      <div class="vellum gift after-chase">
+        if chapter.invention is some(tool) {
+          <Invention tool={tool}/>
+        } else {
+          <p>"The gods had tried all this before, and nothing new came of it."</p>
+        }
+      </div>
       if ending is none {
         <button class="primary after-chase" on.click={game.play(:make_camp)}>
           "Run until nightfall"

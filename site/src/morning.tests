@@ -66,3 +66,16 @@ test "each night starts with an empty bench, and nothing revealed" {
   expect parts_in(tab, ".contraption > ") == "" and parts_in(tab, ".clue") == ""
   expect tab.count(css(".way.revealed")) == 0 and tab.is_disabled("Flee")
 }
+
+test "a trap that is built again gives the world a different tool" {
+  tab = open_road()
+  imagine(tab, old_trap)
+  flee(tab, "Hare")
+  expect text_of(tab, ".invention h4") == "How we got the basket"
+  expect tab.count(css("[data-tool=basket]")) == 1
+  tab.click("Run until nightfall")
+  imagine(tab, ["bast rope", "clay pot", "honeycomb", "drawstring"])
+  flee(tab, "Adder")
+  expect parts_in(tab, ".contraption > ") == "rope pot honey gate"
+  expect text_of(tab, ".invention h4") == "How we got the bell"
+}
