@@ -17,7 +17,8 @@
   --radius: 8px;
 }
 
-:root, .page { background: var(--night) }
+@media screen { :root, .page { background: var(--night) } }
+h1, h2, h3, h4, p { margin-block: 0 }
 h1, h2, h3 { font-weight: 600; letter-spacing: 0.01em }
 h3 { color: var(--gold); font-size: 1.15rem }
 h4 { color: var(--dim); font-size: 0.72rem; font-weight: 600; letter-spacing: 0.14em; text-transform: uppercase }
@@ -29,7 +30,7 @@ button { font-size: 1rem }
 
 /* A heading that lies over the corner of its scene. */
 .titled { position: relative }
-.titled h2 { position: absolute; z-index: 1; top: 0.7rem; left: 1rem; outline: none; font-size: 1.6rem; line-height: 1.15; text-shadow: 0 1px 6px #000 }
+.titled h2 { position: absolute; z-index: 1; top: 0.7rem; left: 1rem; outline: none; scroll-margin-top: 12rem; font-size: 1.6rem; line-height: 1.15; text-shadow: 0 1px 6px #000 }
 .titled h2 small { display: block; color: inherit; font-size: 1rem; font-style: italic; font-weight: 400 }
 
 @media (max-width: 720px) {

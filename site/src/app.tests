@@ -1,7 +1,47 @@
 import test_tabs { css, open_tab }
+import ./playing {
+  choose, flee, imagine, old_trap, open_road, open_saved, parts_in, reach_second_dawn, shapes_in,
+  spend_night, text_of,
+}
 
-test "the first screen shows a net, and the four shapes that slip it" with test_tabs {
+with test_tabs
+
+test "the first screen shows a net, and the four shapes that slip it" {
   tab = open_tab("/")
   expect tab.is_visible("Loki Invents the Net")
   expect tab.count(css(".runaway")) == 4 and tab.count(css(".held")) == 4
+}
+
+test "the trail shows the mornings behind, and the ways out ahead" {
+  tab = open_road()
+  reach_second_dawn(tab)
+  flee(tab, "Fly")
+  stop = css(".trail li:nth-child(1)")
+  expect tab.attribute(stop, "aria-label") == "The House of Four Doors: escaped as a fly"
+  expect tab.attribute(css(".trail [aria-current=step]"), "aria-label")
+    == "Frigg’s Fen: caught as a fly"
+  expect tab.attribute(css(".trail li:nth-child(3)"), "aria-label")
+    == "Ironwood: falcon, hare, adder, crone"
+  expect text_of(tab, ".captures") == "Caught 1 of 3"
+}
+
+test "a half-made trap survives a look at the saga" {
+  tab = open_road()
+  choose(tab, ["iron chain", "gold ring"])
+  tab.click("The saga")
+  tab.click("The flight")
+  expect parts_in(tab, ".contraption > ") == "chain gold"
+}
+
+test "if three traps reveal no way out, Loki runs as himself and is caught" {
+  // On this road the second night is in the fen, with parts that none of its shapes can slip.
+  tab = open_saved(`{"journal": {"seed": 392}}`)
+  spend_night(tab, old_trap, "Hare")
+  imagine(tab, ["linen twine", "anvil", "herring", "iron jaws"])
+  imagine(tab, ["horsehair"])
+  expect tab.is_disabled("Flee")
+  imagine(tab, ["wicker gate"])
+  tab.click("Flee in his own skin")
+  expect text_of(tab, "article h3") == "The trickster is caught"
+  expect shapes_in(tab, ".runner.trapped") == "himself"
 }

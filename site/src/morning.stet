@@ -7,14 +7,15 @@ import ./night/tokens { Tokens }
 import ./rules/chapters { Chapter }
 import ./rules/parts { Part }
 import ./rules/saga { Ending }
+import ./words/epilogue { heading }
 import ./words/phrases { capitalized, ordinal }
 import ./words/telling
 
-pub view Morning(chapter: Chapter, ending: Ending?) {
+pub view Morning(chapter: Chapter, ending: Ending?, on.finish) {
   <div class="morning">
     <div class="tale">
       <div class="titled">
-        <h2 id="stage-title" tabindex="-1">
+        <h2 tabindex="-1" autofocus>
           "The {ordinal(chapter.night)} morning " <small>{capitalized(chapter.place.label)}</small>
         </h2>
         <Chase
@@ -39,7 +40,11 @@ pub view Morning(chapter: Chapter, ending: Ending?) {
           <p>"The gods had tried all this before, and nothing new came of it."</p>
         }
       </div>
-      if ending is none {
+      if ending is some(end) {
+        <button class="primary after-chase" on.click={on.finish()}>
+          "{heading(end)}. Read the saga"
+        </button>
+      } else {
         <button class="primary after-chase" on.click={game.play(:make_camp)}>
           "Run until nightfall"
         </button>

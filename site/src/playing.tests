@@ -56,3 +56,30 @@ pub fn reach_second_dawn(tab: BrowserTab) {
   tab.click("Run until nightfall")
   imagine(tab, ["bast rope", "clay pot", "honeycomb", "drawstring"])
 }
+
+// Imagines one trap, flees, and goes on to the next night if there is one.
+pub fn spend_night(tab: BrowserTab, parts: [Str], shape: Str) {
+  imagine(tab, parts)
+  flee(tab, shape)
+  if tab.is_visible("Run until nightfall") { tab.click("Run until nightfall") }
+}
+
+// The gods find the jaws on the first night, and catch him three times with the same trap.
+pub fn get_bound(tab: BrowserTab) {
+  spend_night(tab, ["bast rope", "driftwood log", "gold ring", "iron jaws"], "Fly")
+  spend_night(tab, ["linen twine", "clay pot", "apple", "drawstring"], "Salmon")
+  spend_night(tab, ["iron chain", "driftwood log", "apple", "bent bough"], "Falcon")
+}
+
+// He is caught on the fourth and eighth mornings.
+pub fn go_free(tab: BrowserTab) {
+  spend_night(tab, old_trap, "Falcon")
+  spend_night(tab, ["linen twine", "clay pot", "apple", "drawstring"], "Fly")
+  spend_night(tab, ["iron chain", "driftwood log", "herring", "bent bough"], "Hare")
+  spend_night(tab, ["iron chain", "clay pot", "apple", "bent bough"], "Hare")
+  spend_night(tab, ["linen twine", "clay pot", "herring", "wicker gate"], "Falcon")
+  spend_night(tab, ["horsehair", "clay pot", "honeycomb", "iron jaws"], "Crone")
+  spend_night(tab, ["iron chain", "anvil", "gold ring", "iron jaws"], "Fly")
+  spend_night(tab, ["horsehair", "anvil", "gold ring", "bent bough"], "Seal")
+  spend_night(tab, ["linen twine", "river stones", "apple", "drawstring"], "Salmon")
+}

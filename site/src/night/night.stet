@@ -19,7 +19,7 @@ pub view Night(saga: Saga) {
   <div class="night">
     <div class="camp">
       <div class="titled">
-        <h2 id="stage-title" tabindex="-1">
+        <h2 tabindex="-1" autofocus>
           "The {ordinal(saga.night())} night " <small>{capitalized(@place.label)}</small>
         </h2>
         <Fireside

@@ -1,0 +1,14 @@
+.masthead, main { max-width: 88rem; margin-inline: auto; padding-inline: clamp(0.6rem, 2vw, 1.2rem) }
+.masthead { display: flex; flex-wrap: wrap; justify-content: space-between; align-items: center; gap: 0.4rem 1rem; padding-block: 0.6rem }
+main { padding-bottom: 1.2rem }
+main :global([role="tabpanel"]) { margin: 0; padding: 0 }
+h1 { color: var(--gold); font-size: 1.35rem }
+.masthead :global([role="tablist"]) { margin: 0; border: 0; box-shadow: none }
+
+@media (max-width: 720px) {
+  .masthead { justify-content: center }
+}
+
+@media print {
+  .masthead { display: none }
+}

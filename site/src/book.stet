@@ -1,0 +1,63 @@
+// The illustrated saga, as far as it has got.
+import ./art/chase { Chase }
+import ./invention { Invention }
+import ./rules/chapters { Chapter, chapters }
+import ./rules/saga { Saga }
+import ./words/epilogue { epilogue, heading, tally }
+import ./words/phrases { ordinal }
+import ./words/telling
+
+// The children are the buttons that go at the foot of the page.
+pub view Book(saga: Saga, children: view()) {
+  live told = chapters(saga)
+
+  <div class="book vellum">
+    <header>
+      <h2 id="book-title" tabindex="-1">"The Saga of Loki’s Flight"</h2>
+      if @told.is_empty() {
+        <p>"Nothing is written yet. A chapter is added each morning."</p>
+      } else {
+        <p class="tally">{tally(@told)}</p>
+      }
+    </header>
+    for chapter in @told { <Leaf chapter={chapter}/> }
+    if saga.ending() is some(ending) {
+      <section class="epilogue">
+        <Braid/>
+        <h3>{heading(ending)}</h3>
+        <p>{epilogue(ending, @told)}</p>
+      </section>
+    }
+    <footer>
+      children()
+      if not @told.is_empty() {
+        <button on.click={Window.print()}>"Print the saga"</button>
+      }
+    </footer>
+  </div>
+}
+
+view Leaf(chapter: Chapter) {
+  <section class="leaf">
+    <Braid/>
+    <h3><small>"The {ordinal(chapter.night)} morning"</small> " {telling.title(chapter)}"</h3>
+    <Chase
+      place={chapter.place}
+      trap={chapter.morning.trap}
+      shape={chapter.morning.shape}
+      is_playing={false}
+      description={telling.title(chapter)}
+    />
+    for paragraph in telling.paragraphs(chapter) { <p>{paragraph}</p> }
+    if chapter.invention is some(tool) { <aside><Invention tool={tool}/></aside> }
+  </section>
+}
+
+view Braid() {
+  turns = " t20 0".repeat(9)
+
+  <svg class="braid" viewBox="-4 -12 208 24" aria-hidden="true">
+    <path d="M0 0 q10 -14 20 0{turns}" stroke="#b23a28"/>
+    <path d="M0 0 q10 14 20 0{turns}" stroke="#4f81ad"/>
+  </svg>
+}

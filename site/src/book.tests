@@ -1,0 +1,48 @@
+import test_tabs { css }
+import ./playing { get_bound, go_free, open_road, parts_in, shapes_in, text_of }
+
+with test_tabs
+
+test "the saga is blank until the first morning" {
+  tab = open_road()
+  tab.click("The saga")
+  expect tab.is_visible("Nothing is written yet. A chapter is added each morning.")
+  expect tab.count(css(".leaf")) == 0
+}
+
+test "nine mornings with two captures set Loki free, and the saga tells each" {
+  set_time_limit(120s)
+  tab = open_road()
+  go_free(tab)
+  expect text_of(tab, ".captures") == "Caught 2 of 3"
+  tab.click("Loki goes free. Read the saga")
+  expect text_of(tab, ".tally") == "9 traps imagined · 7 escapes · 8 tools invented"
+  expect tab.texts(css(".leaf h3")) == [
+    "The first morning The falcon slips the wicker gate",
+    "The second morning The fly slips the clay pot",
+    "The third morning The hare slips the bast rope",
+    "The fourth morning The hare is caught",
+    "The fifth morning The falcon slips the wicker gate",
+    "The sixth morning The crone slips the iron jaws",
+    "The seventh morning The fly slips the iron chain",
+    "The eighth morning The seal is caught",
+    "The ninth morning The salmon slips the iron chain",
+  ]
+
+  tools = tab.texts(css(".leaf h4")).map(heading => heading.replace("How we got the ", ""))
+  expect tools.join(", ") == "basket, bell, rolling pin, cradle, comb, padlock, anchor, quern"
+  expect parts_in(tab, ".leaf:nth-of-type(4) .contraption > ") == "chain pot apple gate"
+  expect shapes_in(tab, ".leaf .runner.trapped") == "seal hare"
+  expect text_of(tab, ".leaf:nth-of-type(4) > p").contains("blood brothers")
+  expect text_of(tab, ".leaf:nth-of-type(8) > p").contains("offered them his head")
+  expect text_of(tab, ".epilogue p").contains("kept the net to himself")
+}
+
+test "the third capture binds him" {
+  tab = open_road()
+  get_bound(tab)
+  tab.click("Loki is bound. Read the saga")
+  expect tab.is_focused(css("#book-title"))
+  expect text_of(tab, ".tally") == "3 traps imagined · 0 escapes · 3 tools invented"
+  expect text_of(tab, ".epilogue p").contains("a trap that owed 1 of its 4 parts to his own fire")
+}
