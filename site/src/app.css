@@ -2,8 +2,9 @@
 .masthead { display: flex; flex-wrap: wrap; justify-content: space-between; align-items: center; gap: 0.4rem 1rem; padding-block: 0.6rem }
 main { padding-bottom: 1.2rem }
 main :global([role="tabpanel"]) { margin: 0; padding: 0 }
+.controls { display: flex; align-items: center; gap: 0.3rem }
 h1 { color: var(--gold); font-size: 1.35rem }
-.masthead :global([role="tablist"]) { margin: 0; border: 0; box-shadow: none }
+.masthead :global([role="tablist"]) { margin: 0 0.6rem 0 0; border: 0; box-shadow: none }
 
 @media (max-width: 720px) {
   .masthead { justify-content: center }

@@ -1,4 +1,6 @@
 // The frame of the page, and which screen is in it.
+import icons { Icon }
+import widgets/dialog
 import widgets/tabs
 import widgets/tooltips
 import ./book { Book }
@@ -8,11 +10,13 @@ import ./night/night { Night }
 import ./prologue { Prologue }
 import ./rules/chapters { chapters }
 import ./rules/saga { Saga }
+import ./shed { Shed }
 import ./trail { Trail }
 
 table Screen | label: Str {
   flight     | "The flight"
   book       | "The saga"
+  shed       | "The tools"
 }
 
 view Page() {
@@ -22,6 +26,7 @@ view Page() {
     } else {
       <Prologue on.begin={game.take_new_road()}/>
     }
+    <dialog.ConfirmDialog/>
     <tooltips.Tooltips/>
   </div>
 }
@@ -34,26 +39,65 @@ view Game(saga: Saga) {
     Window.focus("book-title")
   }
 
+  fn take_new_road() {
+    has_much_to_lose = saga.ending() is none and not saga.visions.is_empty()
+    if has_much_to_lose and not await confirm_giving_up() { return }
+    game.take_new_road()
+    @screen = :flight
+  }
+
+  fn retrace_road() {
+    game.retrace_road()
+    @screen = :flight
+  }
+
   <header class="masthead">
     <h1>"Loki Invents the Net"</h1>
     <Trail saga={saga}/>
-    <tabs.Tabs
-      id="screens"
-      aria-label="Screens"
-      items={Screen.all}
-      selected={@screen}
-      on.select={@screen = value}
-    >
-      view label(screen) { {screen.label} }
-    </tabs.Tabs>
+    <div class="controls">
+      <tabs.Tabs
+        id="screens"
+        aria-label="Screens"
+        items={Screen.all}
+        selected={@screen}
+        on.select={@screen = value}
+      >
+        view label(screen) { {screen.label} }
+      </tabs.Tabs>
+      <button
+        class="ghost icon"
+        aria-label="Start over"
+        data-tip="Start over"
+        on.click={await take_new_road()}
+      >
+        <Icon name={icons.rotate_ccw}/>
+      </button>
+    </div>
   </header>
   <main>
     <tabs.Panel id="screens">
       // The stage is only hidden, so that a half-made trap is still there after a look elsewhere.
       <div hidden={@screen != :flight}><Stage saga={saga} on.finish={read_saga()}/></div>
-      if @screen == :book { <Book saga={saga}></Book> }
+      if @screen == :shed { <Shed collected={game.collected}/> }
+      if @screen == :book {
+        <Book saga={saga}>
+          if saga.ending() is not none {
+            <button class="primary" on.click={await take_new_road()}>"Begin a new saga"</button>
+            <button on.click={retrace_road()}>"Try this road again"</button>
+          }
+        </Book>
+      }
     </tabs.Panel>
   </main>
+}
+
+fn confirm_giving_up() -> Bool {
+  await dialog.confirm(
+    "Give up this saga?",
+    detail: "Its chapters will be lost, but you keep the tools.",
+    accept: "Give it up",
+    is_destructive: true,
+  )
 }
 
 view Stage(saga: Saga, on.finish) {

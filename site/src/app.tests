@@ -1,7 +1,7 @@
 import test_tabs { css, open_tab }
 import ./playing {
-  choose, flee, imagine, old_trap, open_road, open_saved, parts_in, reach_second_dawn, shapes_in,
-  spend_night, text_of,
+  choose, get_bound, flee, imagine, old_trap, open_road, open_saved, parts_in, reach_second_dawn,
+  shapes_in, spend_night, text_of,
 }
 
 with test_tabs
@@ -44,4 +44,34 @@ test "if three traps reveal no way out, Loki runs as himself and is caught" {
   tab.click("Flee in his own skin")
   expect text_of(tab, "article h3") == "The trickster is caught"
   expect shapes_in(tab, ".runner.trapped") == "himself"
+}
+
+test "giving up a saga has to be confirmed, and keeps its tools" {
+  tab = open_road()
+  spend_night(tab, old_trap, "Hare")
+  tab.click("Start over")
+  tab.click("Cancel")
+  expect text_of(tab, "h2").starts_with("The second night")
+  tab.click("Start over")
+  tab.click("Give it up")
+  expect text_of(tab, "h2").starts_with("The first night")
+  tab.click("The tools")
+  expect text_of(tab, ".invented h4") == "How we got the basket"
+}
+
+test "starting over on the first night clears the bench" {
+  tab = open_road()
+  imagine(tab, old_trap)
+  tab.click("Start over")
+  tab.click("Give it up")
+  expect parts_in(tab, ".contraption > ") == "" and parts_in(tab, ".clue") == ""
+}
+
+test "a finished saga gives way to a new one at once" {
+  tab = open_road()
+  get_bound(tab)
+  tab.click("The saga")
+  tab.click("Begin a new saga")
+  expect text_of(tab, "h2").starts_with("The first night")
+  expect text_of(tab, ".captures") == "Caught 0 of 3"
 }

@@ -1,23 +1,43 @@
 // The game in progress, which the browser keeps between visits.
 import json { Json }
 import storage
+import ./rules/chapters { chapters }
 import ./rules/journal { Journal, Move }
 import ./rules/saga { Saga }
+import ./rules/tools { Tool }
 
 const roads = 1_000_000
 
-data Progress { journal: Journal? = none }
+// `tools` has what was invented in earlier sagas.
+data Progress { journal: Journal? = none, tools: List<Tool> = [] }
 
 Progress is Json
+
+fn Progress.collected(self) -> List<Tool> {
+  journal = @journal else return @tools
+  invented = chapters(journal.saga()).filter_map(chapter => chapter.invention)
+  @tools + invented.filter(tool => not @tools.has(tool))
+}
+
+fn Progress.start_over(edit self, seed: Int) {
+  @tools = @collected()
+  @journal = Journal { seed }
+}
 
 live progress = storage.slot("progress", Progress {})
 
 // This is none until the first fire is lit.
 pub live saga: Saga? = @progress.value.journal?.saga()
 
+pub live collected = @progress.value.collected()
+
 pub fn take_new_road() {
   seed = Random.below(roads)
-  @progress.change(it => it.journal = Journal { seed })
+  @progress.change(it => it.start_over(seed))
+}
+
+pub fn retrace_road() {
+  @progress.change(it => if it.journal?.seed is some(seed) { it.start_over(seed) })
 }
 
 pub fn play(move: Move) {

@@ -1,0 +1,28 @@
+import test_tabs { css }
+import ./playing { get_bound, old_trap, open_road, spend_night, text_of }
+
+with test_tabs
+
+test "at first, every tool is only a recipe" {
+  tab = open_road()
+  tab.click("The tools")
+  expect text_of(tab, ".count") == "0 of 24 invented, in all your sagas"
+  expect tab.count(css(".missing li")) == 24
+  expect tab.is_visible("Needs the linen twine and the drawstring")
+}
+
+test "tools are kept from saga to saga, and each counts once" {
+  tab = open_road()
+  get_bound(tab)
+  tab.click("The saga")
+  tab.click("Try this road again")
+  spend_night(tab, old_trap, "Hare")
+  spend_night(tab, ["bast rope", "clay pot", "honeycomb", "drawstring"], "Adder")
+  spend_night(tab, ["bast rope", "driftwood log", "apple", "iron jaws"], "Crone")
+  tab.reload()
+  tab.click("The tools")
+  tools = tab.texts(css(".invented h4")).map(heading => heading.replace("How we got the ", ""))
+  expect tools.join(", ") == "basket, tongs, rolling pin, bell, candle"
+  expect text_of(tab, ".count") == "5 of 24 invented, in all your sagas"
+  expect tab.count(css(".missing li")) == 19
+}
