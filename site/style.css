@@ -59,9 +59,10 @@ button { font-size: 1rem }
   .fitted { animation: drop-in 0.35s ease-out backwards }
 
   /* Whatever would give away how the chase ends waits until it has been acted out. */
-  .after-chase { animation: drop-in 0.5s 2.1s ease-out backwards }
+  .after-chase { animation: appear 0.5s 2.1s ease-out backwards }
 }
 
+@keyframes appear { from { opacity: 0 } }
 @keyframes drop-in { from { translate: 0 -14px; opacity: 0 } }
 
 /* Drawings. A pigment fills a shape, and colors a strand. */

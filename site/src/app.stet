@@ -5,6 +5,7 @@ import widgets/tabs
 import widgets/tooltips
 import ./book { Book }
 import ./game
+import ./help { Help }
 import ./morning { Morning }
 import ./night/night { Night }
 import ./prologue { Prologue }
@@ -19,13 +20,21 @@ table Screen | label: Str {
   shed       | "The tools"
 }
 
+var is_help_open = false
+
+fn begin() {
+  game.take_new_road()
+  @is_help_open = true
+}
+
 view Page() {
   <div class="page dark">
     if game.saga is some(saga) {
       <Game saga={saga}/>
     } else {
-      <Prologue on.begin={game.take_new_road()}/>
+      <Prologue on.begin={begin()}/>
     }
+    if @is_help_open { <Help on.close={@is_help_open = false}/> }
     <dialog.ConfirmDialog/>
     <tooltips.Tooltips/>
   </div>
@@ -64,6 +73,14 @@ view Game(saga: Saga) {
       >
         view label(screen) { {screen.label} }
       </tabs.Tabs>
+      <button
+        class="ghost icon"
+        aria-label="How to play"
+        data-tip="How to play"
+        on.click={@is_help_open = true}
+      >
+        <Icon name={icons.circle_question_mark}/>
+      </button>
       <button
         class="ghost icon"
         aria-label="Start over"

@@ -75,3 +75,14 @@ test "a finished saga gives way to a new one at once" {
   expect text_of(tab, "h2").starts_with("The first night")
   expect text_of(tab, ".captures") == "Caught 0 of 3"
 }
+
+test "the rules are shown at the start, and again on request" {
+  tab = open_tab("/")
+  tab.click("Light the fire")
+  expect tab.is_visible("Stay free for nine nights")
+  tab.click("To the fire")
+  tab.reload()
+  expect not tab.is_visible("Stay free for nine nights")
+  tab.click("How to play")
+  expect tab.is_visible("Stay free for nine nights")
+}

@@ -1,4 +1,4 @@
-.morning { display: grid; grid-template-columns: minmax(0, 1fr) 26.5rem; gap: 1.4rem; align-items: start }
+.morning { display: grid; grid-template-columns: minmax(0, 1fr) 27.5rem; gap: 1.4rem; align-items: start }
 .tale, .aftermath { display: grid; gap: 0.7rem }
 .titled h2 { color: var(--ink); text-shadow: 0 0 8px #fde9c0, 0 0 3px #fde9c0 }
 article { display: grid; gap: 0.5rem; padding: 1rem 1.4rem 1.2rem; border-inline-start: 8px solid #4b8a42 }

@@ -1,6 +1,7 @@
 .sun { fill: #fff3cf }
 .wind { opacity: 0.5 }
 .dashing, .wriggling { translate: 240px -12px }
+:is(.dashing, .wriggling):is([data-shape="falcon"], [data-shape="fly"]) { translate: 240px -110px }
 
 @media (prefers-reduced-motion: no-preference) {
   .playing .sun { animation: sunrise 3s ease-out }

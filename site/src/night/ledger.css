@@ -17,9 +17,9 @@ ol {
 
 .find {
   --picture-size: 32px;
-  --token-size: 29px;
+  --token-size: 28px;
   display: grid;
-  grid-template: "picture name" 38px "flaws flaws" / auto 1fr;
+  grid-template: "name name" "picture flaws" 38px / auto 1fr;
   align-items: center;
   margin-inline: 2px;
   overflow: hidden;
@@ -29,13 +29,14 @@ ol {
   transition: background 0.15s;
 }
 
-.find > :global(.picture) { margin-inline: 3px }
-.find small { grid-area: name; color: inherit; font-size: 0.74rem; font-weight: 600; line-height: 1.05 }
-.flaws { grid-area: flaws; display: flex; justify-content: center; padding-block: 1px; background: #fff6 }
+.find > :global(.picture) { margin-inline: 2px }
+.find small { grid-area: name; color: inherit; font-size: 0.74rem; font-weight: 600; line-height: 1.4; text-align: center; white-space: nowrap }
+.flaws { grid-area: flaws; display: flex; justify-content: center; align-items: center; align-self: stretch; border-start-start-radius: 8px; background: #fff7 }
+.flaws :global(.tokens) { flex-wrap: nowrap; gap: 0 }
 .slipped { background: #9fdc86 }
 
 @media (max-width: 480px) {
   .ledger { padding-inline: 0.4rem }
-  .find { --picture-size: 22px }
+  .find { --picture-size: 24px; --token-size: 23px }
   .find small { font-size: 0.64rem }
 }

@@ -33,7 +33,7 @@ pub view Ledger(gods: Gods, considered: Shape?) {
       </div>
     }
     <p>
-      "Under each part are the shapes that slip it. The gods take a part from each row, so as to catch the most shapes that they have seen (ringed). In a tie they take the newest, on the left."
+      "Beside each part are the shapes that slip it. The gods take a part from each row, so as to catch the most shapes that they have seen (ringed). In a tie they take the newest, on the left."
     </p>
   </section>
 }

@@ -1,6 +1,15 @@
-.night { display: grid; grid-template-columns: minmax(0, 1fr) 26.5rem; gap: 1.4rem; align-items: start }
+.night { display: grid; grid-template-columns: minmax(0, 1fr) 27.5rem; gap: 1.4rem; align-items: start }
 .camp, .plans { display: grid; gap: 0.7rem }
 
 @media (max-width: 1180px) {
   .night { grid-template-columns: minmax(0, 1fr) }
+}
+
+@media (min-width: 860px) and (max-width: 1180px) {
+  .plans { grid-template-columns: 27.5rem minmax(0, 1fr); align-items: start }
+}
+
+/* On a phone the bench is long, so the smoke stays in sight while it scrolls. */
+@media (max-width: 720px) and (min-height: 600px) {
+  .titled { position: sticky; z-index: 2; top: -3.2rem; margin-inline: -0.5rem; padding: 0 0.5rem 0.3rem; background: var(--night) }
 }

@@ -52,6 +52,7 @@ test "the same trap can't be imagined twice, and the night ends after three" {
 test "a reload doesn't take a trap back" {
   tab = open_tab("/")
   tab.click("Light the fire")
+  tab.click("To the fire")
   imagine(tab, old_trap)
   tab.reload()
   expect parts_in(tab, ".clue") == "log"
