@@ -3,14 +3,13 @@ import ../art/pieces { PartPicture }
 import ../rules/ashes
 import ../rules/foresight { has_tried }
 import ../rules/parts { Kind, Part, of_kind }
-import ../rules/saga { Saga, traps_a_night }
+import ../rules/saga { Saga }
 import ../rules/traps { Trap, assemble }
 import ../words/phrases { capitalized, listed, the_shapes }
 import ./tokens { Tokens }
 
 pub view Bench(saga: Saga, edit chosen: List<Part>, on.imagine: Trap) {
   live draft = assemble(@chosen)
-  live remaining = traps_a_night - saga.tonight().size
 
   fn fit(part: Part) {
     @chosen = @chosen.filter(other => other.kind != part.kind) + [part]
@@ -19,7 +18,13 @@ pub view Bench(saga: Saga, edit chosen: List<Part>, on.imagine: Trap) {
   <section class="bench" aria-labelledby="bench-title">
     <header>
       <h3 id="bench-title">"Imagine a trap"</h3>
-      <p class="remaining">"Time for {@remaining.with_noun("more trap", "more traps")} tonight"</p>
+      <p class="remaining">
+        if saga.traps_left() == 0 {
+          "No time left tonight"
+        } else {
+          "Time for {saga.traps_left().with_noun("more trap", "more traps")} tonight"
+        }
+      </p>
     </header>
     <div class="kinds">
       for kind in Kind.all {
@@ -76,7 +81,7 @@ fn advice(saga: Saga, chosen: [Part]) -> Text {
     return "{runaways} slipped it. The fire left the {vision.clue.label}."
   }
 
-  if saga.tonight().size >= traps_a_night { return "The sky is turning gray. It is time to flee." }
+  if saga.traps_left() == 0 { return "The sky is turning gray. It is time to flee." }
   trap = draft else {
     missing = Kind.all.filter(kind => of_kind(chosen, kind).is_empty())
     return "Choose {listed(missing.map(kind => "a {kind.name}"))}."

@@ -46,6 +46,8 @@ test "the same trap can't be imagined twice, and the night ends after three" {
   tab.click("iron jaws")
   expect tab.is_disabled("Imagine it")
   expect text_of(tab, ".advice") == "The sky is turning gray. It is time to flee."
+  expect text_of(tab, ".remaining") == "No time left tonight"
+  expect text_of(tab, ".counsel") == "Pick a shape."
   expect parts_in(tab, ".clue") == "chain log gold"
 }
 
@@ -85,6 +87,7 @@ test "the ways out say how they stand against what the gods can build" {
   tab = open_road()
   imagine(tab, ["bast rope", "driftwood log", "gold ring", "iron jaws"])
   expect text_of(tab, ".way b") == "Falcon | Fly | Mare | Hare"
+  expect shapes_in(tab, ".tomorrow ") == "salmon seal fly adder"
   expect text_of(tab, ".way small") == "not revealed | doomed | safe | safe"
   imagine(tab, ["iron chain", "wicker gate"])
   expect text_of(tab, ".way small") == "risky | risky | safe | risky"

@@ -1,9 +1,11 @@
 // Where Loki picks the shape in which to flee.
 import ../art/beasts { ShapePicture }
 import ../rules/foresight { Outlook, outlook }
+import ../rules/road { nights }
 import ../rules/saga { Saga }
 import ../rules/shapes { Shape }
 import ../words/phrases { as_shape, capitalized }
+import ./tokens { Tokens }
 
 pub view Ways(saga: Saga, edit considered: Shape?, on.flee: Shape) {
   live is_cornered = saga.choices().has(:himself)
@@ -11,7 +13,15 @@ pub view Ways(saga: Saga, edit considered: Shape?, on.flee: Shape) {
   live can_flee = @runner.map(shape => saga.choices().has(shape)) else false
 
   <section class="ways" aria-labelledby="ways-title">
-    <h3 id="ways-title">"Ways out of here"</h3>
+    <header>
+      <h3 id="ways-title">"Ways out of here"</h3>
+      if saga.night() + 1 < nights {
+        <div class="tomorrow">
+          "Tomorrow"
+          <Tokens shapes={saga.camp_on(saga.night() + 1).place.ways_out()} seen={saga.gods.seen}/>
+        </div>
+      }
+    </header>
     <div class="shapes">
       for shape in saga.camp().place.ways_out() {
         <Way
@@ -64,6 +74,8 @@ fn counsel(saga: Saga, runner: Shape?) -> Text {
   shape = runner else {
     return if saga.choices().is_empty() {
       "You can take a shape only if you see it slip one of tonight’s traps."
+    } else if saga.traps_left() == 0 {
+      "Pick a shape."
     } else {
       "Pick a shape, or imagine on and leave another clue."
     }

@@ -83,6 +83,8 @@ pub fn Saga.visions_on(self, night: Int) -> List<Vision> {
 
 pub fn Saga.tonight(self) -> List<Vision> { @visions_on(@night()) }
 
+pub fn Saga.traps_left(self) -> Int { traps_a_night - @tonight().size }
+
 pub fn Saga.captures(self) -> Int { @mornings.count(morning => morning.is_capture()) }
 
 pub fn Saga.ending(self) -> Ending? {
@@ -99,13 +101,13 @@ pub fn Saga.has_revealed(self, shape: Shape) -> Bool {
 // himself.
 pub fn Saga.choices(self) -> List<Shape> {
   revealed = @camp().place.ways_out().filter(shape => @has_revealed(shape))
-  if revealed.is_empty() and @tonight().size >= traps_a_night { [:himself] } else { revealed }
+  if revealed.is_empty() and @traps_left() <= 0 { [:himself] } else { revealed }
 }
 
 pub fn Saga.objection(self, trap: Trap) -> Refusal? {
   if @phase != :night { return :not_now }
   if @tonight().any(vision => vision.trap == trap) { return :already_imagined }
-  if @tonight().size >= traps_a_night { return :too_late }
+  if @traps_left() <= 0 { return :too_late }
   if trap.is_made_from(@camp().parts) { none } else { :not_at_hand }
 }
 
@@ -129,6 +131,13 @@ pub fn Saga.imagine(edit self, trap: Trap) {
 pub fn Saga.flee(edit self, shape: Shape) {
   claim succeeds == (old @phase == :night and old @choices().has(shape))
   claim if fails { identical(self, old self) }
+
+  // He never takes a shape that he hasn't just seen slip a trap.
+  claim if succeeds and shape != :himself {
+    any vision in @visions {
+      vision.night == old @mornings.size and not vision.trap.catches(shape)
+    }
+  }
 
   // The gods choose without knowing which shape he will take.
   claim if succeeds { @mornings.last()?.trap == old @gods.choose() }
