@@ -30,7 +30,7 @@ button { font-size: 1rem }
 
 /* A heading that lies over the corner of its scene. */
 .titled { position: relative }
-.titled h2 { position: absolute; z-index: 1; top: 0.7rem; left: 1rem; outline: none; scroll-margin-top: 12rem; font-size: 1.6rem; line-height: 1.15; text-shadow: 0 1px 6px #000 }
+.titled h2 { position: absolute; z-index: 1; top: 0.7rem; left: 1rem; outline: none; font-size: 1.6rem; line-height: 1.15; text-shadow: 0 1px 6px #000 }
 .titled h2 small { display: block; color: inherit; font-size: 1rem; font-style: italic; font-weight: 400 }
 
 @media (max-width: 720px) {

@@ -43,6 +43,12 @@ view Page() {
 view Game(saga: Saga) {
   var screen = Screen.flight
 
+  task open_at_top {
+    restart on saga.phase, @screen
+
+    Window.scroll_to("masthead")
+  }
+
   fn read_saga() {
     @screen = :book
     Window.focus("book-title")
@@ -60,7 +66,7 @@ view Game(saga: Saga) {
     @screen = :flight
   }
 
-  <header class="masthead">
+  <header id="masthead" class="masthead">
     <h1>"Loki Invents the Net"</h1>
     <Trail saga={saga}/>
     <div class="controls">

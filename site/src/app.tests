@@ -86,3 +86,24 @@ test "the rules are shown at the start, and again on request" {
   tab.click("How to play")
   expect tab.is_visible("Stay free for nine nights")
 }
+
+test "every screen fits a small phone, and each stage opens at its top" {
+  set_time_limit(120s)
+  tab = open_road()
+  tab.resize(360, 700)
+  reach_second_dawn(tab)
+
+  // Imagining a trap leaves the page where it is, scrolled down to the bench.
+  expect tab.bounding_box(css("#masthead")).y < 0
+  expect not tab.overflows_horizontally(css("html"))
+  flee(tab, "Fly")
+  expect tab.bounding_box(css(".morning .scene")).y >= 0
+  for screen in ["The flight", "The saga", "The tools"] {
+    tab.click(screen)
+    expect not tab.overflows_horizontally(css("html"))
+  }
+
+  tab.click("The flight")
+  tab.click("Run until nightfall")
+  expect tab.bounding_box(css(".night h2")).y >= 0
+}

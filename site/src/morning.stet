@@ -12,6 +12,14 @@ import ./words/phrases { capitalized, ordinal }
 import ./words/telling
 
 pub view Morning(chapter: Chapter, ending: Ending?, on.finish) {
+  var is_chase_over = false
+
+  // The button waits for the chase, so that a double click on "Flee" can't skip the morning.
+  task watch_chase {
+    await sleep(2s)
+    @is_chase_over = true
+  }
+
   <div class="morning">
     <div class="tale">
       <div class="titled">
@@ -41,11 +49,15 @@ pub view Morning(chapter: Chapter, ending: Ending?, on.finish) {
         }
       </div>
       if ending is some(end) {
-        <button class="primary after-chase" on.click={on.finish()}>
+        <button class="primary after-chase" disabled={not @is_chase_over} on.click={on.finish()}>
           "{heading(end)}. Read the saga"
         </button>
       } else {
-        <button class="primary after-chase" on.click={game.play(:make_camp)}>
+        <button
+          class="primary after-chase"
+          disabled={not @is_chase_over}
+          on.click={game.play(:make_camp)}
+        >
           "Run until nightfall"
         </button>
       }

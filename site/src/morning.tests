@@ -1,4 +1,4 @@
-import test_tabs { css }
+import test_tabs { css, wait }
 import ./playing {
   flee, imagine, old_trap, open_road, parts_in, reach_second_dawn, shapes_in, text_of,
 }
@@ -78,4 +78,14 @@ test "a trap that is built again gives the world a different tool" {
   flee(tab, "Adder")
   expect parts_in(tab, ".contraption > ") == "rope pot honey gate"
   expect text_of(tab, ".invention h4") == "How we got the bell"
+}
+
+test "the morning can't be skipped while the chase is on" {
+  tab = open_road()
+  imagine(tab, old_trap)
+  tab.click("Hare")
+  tab.click("Flee as a hare")
+  expect tab.is_disabled("Run until nightfall")
+  wait(2s)
+  expect not tab.is_disabled("Run until nightfall")
 }

@@ -3,7 +3,7 @@
 //   1. The House of Four Doors: rope, chain; log, stones; honey, gold; gate, jaws.
 //   2. Frigg's Fen: linen, rope; pot, anvil; apple, honey; drawstring, bough.
 //   3. Ironwood: chain, rope; log, stones; herring, apple; bough, jaws.
-import test_tabs { BrowserTab, css, open_blank_tab }
+import test_tabs { BrowserTab, css, open_blank_tab, wait }
 import ./rules/parts { Part }
 import ./rules/shapes { Shape }
 
@@ -46,6 +46,7 @@ pub fn parts_in(tab: BrowserTab, selector: Str) -> Text {
 pub fn flee(tab: BrowserTab, shape: Str) {
   tab.click(shape)
   tab.click(css(".ways > button"))
+  wait(2s)
 }
 
 // On the first night the gods find the chain, and Loki escapes as a fly. On the second they find

@@ -1,3 +1,5 @@
+import ./chapters { chapters }
+import ./tools { Tool }
 import ./traps { all_made_from }
 
 // Imagines traps until there is a way out, and takes the one that `pick` selects.
@@ -80,4 +82,21 @@ fn can_finish(saga: Saga, captures: Int) -> Bool {
 test "a road can be run without a single capture" {
   set_time_limit(120s)
   expect can_finish(Saga(each(0..20)), 0)
+}
+
+test "every tool gets invented on some road" {
+  set_time_limit(120s)
+  var invented = Set<Tool>()
+  for seed in 0..300 {
+    var saga = Saga(seed)
+    loop {
+      spend_night(edit saga, seed * 7 + saga.night() * 5)
+      if saga.ending() is not none { break }
+      saga.make_camp()
+    }
+
+    invented.extend(chapters(saga).filter_map(chapter => chapter.invention))
+  }
+
+  expect invented.size == 24
 }

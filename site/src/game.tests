@@ -1,0 +1,58 @@
+import test_tabs { css, open_tab }
+import ./playing {
+  choose, flee, imagine, old_trap, open_road, open_saved, parts_in, reach_second_dawn, text_of,
+}
+
+with test_tabs
+
+test "a double click imagines a trap once" {
+  tab = open_road()
+  choose(tab, ["iron chain", "river stones", "gold ring", "iron jaws"])
+  tab.double_click("Imagine it")
+  expect parts_in(tab, ".clue") == "jaws"
+}
+
+test "a reload doesn't undo a capture" {
+  tab = open_road()
+  reach_second_dawn(tab)
+  flee(tab, "Fly")
+  tab.reload()
+  expect text_of(tab, "article h3") == "The fly is caught"
+}
+
+test "two tabs play one game, and neither keeps a trap from a night that is over" {
+  first = open_road()
+  second = open_tab("/")
+  choose(second, ["iron chain", "river stones", "gold ring", "iron jaws"])
+  imagine(first, old_trap)
+  second.click("Imagine it")
+  expect parts_in(first, ".clue") == "log jaws"
+  flee(first, "Hare")
+  first.click("Run until nightfall")
+  expect text_of(second, "h2") == "The second night Frigg’s Fen"
+  expect parts_in(second, ".contraption > ") == ""
+}
+
+test "a save that can't be read gives way to a new game" {
+  two_cords = `{"cord": "rope", "weight": "chain", "bait": "honey", "hinge": "gate"}`
+  tab = open_saved(
+    each("nonsense", `{"journal": {"seed": 1, "moves": [{"imagine": ` + two_cords + "}]}}")
+  )
+  tab.click("Light the fire")
+  expect text_of(tab, "h2").starts_with("The first night")
+}
+
+test "the game goes on when the browser can't save it" {
+  tab = open_road()
+  tab.set_storage_full(true)
+  imagine(tab, old_trap)
+  flee(tab, "Hare")
+  expect text_of(tab, "article h3") == "The hare slips the bast rope"
+}
+
+test "clicking at random breaks nothing" {
+  set_time_limit(120s)
+  tab = open_road()
+  reach_second_dawn(tab)
+  tab.run_random_steps(150)
+}
