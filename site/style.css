@@ -17,7 +17,7 @@
   --radius: 8px;
 }
 
-@media screen { :root, .page { background: var(--night) } }
+@media screen { :root, body, .page { background: var(--night) } }
 h1, h2, h3, h4, p { margin-block: 0 }
 h1, h2, h3 { font-weight: 600; letter-spacing: 0.01em }
 h3 { color: var(--gold); font-size: 1.15rem }

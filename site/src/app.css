@@ -10,6 +10,10 @@ h1 { color: var(--gold); font-size: 1.35rem }
   .masthead { justify-content: center }
 }
 
+@media screen and (min-width: 1760px) and (min-height: 880px) {
+  .masthead, main { zoom: 1.25 }
+}
+
 @media print {
   .masthead { display: none }
 }

@@ -125,7 +125,7 @@ fn confirm_giving_up() -> Bool {
 
 view Stage(saga: Saga, on.finish) {
   if saga.phase == :morning and chapters(saga).last() is some(chapter) {
-    <Morning chapter={chapter} ending={saga.ending()} on.finish={on.finish()} key={chapter.night}/>
+    <Morning chapter={chapter} saga={saga} on.finish={on.finish()} key={chapter.night}/>
   } else {
     <Night saga={saga} key={saga.camp()}/>
   }

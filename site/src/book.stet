@@ -1,8 +1,9 @@
 // The illustrated saga, as far as it has got.
 import ./art/chase { Chase }
+import ./art/fireside { Fireside }
 import ./invention { Invention }
 import ./rules/chapters { Chapter, chapters }
-import ./rules/saga { Saga }
+import ./rules/saga { Ending, Saga }
 import ./words/epilogue { epilogue, heading, tally }
 import ./words/phrases { ordinal }
 import ./words/telling
@@ -25,6 +26,7 @@ pub view Book(saga: Saga, children: view()) {
       <section class="epilogue">
         <Braid/>
         <h3>{heading(ending)}</h3>
+        if @told.last() is some(last) { <LastPlate ending={ending} chapter={last}/> }
         <p>{epilogue(ending, @told)}</p>
       </section>
     }
@@ -51,6 +53,25 @@ view Leaf(chapter: Chapter) {
     for paragraph in telling.paragraphs(chapter) { <p>{paragraph}</p> }
     if chapter.invention is some(tool) { <aside><Invention tool={tool}/></aside> }
   </section>
+}
+
+view LastPlate(ending: Ending, chapter: Chapter) {
+  match ending {
+    :free => <Fireside
+      place={:shore}
+      parts={[:linen, :stones, :herring, :drawstring]}
+      is_sprung={false}
+      ashes={[]}
+      description="Loki sits by the sea, thinking of nets."
+    />
+    :bound => <Chase
+      place={:forge}
+      trap={chapter.morning.trap}
+      shape={:himself}
+      is_playing={false}
+      description="Loki is held in the last trap, in his own skin."
+    />
+  }
 }
 
 view Braid() {

@@ -15,7 +15,8 @@ test "nine mornings with two captures set Loki free, and the saga tells each" {
   tab = open_road()
   go_free(tab)
   expect text_of(tab, ".captures") == "Caught 2 of 3"
-  tab.click("Loki goes free. Read the saga")
+  expect text_of(tab, ".ending h3") == "Loki goes free"
+  tab.click("Read the saga")
   expect text_of(tab, ".tally") == "9 traps imagined · 7 escapes · 8 tools invented"
   expect tab.texts(css(".leaf h3")) == [
     "The first morning The falcon slips the wicker gate",
@@ -41,7 +42,8 @@ test "nine mornings with two captures set Loki free, and the saga tells each" {
 test "the third capture binds him" {
   tab = open_road()
   get_bound(tab)
-  tab.click("Loki is bound. Read the saga")
+  expect text_of(tab, ".ending h3") == "Loki is bound"
+  tab.click("Read the saga")
   expect tab.is_focused(css("#book-title"))
   expect text_of(tab, ".tally") == "3 traps imagined · 0 escapes · 3 tools invented"
   expect text_of(tab, ".epilogue p").contains("a trap that owed 1 of its 4 parts to his own fire")

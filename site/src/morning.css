@@ -7,6 +7,8 @@ article p { font-size: 1.05rem }
 .capture { border-color: var(--madder) }
 .capture h3 { color: var(--madder) }
 .gift { padding: 0.8rem 1rem }
+.ending { padding: 0.8rem 1rem; box-shadow: 0 0 0 3px var(--gold), 0 0 24px #f2c14e66; line-height: 1.35; text-align: center }
+.ending h3 { color: var(--madder); font-size: 1.6rem }
 .primary { min-height: 2.9rem }
 
 .reasons { display: grid; gap: 0.5rem; padding: 0.6rem 0.8rem 0.8rem; border-radius: 12px; background: var(--panel) }

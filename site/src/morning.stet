@@ -4,15 +4,16 @@ import ./art/pieces { PartPicture }
 import ./game
 import ./invention { Invention }
 import ./night/tokens { Tokens }
-import ./rules/chapters { Chapter }
+import ./rules/chapters { Chapter, chapters }
 import ./rules/parts { Part }
-import ./rules/saga { Ending }
-import ./words/epilogue { heading }
+import ./rules/saga { Saga }
+import ./words/epilogue { epilogue, heading }
 import ./words/phrases { capitalized, ordinal }
 import ./words/telling
 
-pub view Morning(chapter: Chapter, ending: Ending?, on.finish) {
+pub view Morning(chapter: Chapter, saga: Saga, on.finish) {
   var is_chase_over = false
+  live ending = saga.ending()
 
   // The button waits for the chase, so that a double click on "Flee" can't skip the morning.
   task watch_chase {
@@ -48,19 +49,19 @@ pub view Morning(chapter: Chapter, ending: Ending?, on.finish) {
           <p>"The gods had tried all this before, and nothing new came of it."</p>
         }
       </div>
-      if ending is some(end) {
-        <button class="primary after-chase" disabled={not @is_chase_over} on.click={on.finish()}>
-          "{heading(end)}. Read the saga"
-        </button>
-      } else {
-        <button
-          class="primary after-chase"
-          disabled={not @is_chase_over}
-          on.click={game.play(:make_camp)}
-        >
-          "Run until nightfall"
-        </button>
+      if @ending is some(end) {
+        <div class="vellum ending after-chase">
+          <h3>{heading(end)}</h3>
+          <p>{epilogue(end, chapters(saga))}</p>
+        </div>
       }
+      <button
+        class="primary after-chase"
+        disabled={not @is_chase_over}
+        on.click={if @ending is none { game.play(:make_camp) } else { on.finish() }}
+      >
+        if @ending is none { "Run until nightfall" } else { "Read the saga" }
+      </button>
     </div>
   </div>
 }

@@ -33,7 +33,7 @@ ol {
 .find small { grid-area: name; color: inherit; font-size: 0.74rem; font-weight: 600; line-height: 1.4; text-align: center; white-space: nowrap }
 .flaws { grid-area: flaws; display: flex; justify-content: center; align-items: center; align-self: stretch; border-start-start-radius: 8px; background: #fff7 }
 .flaws :global(.tokens) { flex-wrap: nowrap; gap: 0 }
-.slipped { background: #9fdc86 }
+.slipped { background: #9fdc86; outline: 2px dashed #eaffdf }
 
 @media (max-width: 480px) {
   .ledger { padding-inline: 0.4rem }

@@ -42,7 +42,9 @@ view Find(part: Part, seen: [Shape], is_slipped: Bool) {
   <li class="find fitted" class.slipped={is_slipped} data-part={part.name}>
     <PartPicture part={part}/>
     <small>{part.label}</small>
-    <span class="sr-only">"slipped by"</span>
+    <span class="sr-only">
+      if is_slipped { "marked in green, slipped by" } else { "slipped by" }
+    </span>
     <span class="flaws"><Tokens shapes={part.slipped_by()} seen={seen}/></span>
   </li>
 }
