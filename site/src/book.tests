@@ -1,5 +1,7 @@
 import test_tabs { css }
-import ./playing { get_bound, go_free, open_road, parts_in, shapes_in, text_of }
+import ./playing {
+  flee, get_bound, go_free, imagine, spend_night, open_road, parts_in, shapes_in, text_of,
+}
 
 with test_tabs
 
@@ -47,4 +49,26 @@ test "the third capture binds him" {
   expect tab.is_focused(css("#book-title"))
   expect text_of(tab, ".tally") == "3 traps imagined · 0 escapes · 3 tools invented"
   expect text_of(tab, ".epilogue p").contains("a trap that owed 1 of its 4 parts to his own fire")
+}
+
+test "nights of several traps are told in full, and a part is traced to its first finding" {
+  tab = open_road()
+  imagine(tab, ["bast rope", "river stones", "gold ring", "iron jaws"])
+  imagine(tab, ["iron chain"])
+  spend_night(tab, ["bast rope", "driftwood log", "honeycomb"], "Mare")
+  spend_night(tab, ["bast rope", "clay pot", "honeycomb", "drawstring"], "Adder")
+  imagine(tab, ["iron chain", "driftwood log", "apple", "iron jaws"])
+  imagine(tab, ["bast rope"])
+  flee(tab, "Crone")
+  expect parts_in(tab, ".contraption > ") == "chain pot apple jaws"
+  sources = text_of(tab, ".reasons small").replace("from your ashes, on the ", "")
+  expect sources == "first night | second night | third night | first night"
+
+  tab.click("The saga")
+  expect text_of(tab, ".tally") == "6 traps imagined · 3 escapes · 3 tools invented"
+  first = text_of(tab, ".leaf:nth-of-type(1) > p")
+  expect first.contains(
+    "three traps and burned them, but at dawn wise Kvasir raked the iron jaws and the iron chain out"
+  )
+  expect not first.contains("his own devising")
 }

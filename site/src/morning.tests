@@ -1,6 +1,6 @@
 import test_tabs { css, wait }
 import ./playing {
-  flee, imagine, old_trap, open_road, parts_in, reach_second_dawn, shapes_in, text_of,
+  flee, imagine, old_trap, open_road, parts_in, reach_second_dawn, shapes_in, spend_night, text_of,
 }
 
 with test_tabs
@@ -33,6 +33,7 @@ test "the gods pass over their newest parts to catch a shape that they have seen
   tab = open_road()
   reach_second_dawn(tab)
   expect shapes_in(tab, ".sightings ") == "fly"
+  expect shapes_in(tab, ".find .seen ") == "fly"
   flee(tab, "Fly")
   expect parts_in(tab, ".contraption > ") == "rope log honey gate"
   expect shapes_in(tab, ".runner.trapped") == "fly"
@@ -88,4 +89,13 @@ test "the morning can't be skipped while the chase is on" {
   expect tab.is_disabled("Run until nightfall")
   wait(2s)
   expect not tab.is_disabled("Run until nightfall")
+}
+
+test "only the shapes that the gods had seen before this morning are ringed" {
+  tab = open_road()
+  spend_night(tab, old_trap, "Mare")
+  imagine(tab, ["bast rope", "clay pot", "honeycomb", "drawstring"])
+  flee(tab, "Adder")
+  expect shapes_in(tab, ".reasons .token ") == "seal falcon fly mare hare adder"
+  expect shapes_in(tab, ".reasons .seen ") == "mare"
 }

@@ -18,6 +18,19 @@ pub data Chapter {
 }
 
 pub fn chapters(saga: Saga) -> List<Chapter> {
+  claim result.size == saga.mornings.size
+
+  // A chapter knows nothing of the nights after it.
+  claim every night, chapter in result { chapter.visions.all(vision => vision.night <= night) }
+
+  // Its tool comes from its own trap, and is in no earlier chapter.
+  claim every night, chapter in result {
+    if chapter.invention is some(tool) {
+      tool.comes_from(chapter.morning.trap)
+        and every earlier in 0..night { result[earlier].invention != tool }
+    }
+  }
+
   tools = inventions(saga.mornings.map(morning => morning.trap))
   List.filled_by(saga.mornings.size, night => Chapter {
     night,
