@@ -94,3 +94,16 @@ test "the ways out say how they stand against what the gods can build" {
   tab.click("Mare")
   expect parts_in(tab, ".find.slipped") == "log gate"
 }
+
+test "the counsel says what each rating means" {
+  tab = open_road()
+  imagine(tab, ["bast rope", "driftwood log", "gold ring", "iron jaws"])
+  tab.click("Fly")
+  expect text_of(tab, ".counsel") == "Every trap that they can build would catch the fly."
+  tab.click("Hare")
+  expect text_of(tab, ".counsel") == "The hare slips every trap that they can build."
+  imagine(tab, ["iron chain", "wicker gate"])
+  expect text_of(tab, ".counsel")
+    == "The hare gets away only if they use a part that is marked in green."
+  expect parts_in(tab, ".find.slipped") == "rope"
+}
