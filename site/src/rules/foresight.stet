@@ -7,8 +7,9 @@ import ./traps { Trap }
 
 // He knows which shapes slip a part once he has imagined it, and he knows the gods' first trap.
 pub fn has_tried(saga: Saga, part: Part) -> Bool {
-  claim result == (first_trap.parts().has(part)
-    or any vision in saga.visions { vision.trap.parts().has(part) })
+  claim result
+    == (first_trap.parts().has(part)
+      or any vision in saga.visions { vision.trap.parts().has(part) })
 
   // So the gods never have a part whose flaws are hidden from him.
   claim if saga.gods.parts.has(part) { result }

@@ -3,6 +3,7 @@ import random
 import ./gods { first_trap }
 import ./parts { Kind, Part, of_kind, slips }
 import ./shapes { Shape }
+import ./traps { all_made_from }
 
 pub const nights = 9
 
@@ -33,6 +34,13 @@ pub table Place.ways_out(self) -> List<Shape> {
   :falls    => [:salmon, :seal, :adder, :crone]
 }
 
+// Every place has four different ways out, and all of them are disguises.
+claim every place: Place {
+  place.ways_out().size == 4
+    and place.ways_out().all_distinct(shape => shape)
+    and not place.ways_out().has(:himself)
+}
+
 // The parts that always lie about there. Chance supplies the rest.
 table Place.staples(self) -> List<Part> {
   :house    => first_trap.parts()
@@ -46,28 +54,58 @@ table Place.staples(self) -> List<Part> {
   :falls    => [:linen, :stones, :drawstring]
 }
 
-pub data Camp { place: Place, parts: List<Part> }
+pub type Camp { pub readonly place: Place, pub readonly parts: List<Part> }
+  // There are two different parts of each kind, and the place's staples are among them.
+  claim every kind: Kind { of_kind(@parts, kind).size == 2 }
+  claim @parts.all_distinct(part => part)
+  claim every part in @place.staples() { @parts.has(part) }
+
+  // Of any two ways out, one at least slips a part that is at hand.
+  claim every shape in @place.ways_out() {
+    every other in @place.ways_out() {
+      shape == other or any part in @parts { slips(shape, part) or slips(other, part) }
+    }
+  }
 
 // Every road runs from the house to the falls. The seed orders the places in between.
 pub fn camps(seed: Int) -> List<Camp> {
+  claim result.size == nights
+  claim result[0].place == :house and result[nights - 1].place == :falls
+  claim every place: Place {
+    any camp in result { camp.place == place }
+  }
+
   var rng = random.new(seed)
   var places = copy Place.all
   rng.shuffle(edit places[1..nights - 1])
-  places.map(place => pitch_camp(place, edit rng))
+  prove every place: Place { places.has(place) }
+  road = places.map(place => pitch_camp(place, edit rng))
+  prove every night, place in places { road[night].place == place }
+  road
 }
 
 // The parts are dealt again until they can reveal all but one of the ways out.
 fn pitch_camp(place: Place, edit rng: random.Rng) -> Camp {
+  claim result.place == place
+
   loop {
-    parts = Kind.all.flat_map(kind => deal(kind, place.staples(), edit rng))
+    parts = Kind.all.flat_map(kind => deal(kind, place, edit rng))
     hopeless = place.ways_out().count(shape => not parts.any(part => slips(shape, part)))
     if hopeless <= 1 { return Camp { place, parts } }
   }
 }
 
-fn deal(kind: Kind, staples: [Part], edit rng: random.Rng) -> List<Part> {
-  sure = of_kind(staples, kind)
+fn deal(kind: Kind, place: Place, edit rng: random.Rng) -> List<Part> {
+  claim result.size == 2 and result[0] != result[1]
+  claim result[0].kind == kind and result[1].kind == kind
+  claim every part in place.staples() {
+    if part.kind == kind { result.has(part) }
+  }
+
+  sure = of_kind(place.staples(), kind)
   others = of_kind(Part.all, kind).filter(part => not sure.has(part))
+  prove sure.all_distinct(part => part)
+  prove others.all_distinct(part => part)
   sure + rng.sample(others, parts_of_each_kind - sure.size)
 }
 
@@ -81,6 +119,13 @@ test "each camp has its staples, and two different parts of each kind" (seed: In
   for camp in camps(seed) {
     expect camp.place.staples().all(part => camp.parts.has(part))
     for kind in Kind.all { expect Set.of(of_kind(camp.parts, kind)).size == 2 }
+  }
+}
+
+test "the traps at a camp reveal all but one of its ways out" (seed: Int) {
+  for camp in camps(seed) {
+    revealed = all_made_from(camp.parts).flat_map(trap => trap.slipped_by())
+    expect camp.place.ways_out().count(shape => revealed.has(shape)) >= 3
   }
 }
 
