@@ -2,6 +2,19 @@
 import ./parts { Part }
 import ./traps { Trap }
 
+// From the quickest to burn to the slowest. A saved game holds only its moves, so a change to this
+// order would change the clues, the gods' traps and the captures of every saga in progress.
+const burning_order: List<Part> = [
+  :linen, :horsehair, :drawstring, :honey, :rope, :gate, :herring, :bough, :apple, :log, :pot,
+  :gold, :stones, :chain, :jaws, :anvil,
+]
+
+claim every part: Part { burning_order.has(part) }
+
+claim every later in 1..burning_order.size {
+  burning_order[later - 1].minutes_to_burn < burning_order[later].minutes_to_burn
+}
+
 // Loki burns what is still secret, and the slowest of those parts outlasts the night. If the trap
 // holds no secrets, its slowest part is left all the same.
 pub fn clue(trap: Trap, known: [Part]) -> Part {
