@@ -1,8 +1,8 @@
 // One whole game: nine nights of imagining, and the morning after each.
 import ./ashes
 import ./gods { Gods, first_trap }
-import ./parts { Part }
-import ./road { Camp, nights }
+import ./parts { Part, of_kind }
+import ./road { Camp, Place, nights }
 import ./shapes { Shape }
 import ./traps { Trap }
 
@@ -36,7 +36,36 @@ pub type Saga {
 }
   // Every trap that Loki imagines leaves one of its own parts behind.
   claim every vision in @visions { vision.trap.parts().has(vision.clue) }
-  claim every vision in @visions { vision.night <= @mornings.size }
+  claim every vision in @visions { 0 <= vision.night <= @mornings.size }
+
+  // The road has nine camps, and no night begins after the ninth morning or the third capture.
+  claim @camps.size == 9
+  claim if @phase == :night {
+    @mornings.size < 9 and @mornings.count(morning => morning.is_capture()) < 3
+  } else {
+    1 <= @mornings.size <= 9 and @mornings.count(morning => morning.is_capture()) <= 3
+  }
+
+  // A night has at most three traps, all different, and made from the parts at its camp.
+  claim every night: Int { @visions.count(vision => vision.night == night) <= 3 }
+  claim @visions.all_distinct(vision => (vision.night, vision.trap))
+  claim every vision in @visions {
+    vision.night < 9 and vision.trap.is_made_from(@camps[vision.night].parts)
+  }
+
+  // Each morning's disguise suits its place, and slipped one of that night's traps. Loki runs as
+  // himself only if three traps revealed no such disguise.
+  claim every day, morning in @mornings {
+    may_flee(morning.shape, @camps[day].place, @visions, day)
+  }
+
+  // No morning, earlier trap or camp is ever changed, and no trap is added to a night that is over.
+  claim every method {
+    @camps == old @camps
+      and @mornings.starts_with(old @mornings)
+      and @visions.starts_with(old @visions)
+      and every vision in @visions[old @visions.size..] { vision.night == old @mornings.size }
+  }
 
   // The gods have the parts that they began with and those from the ashes, and no others. They have
   // seen the shapes in which Loki has fled, and no others. That is so now, and was on each morning.
@@ -66,7 +95,23 @@ spec fn was_seen(shape: Shape, mornings: [Morning], day: Int) -> Bool {
   any earlier, morning in mornings { earlier < day and morning.shape == shape }
 }
 
-pub fn Saga.new(seed: Int) -> Saga { Saga { camps: road.camps(seed), gods: Gods() } }
+spec fn is_way_out(shape: Shape, place: Place, visions: [Vision], day: Int) -> Bool {
+  place.ways_out().has(shape)
+    and any vision in visions { vision.night == day and not vision.trap.catches(shape) }
+}
+
+spec fn may_flee(shape: Shape, place: Place, visions: [Vision], day: Int) -> Bool {
+  if shape != :himself { return is_way_out(shape, place, visions, day) }
+  visions.count(vision => vision.night == day) == 3
+    and every other: Shape { not is_way_out(other, place, visions, day) }
+}
+
+pub fn Saga.new(seed: Int) -> Saga {
+  claim result.camps == road.camps(seed) and result.gods == Gods()
+  claim result.visions.is_empty() and result.mornings.is_empty() and result.phase == :night
+
+  Saga { camps: road.camps(seed), gods: Gods() }
+}
 
 // The night that it is now, or that has just ended.
 pub fn Saga.night(self) -> Int {
@@ -88,6 +133,11 @@ pub fn Saga.traps_left(self) -> Int { traps_a_night - @tonight().size }
 pub fn Saga.captures(self) -> Int { @mornings.count(morning => morning.is_capture()) }
 
 pub fn Saga.ending(self) -> Ending? {
+  spec captures = @mornings.count(morning => morning.trap.catches(morning.shape))
+
+  claim (result == :bound) == (captures == 3)
+  claim (result == :free) == (captures < 3 and @mornings.size == 9)
+
   if @captures() >= captures_to_bind { return :bound }
   if @mornings.size >= nights { :free } else { none }
 }
@@ -100,11 +150,23 @@ pub fn Saga.has_revealed(self, shape: Shape) -> Bool {
 // The shapes in which Loki may flee. If the night is spent and has shown him none, he has to run as
 // himself.
 pub fn Saga.choices(self) -> List<Shape> {
+  claim every shape: Shape {
+    result.has(shape) == may_flee(shape, @camps[@night()].place, @visions, @night())
+  }
+
   revealed = @camp().place.ways_out().filter(shape => @has_revealed(shape))
   if revealed.is_empty() and @traps_left() <= 0 { [:himself] } else { revealed }
 }
 
 pub fn Saga.objection(self, trap: Trap) -> Refusal? {
+  spec day = @mornings.size
+
+  claim (result is none)
+    == (@phase == :night
+      and trap.is_made_from(@camps[day].parts)
+      and @visions.count(vision => vision.night == day) < 3
+      and every vision in @visions { vision.night != day or vision.trap != trap })
+
   if @phase != :night { return :not_now }
   if @tonight().any(vision => vision.trap == trap) { return :already_imagined }
   if @traps_left() <= 0 { return :too_late }
@@ -120,7 +182,7 @@ pub fn Saga.imagine(edit self, trap: Trap) {
     @visions == old @visions + [Vision { night: @mornings.size, trap, clue }]
   }
 
-  claim @mornings == old @mornings
+  claim @mornings == old @mornings and @phase == old @phase
 
   if @objection(trap) is some(refusal) { fail refusal }
   left = ashes.clue(trap, @gods.parts)
@@ -142,6 +204,11 @@ pub fn Saga.flee(edit self, shape: Shape) {
   // The gods choose without knowing which shape he will take.
   claim if succeeds { @mornings.last()?.trap == old @gods.choose() }
   claim if succeeds { @mornings.last()?.shape == shape }
+  claim if succeeds {
+    @mornings.size == old @mornings.size + 1 and @phase == :morning
+  }
+
+  claim @visions == old @visions
 
   if @phase != :night { fail Refusal.not_now }
   if not @choices().has(shape) { fail Refusal.no_way_out }
@@ -152,9 +219,32 @@ pub fn Saga.flee(edit self, shape: Shape) {
 
 pub fn Saga.make_camp(edit self) {
   claim succeeds == (old @phase == :morning and old @ending() is none)
+  claim @phase == if succeeds { :night } else { old @phase }
+  claim identical(self, Saga { ..old self, phase: @phase })
 
   if @phase != :morning or @ending() is not none { fail Refusal.not_now }
   @phase = :night
+}
+
+// However the night has gone, Loki can still imagine a trap or flee.
+pub proof fn is_never_stuck(saga: Saga) {
+  require saga.phase == :night and saga.choices().is_empty()
+  claim any trap: Trap { saga.objection(trap) is none }
+
+  parts = saga.camp().parts
+  (cords, weights) = (of_kind(parts, :cord), of_kind(parts, :weight))
+  (bait, hinge) = (of_kind(parts, :bait)[0], of_kind(parts, :hinge)[0])
+  first = Trap { cord: cords[0], weight: weights[0], bait, hinge }
+  second = Trap { ..first, cord: cords[1] }
+  third = Trap { ..first, weight: weights[1] }
+  prove not saga.choices().has(:himself)
+  prove saga.tonight().size < 3
+
+  // These three traps differ, so fewer than three visions can't have used them all.
+  prove cords.all_distinct(part => part) and weights.all_distinct(part => part)
+  prove saga.objection(first) is none
+    or saga.objection(second) is none
+    or saga.objection(third) is none
 }
 
 // If the gods set a trap that Loki has imagined, it catches just the shapes that he saw it catch.
