@@ -20,7 +20,19 @@ pub data Chapter {
 pub fn chapters(saga: Saga) -> List<Chapter> {
   claim result.size == saga.mornings.size
 
-  // A chapter knows nothing of the nights after it.
+  // A chapter has that night's place and morning, so all that is proved of a saga holds of it.
+  claim every night, chapter in result {
+    chapter.night == night
+      and chapter.place == saga.camp_on(night).place
+      and chapter.morning == saga.mornings[night]
+      and chapter.captures == saga.mornings[..night + 1].count(morning => morning.is_capture())
+  }
+
+  // It has every trap up to its own night, and knows nothing of the nights after it.
+  claim every night, chapter in result {
+    chapter.visions == saga.visions.filter(vision => vision.night <= night)
+  }
+
   claim every night, chapter in result { chapter.visions.all(vision => vision.night <= night) }
 
   // Its tool comes from its own trap, and is in no earlier chapter.
@@ -31,8 +43,17 @@ pub fn chapters(saga: Saga) -> List<Chapter> {
     }
   }
 
+  // It has no tool only if earlier chapters have all that its trap could give.
+  claim every night, chapter in result {
+    every tool: Tool {
+      if chapter.invention is none and tool.comes_from(chapter.morning.trap) {
+        any earlier in 0..night { result[earlier].invention == tool }
+      }
+    }
+  }
+
   tools = inventions(saga.mornings.map(morning => morning.trap))
-  List.filled_by(saga.mornings.size, night => Chapter {
+  told = List.filled_by(saga.mornings.size, night => Chapter {
     night,
     place: saga.camp_on(night).place,
     visions: saga.visions.filter(vision => vision.night <= night),
@@ -40,6 +61,9 @@ pub fn chapters(saga: Saga) -> List<Chapter> {
     captures: saga.mornings[..night + 1].count(morning => morning.is_capture()),
     invention: tools[night],
   })
+
+  prove every night, tool in tools { told[night].invention == tool }
+  told
 }
 
 pub fn Chapter.last_night(self) -> List<Vision> {
@@ -48,11 +72,26 @@ pub fn Chapter.last_night(self) -> List<Vision> {
 
 // The night whose ashes first gave the gods this part, or none if they have always had it.
 pub fn Chapter.source_of(self, part: Part) -> Int? {
+  spec is_found = any vision in @visions { vision.clue == part }
+
+  claim (result is none) == (first_trap.parts().has(part) or not is_found)
+  claim if result is some(night) {
+    any at, vision in @visions {
+      vision.night == night
+        and vision.clue == part
+        and every earlier in @visions[..at] { earlier.clue != part }
+    }
+  }
+
   if first_trap.parts().has(part) { return none }
   @visions.first_where(vision => vision.clue == part)?.night
 }
 
 // The shapes that the gods had seen, and that their trap would catch.
 pub fn Chapter.quarry(self) -> List<Shape> {
+  claim every shape: Shape {
+    result.has(shape) == (@morning.gods.seen.has(shape) and @morning.trap.catches(shape))
+  }
+
   @morning.gods.seen.filter(shape => @morning.trap.catches(shape))
 }

@@ -33,11 +33,20 @@ pub table Tool | label: Str    | recipe: List<Part> {
 
 pub Tool is Json
 
-pub fn Tool.comes_from(self, trap: Trap) -> Bool { @recipe.all(part => trap.parts().has(part)) }
+pub fn Tool.comes_from(self, trap: Trap) -> Bool {
+  claim result == every part in @recipe { trap.parts().has(part) }
+
+  @recipe.all(part => trap.parts().has(part))
+}
 
 // A trap gives the world the first of its tools that the world doesn't have yet.
 fn invention(trap: Trap, earlier: [Tool?]) -> Tool? {
   claim if result is some(tool) { tool.comes_from(trap) and not earlier.has(result) }
+  claim if result is none {
+    every tool: Tool {
+      if tool.comes_from(trap) { earlier.has(some(tool)) }
+    }
+  }
 
   Tool.all.first_where(tool => tool.comes_from(trap) and not earlier.has(some(tool)))
 }
@@ -47,6 +56,12 @@ pub fn inventions(traps: [Trap]) -> List<Tool?> {
   claim result.size == traps.size
   claim every day, made in result {
     if made is some(tool) { tool.comes_from(traps[day]) and not result[..day].has(made) }
+  }
+
+  claim every day, made in result {
+    every tool: Tool {
+      if made is none and tool.comes_from(traps[day]) { result[..day].has(some(tool)) }
+    }
   }
 
   var tools = List<Tool?>()
