@@ -9,6 +9,7 @@ pub const first_trap = Trap { cord: :rope, weight: :log, bait: :honey, hinge: :g
 // `parts` has the newest find first, and `seen` has the shapes in which they have seen Loki flee.
 pub type Gods { pub readonly parts: List<Part>, pub readonly seen: List<Shape> }
   claim first_trap.is_made_from(@parts)
+  claim @parts.all_distinct(part => part) and @seen.all_distinct(shape => shape)
 
 pub fn Gods.new() -> Gods {
   claim result.parts == first_trap.parts() and result.seen.is_empty()
@@ -20,6 +21,9 @@ pub fn Gods.new() -> Gods {
 pub fn Gods.find(edit self, found: Part) {
   claim every part: Part { @parts.has(part) == (part == found or old @parts.has(part)) }
   claim @parts.first() == found and @seen == old @seen
+
+  // Their other parts keep their order.
+  claim @parts[1..] == (old @parts).filter(part => part != found)
 
   @parts = [found] + @parts.filter(part => part != found)
 }
@@ -46,6 +50,13 @@ pub fn Gods.choose(self) -> Trap {
     if other.is_made_from(@parts) { @score(other) <= @score(result) }
   }
 
+  // In a tie, they have the newer part at the first place where the two traps differ.
+  claim every other: Trap {
+    if other.is_made_from(@parts) and @score(other) == @score(result) {
+      not @has_newer_parts(other, result)
+    }
+  }
+
   var best = first_trap
   for trap in @buildable() {
     if @prefer(trap, best) { best = trap }
@@ -54,7 +65,24 @@ pub fn Gods.choose(self) -> Trap {
   best
 }
 
+spec fn Gods.has_newer_parts(self, trap: Trap, other: Trap) -> Bool {
+  if trap.cord != other.cord { return @is_newer(trap.cord, other.cord) }
+  if trap.weight != other.weight { return @is_newer(trap.weight, other.weight) }
+  if trap.bait != other.bait { return @is_newer(trap.bait, other.bait) }
+  @is_newer(trap.hinge, other.hinge)
+}
+
+spec fn Gods.is_newer(self, part: Part, other: Part) -> Bool {
+  (@parts.find(part) else @parts.size) < (@parts.find(other) else @parts.size)
+}
+
 fn Gods.prefer(self, trap: Trap, other: Trap) -> Bool {
+  claim if trap.is_made_from(@parts)
+      and other.is_made_from(@parts)
+      and @score(trap) == @score(other) {
+    result == @has_newer_parts(trap, other)
+  }
+
   claim if result { @score(trap) >= @score(other) } else { @score(trap) <= @score(other) }
 
   if @score(trap) != @score(other) { return @score(trap) > @score(other) }

@@ -21,6 +21,9 @@ pub type Morning { pub readonly gods: Gods, pub readonly trap: Trap, pub readonl
     if other.is_made_from(@gods.parts) { @gods.score(other) <= @gods.score(@trap) }
   }
 
+  // They choose without knowing which shape he will take.
+  claim @trap == @gods.choose()
+
 pub fn Morning.is_capture(self) -> Bool { @trap.catches(@shape) }
 
 pub type Phase = night | morning
@@ -182,6 +185,11 @@ pub fn Saga.imagine(edit self, trap: Trap) {
     @visions == old @visions + [Vision { night: @mornings.size, trap, clue }]
   }
 
+  // The clue becomes the gods' newest find.
+  claim if succeeds {
+    @gods.parts == [clue] + (old @gods.parts).filter(part => part != clue)
+  }
+
   claim @mornings == old @mornings and @phase == old @phase
 
   if @objection(trap) is some(refusal) { fail refusal }
@@ -208,7 +216,8 @@ pub fn Saga.flee(edit self, shape: Shape) {
     @mornings.size == old @mornings.size + 1 and @phase == :morning
   }
 
-  claim @visions == old @visions
+  claim if succeeds { @mornings.last()?.gods == old @gods }
+  claim @visions == old @visions and @gods.parts == old @gods.parts
 
   if @phase != :night { fail Refusal.not_now }
   if not @choices().has(shape) { fail Refusal.no_way_out }
