@@ -18,6 +18,7 @@ pub data Chapter {
 }
 
 pub fn chapters(saga: Saga) -> List<Chapter> {
+  claim never panics
   claim result.size == saga.mornings.size
 
   // A chapter has that night's place and morning, so all that is proved of a saga holds of it.

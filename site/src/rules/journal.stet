@@ -12,20 +12,47 @@ pub data Journal { seed: Int, moves: List<Move> = [] }
 pub Journal is Json
 
 // The saga stops short at any move that the rules refuse.
-pub fn Journal.saga(self) -> Saga { @replay().0 }
+pub fn Journal.saga(self) -> Saga {
+  claim never panics  // That's so even for a forged journal.
+  claim result == replayed(Saga(@seed), @moves).0
+
+  @replay().0
+}
 
 // A move that the rules refuse, such as the second half of a double click, changes nothing.
 pub fn Journal.record(edit self, move: Move) {
+  spec before = replayed(Saga(old @seed), old @moves).0
+
+  claim never panics
+  claim @seed == old @seed
+
+  // The save replays to the saga as it was, with just this move added.
+  claim if after(before, move) is some(next) {
+    replayed(Saga(@seed), @moves).0 == next
+  } else {
+    identical(self, old self)
+  }
+
   (saga, played) = @replay()
   var next = copy saga
   play(edit next, move) catch _ { return }
+  proof good_moves_suffice(Saga(@seed), @moves)
   @moves.truncate(played)
+  spec kept = @moves
   @moves.push(move)
+  prove @moves[..@moves.size - 1] == kept
 }
 
 fn Journal.replay(self) -> (Saga, Int) {
+  claim result == replayed(Saga(@seed), @moves)
+  claim 0 <= result.1 <= @moves.size
+
   var saga = Saga(@seed)
+  spec start = saga
   for played, move in @moves {
+    invariant replayed(start, @moves[..played]) == (saga, played)
+
+    proof stops_short(start, @moves, played + 1)
     play(edit saga, move) catch _ { return (saga, played) }
   }
 
@@ -38,4 +65,38 @@ fn play(edit saga: Saga, move: Move) {
     :flee(shape) => saga.flee(shape)
     :make_camp => saga.make_camp()
   }
+}
+
+// The saga after a move, or none if the rules refuse it.
+fn after(take saga: Saga, move: Move) -> Saga? {
+  play(edit saga, move) catch _ { return none }
+  saga
+}
+
+// The saga that these moves lead to, and how many of them were played before one was refused.
+spec fn replayed(start: Saga, moves: [Move]) -> (Saga, Int) {
+  claim 0 <= result.1 <= moves.size
+
+  last = moves.last() else return (start, 0)
+  (saga, played) = replayed(start, moves[..moves.size - 1])
+  if played == moves.size - 1 and after(saga, last) is some(next) {
+    (next, moves.size)
+  } else {
+    (saga, played)
+  }
+}
+
+proof fn stops_short(start: Saga, moves: [Move], size: Int) {
+  require 0 <= size <= moves.size
+  claim if replayed(start, moves[..size]).1 < size {
+    replayed(start, moves) == replayed(start, moves[..size])
+  }
+
+  if size < moves.size { stops_short(start, moves[..moves.size - 1], size) }
+}
+
+proof fn good_moves_suffice(start: Saga, moves: [Move]) {
+  claim replayed(start, moves[..replayed(start, moves).1]) == replayed(start, moves)
+
+  if moves.size > 0 { good_moves_suffice(start, moves[..moves.size - 1]) }
 }

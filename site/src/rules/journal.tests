@@ -17,3 +17,7 @@ test "play goes on from the last good move of a forged journal" {
   journal.record(:flee(:mare))
   expect journal.moves == [:imagine(first_trap), :flee(:mare)]
 }
+
+test "a journal reads back as it was saved" (journal: Journal) {
+  expect json.decode<Journal>(json.encode(journal)) == journal
+}
