@@ -14,6 +14,9 @@ import ./rules/saga { Saga }
 import ./shed { Shed }
 import ./trail { Trail }
 
+// Nothing is left to chance once a road has been dealt.
+claim never uses Random except [game.take_new_road]
+
 table Screen | label: Str {
   flight     | "The flight"
   book       | "The saga"

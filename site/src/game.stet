@@ -14,12 +14,25 @@ data Progress { journal: Journal? = none, tools: List<Tool> = [] }
 Progress is Json
 
 fn Progress.collected(self) -> List<Tool> {
+  claim every tool: Tool {
+    result.has(tool) == (@tools.has(tool) or @has_invented(tool))
+  }
+
   journal = @journal else return @tools
   invented = chapters(journal.saga()).filter_map(chapter => chapter.invention)
   @tools + invented.filter(tool => not @tools.has(tool))
 }
 
+spec fn Progress.has_invented(self, tool: Tool) -> Bool {
+  journal = @journal else return false
+  any chapter in chapters(journal.saga()) { chapter.invention == tool }
+}
+
 fn Progress.start_over(edit self, seed: Int) {
+  // No tool is lost with the old saga, and none is gained.
+  claim @tools == (old self).collected()
+  claim @journal == Journal { seed, moves: [] }
+
   @tools = @collected()
   @journal = Journal { seed }
 }
