@@ -67,6 +67,18 @@ test "starting over on the first night clears the bench" {
   expect parts_in(tab, ".contraption > ") == "" and parts_in(tab, ".clue") == ""
 }
 
+test "a new road clears the bench, even if its first camp is the same" {
+  tab = open_road()
+  imagine(tab, old_trap)
+  tab.click("Hare")
+
+  // Road 196 begins with the same parts as road 1, as one road in 81 does.
+  tab.store(:local, "progress", `{"journal": {"seed": 196}}`)
+  expect parts_in(tab, ".clue") == ""
+  expect parts_in(tab, ".contraption > ") == ""
+  expect tab.is_disabled("Flee")
+}
+
 test "a finished saga gives way to a new one at once" {
   tab = open_road()
   get_bound(tab)

@@ -42,6 +42,8 @@ live progress = storage.slot("progress", Progress {})
 // This is none until the first fire is lit.
 pub live saga: Saga? = @progress.value.journal?.saga()
 
+pub live road: Int? = @progress.value.journal?.seed
+
 pub live collected = @progress.value.collected()
 
 pub fn take_new_road() {
