@@ -130,6 +130,6 @@ view Stage(saga: Saga, on.finish) {
   if saga.phase == :morning and chapters(saga).last() is some(chapter) {
     <Morning chapter={chapter} saga={saga} on.finish={on.finish()} key={chapter.night}/>
   } else {
-    <Night saga={saga} key={(game.road, saga.night())}/>
+    <Night saga={saga} key={(game.road_seed, saga.night())}/>
   }
 }

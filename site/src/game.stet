@@ -3,10 +3,9 @@ import json { Json }
 import storage
 import ./rules/chapters { chapters }
 import ./rules/journal { Journal, Move }
+import ./rules/road { roads }
 import ./rules/saga { Saga }
 import ./rules/tools { Tool }
-
-const roads = 1_000_000
 
 // `tools` has what was invented in earlier sagas.
 data Progress { journal: Journal? = none, tools: List<Tool> = [] }
@@ -42,7 +41,7 @@ live progress = storage.slot("progress", Progress {})
 // This is none until the first fire is lit.
 pub live saga: Saga? = @progress.value.journal?.saga()
 
-pub live road: Int? = @progress.value.journal?.seed
+pub live road_seed: Int? = @progress.value.journal?.seed
 
 pub live collected = @progress.value.collected()
 

@@ -7,6 +7,9 @@ import ./traps { all_made_from }
 
 pub const nights = 9
 
+// A new game's seed is less than this.
+pub const roads = 1_000_000
+
 const parts_of_each_kind = 2
 
 pub table Place | label: Str {
