@@ -1,4 +1,6 @@
+import ./chapters { chapters }
 import ./gods { first_trap }
+import ./model { Burned, Dawn, Model, cornering_road, random_game }
 
 test "a move that is made twice is recorded once" {
   var journal = Journal { seed: 1 }
@@ -20,4 +22,35 @@ test "play goes on from the last good move of a forged journal" {
 
 test "a journal reads back as it was saved" (journal: Journal) {
   expect json.decode<Journal>(json.encode(journal)) == journal
+}
+
+test "whole games go as they do in a plain model" (any_seed: Int, player: Int) {
+  seed = each(any_seed, cornering_road)
+  var journal = Journal { seed }, model = Model(seed), allowed = List<Move>()
+  for move in random_game(seed, player) {
+    if model.allows(move) { allowed.push(move) }
+    model.play(move)
+    journal.record(move)
+    expect journal.moves == allowed
+
+    saga = journal.saga()
+    expect saga.night() == model.night and (saga.phase == :morning) == model.is_morning()
+    expect saga.captures() == model.captures() and (saga.ending() is not none) == model.is_over()
+    expect saga.gods.parts == model.shelves()
+    expect saga.choices() == model.ways_out()
+    expect saga.traps_left() == 3 - model.tonight().size
+  }
+
+  saga = journal.saga()
+  expect saga.visions.map(vision => Burned {
+    night: vision.night,
+    trap: vision.trap,
+    left: vision.clue,
+  }) == model.burned
+
+  expect chapters(saga).map(chapter => Dawn {
+    trap: chapter.morning.trap,
+    shape: chapter.morning.shape,
+    tool: chapter.invention,
+  }) == model.dawns
 }
