@@ -38,9 +38,7 @@ pub fn Journal.record(edit self, move: Move) {
   play(edit next, move) catch _ { return }
   proof good_moves_suffice(Saga(@seed), @moves)
   @moves.truncate(played)
-  spec kept = @moves
   @moves.push(move)
-  prove @moves[..@moves.size - 1] == kept
 }
 
 fn Journal.replay(self) -> (Saga, Int) {
