@@ -72,3 +72,13 @@ test "nights of several traps are told in full, and a part is traced to its firs
   )
   expect not first.contains("his own devising")
 }
+
+test "the printed saga has its chapters and ending, and no controls" {
+  tab = open_road()
+  get_bound(tab)
+  tab.click("Read the saga")
+  expect tab.is_visible("Print the saga") and tab.is_visible("The tools")
+  tab.set_printing(true)
+  expect tab.count(css(".leaf")) == 3 and text_of(tab, ".epilogue h3") == "Loki is bound"
+  expect not tab.is_visible("Print the saga") and not tab.is_visible("The tools")
+}
