@@ -7,6 +7,10 @@ A puzzle in nine nights, drawn in HTML and SVG. You are Loki, on the run. Each n
     stet prove          # proves the claims
     stet release        # writes the site to site/dist
 
+After changing a rule, also search every road, which takes about 40 seconds on four cores:
+
+    stet build slow/every_road.stet -o tmp/every_road && tmp/every_road
+
 It's written in Stet, whose pages are experimental, and needs Node 22.15 or later to build. It has been tried only in Chromium. The game and the tools that you collect are saved in the browser.
 
 ## How to play
@@ -22,26 +26,48 @@ Where the brief is silent, the page decides that the gods begin with four parts,
 
 ## What's proved
 
-These hold for every game, and the claims are in site/src/rules.
+These hold for every game. The claims are in site/src/rules, apart from a few in game.stet and app.stet.
+
+The brief's three rules are proved of the saga, and again of the chapters from which the morning and the book are drawn (brief.stet).
 
 - **The gods build only from parts that they found in your ashes or already knew.** On each morning they have exactly their first four parts and those left on the nights up to then, and their trap is made from those.
-- **They choose a trap that catches the most shapes they have seen you take.** No trap that they could build catches more, and what they have seen is exactly the shapes of the earlier mornings. Their choice doesn't depend on the shape that you are about to take.
+- **They choose a trap that catches the most shapes they have seen you take.** No trap that they could build catches more, and what they have seen is exactly the shapes of the earlier mornings. In a tie they take the newest cord, then weight, bait and hinge. Their choice doesn't depend on the shape that you are about to take.
 - **A trap works the same way in their hands as in your imagining.** It catches a shape just when the shape slips none of its parts, in the smoke and in the morning.
-- **Every trap that you imagine leaves one of its own parts,** and that part is new to the gods unless they could already build the trap.
-- You never take a disguise that hasn't slipped one of that night's traps.
-- A shape that is rated safe would escape the trap that the gods would choose now, and one that is rated doomed would be caught.
+
+So are the rules of play.
+
+- Every trap that you imagine leaves one of its own parts: the slowest to burn of those that the gods lack, or of all four if they lack none. It becomes their newest find. The parts burn in the order that ashes.stet lists.
+- You can imagine a trap just when it's night, its parts are at that night's camp, and it isn't a repeat or a fourth that night.
+- You can take a disguise just when it suits the place and has slipped one of that night's traps. You run as yourself only when three traps revealed none.
+- The saga ends at the third capture, or else on the ninth morning. Until then you always have a move.
+- No move changes the road, an earlier trap or an earlier morning.
+- A shape is rated safe just when it slips every trap that the gods can build, and doomed just when all of them catch it. The rating depends only on which parts they have, so it gives away nothing more about their choice.
 - Every trap can be slipped by some shape.
-- A tool comes only from a trap that has its parts, and only once in a saga.
+- A road visits each of the nine places once, from the house to the falls. Each camp has two different parts of each kind, including its staples, and at least three of its four ways out slip one of them.
+- Each chapter has its own night's place and morning, and the traps and captures up to then.
+- A tool comes only from a trap that has its parts, and only once in a saga. A morning gives no tool only if its trap has no new one to give.
+- After a move, the save replays to the saga as it was with that move added. A refused move leaves the save alone. No list of moves, even a forged one, can make the replay panic.
+- Starting over keeps exactly the tools that you had collected.
+
+The compiler also checks that the page uses chance only to pick a new road.
+
+### Where the proofs stop
+
+- No claim says what a view draws or what a sentence says. The proofs end at the values that the screens are given.
+- The claims take these tables as they stand: which shapes slip which parts, which suit each place, each place's staples, and each tool's recipe.
+- The claims about saves start from a seed and a list of moves. They don't cover the JSON, the browser's storage, or the three lines that hand each kind of move to the saga.
+- It isn't proved that dealing a road comes to an end, since a camp is dealt again until it's fair. The claims are about calls that return.
+- That a trap has one part of each kind is checked at run time when a save is read.
 
 ## What's only tested
 
-- How the gods break a tie, which is compared with a plain search.
-- How roads are dealt, and that every saga ends at the third capture or the ninth morning.
-- That a road can be run with no capture at all. The tests search 20 of the million roads, so there may be others that can't. They also check that every tool can be invented.
-- All that the page shows: which shapes and parts are drawn, the gods' shelves and reasons, the saga's text and totals, and the collection of tools. Page tests play whole games to both endings.
-- Saving, reloading, two tabs at once, a damaged save, double clicks, and a phone's width.
+- Whole games, with refused moves among them, are compared with a plain model that has its own tables (rules/model.tests). That covers the slips, the ways out, the recipes, and which of a trap's tools comes first.
+- Old saves: two recorded games replay as they were played, and 1,000 seeds deal the roads that they always have. If one of these tests fails, the change would alter players' sagas in progress.
+- That every road can be dealt, and run with no capture at all. slow/every_road.stet searches all of the million, and the ordinary tests search 20. They also check that every tool can be invented.
+- All that the page shows: which shapes and parts are drawn, the ratings, the gods' shelves and reasons, the saga's text and totals, and the collection of tools. Page tests play whole games to both endings, and in four of them each screen is compared with the model.
+- Saving, reloading, two tabs at once, a damaged save, double clicks, a phone's width, and what the printed saga includes.
 
-How the drawings look was checked by eye. Printing isn't tested.
+How the drawings look was checked by eye. How the saga breaks across printed pages isn't tested.
 
 ## The code
 
