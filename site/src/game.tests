@@ -1,6 +1,7 @@
 import test_tabs { css, open_tab }
 import ./playing {
-  choose, flee, imagine, old_trap, open_road, open_saved, parts_in, reach_second_dawn, text_of,
+  choose, flee, imagine, old_trap, open_road, open_saved, parts_in, reach_second_dawn, spend_night,
+  text_of,
 }
 
 with test_tabs
@@ -31,6 +32,30 @@ test "two tabs play one game, and neither keeps a trap from a night that is over
   first.click("Run until nightfall")
   expect text_of(second, "h2") == "The second night Frigg’s Fen"
   expect parts_in(second, ".contraption > ") == ""
+}
+
+test "giving up one saga doesn't erase another that a second tab has begun since" {
+  first = open_road()
+  spend_night(first, old_trap, "Hare")
+  second = open_tab("/")
+  first.click("Start over")
+  second.click("Start over")
+  second.click("Give it up")
+  spend_night(second, old_trap, "Mare")
+  first.click("Give it up")
+  expect text_of(first, "h2").starts_with("The second night")
+  expect text_of(second, "h2").starts_with("The second night")
+}
+
+test "a tab that has missed a save catches up, and doesn't play in a saga that it never showed" {
+  tab = open_road()
+  choose(tab, old_trap)
+  tab.store(:local, "progress", `{"journal": {"seed": 5}}`, is_heard: false)
+  tab.click("Imagine it")
+  expect text_of(tab, ".remaining") == "Time for 3 more traps tonight"
+  expect parts_in(tab, ".contraption > ") == ""
+  imagine(tab, old_trap)
+  expect parts_in(tab, ".clue") == "log"
 }
 
 test "a save that can't be read gives way to a new game" {
