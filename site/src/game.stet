@@ -27,13 +27,25 @@ spec fn Progress.has_invented(self, tool: Tool) -> Bool {
   any chapter in chapters(journal.saga()) { chapter.invention == tool }
 }
 
-fn Progress.start_over(edit self, seed: Int) {
+// Another tab may have saved since the player made up their mind. So each change is told which
+// journal was `shown` then, and is for that one alone.
+fn Progress.start_over(edit self, shown: Journal?, seed: Int) {
+  claim if old @journal != shown { identical(self, old self) }
+
   // No tool is lost with the old saga, and none is gained.
-  claim @tools == (old self).collected()
-  claim @journal == Journal { seed, moves: [] }
+  claim if old @journal == shown {
+    @tools == (old self).collected() and @journal == Journal { seed, moves: [] }
+  }
 
   @tools = @collected()
   @journal = Journal { seed }
+}
+
+fn Progress.play(edit self, shown: Journal?, move: Move) {
+  claim if old @journal != shown { identical(self, old self) }
+  claim @tools == old @tools
+
+  if edit @journal is some(journal) { journal.record(move) }
 }
 
 live progress = storage.slot("progress", Progress {})
@@ -46,14 +58,16 @@ pub live road_seed: Int? = @progress.value.journal?.seed
 pub live collected = @progress.value.collected()
 
 pub fn take_new_road() {
-  seed = Random.below(roads)
-  @progress.change(it => it.start_over(seed))
+  (shown, seed) = (@progress.value.journal, Random.below(roads))
+  @progress.change(it => it.start_over(shown, seed))
 }
 
 pub fn retrace_road() {
-  @progress.change(it => if it.journal?.seed is some(seed) { it.start_over(seed) })
+  shown = @progress.value.journal else return
+  @progress.change(it => it.start_over(shown, shown.seed))
 }
 
 pub fn play(move: Move) {
-  @progress.change(it => if edit it.journal is some(journal) { journal.record(move) })
+  shown = @progress.value.journal
+  @progress.change(it => it.play(shown, move))
 }
