@@ -26,8 +26,7 @@ table Screen | label: Str {
 var is_help_open = false
 
 fn begin() {
-  game.take_new_road()
-  @is_help_open = true
+  if await game.take_new_road() { @is_help_open = true }
 }
 
 view Page() {
@@ -35,7 +34,7 @@ view Page() {
     if game.saga is some(saga) {
       <Game saga={saga}/>
     } else {
-      <Prologue on.begin={begin()}/>
+      <Prologue on.begin={await begin()}/>
     }
     if @is_help_open { <Help on.close={@is_help_open = false}/> }
     <dialog.ConfirmDialog/>
@@ -58,15 +57,11 @@ view Game(saga: Saga) {
   }
 
   fn take_new_road() {
-    has_much_to_lose = saga.ending() is none and not saga.visions.is_empty()
-    if has_much_to_lose and not await confirm_giving_up() { return }
-    game.take_new_road()
-    @screen = :flight
+    if await game.take_new_road() { @screen = :flight }
   }
 
   fn retrace_road() {
-    game.retrace_road()
-    @screen = :flight
+    if await game.retrace_road() { @screen = :flight }
   }
 
   <header id="masthead" class="masthead">
@@ -109,21 +104,12 @@ view Game(saga: Saga) {
         <Book saga={saga}>
           if saga.ending() is not none {
             <button class="primary" on.click={await take_new_road()}>"Begin a new saga"</button>
-            <button on.click={retrace_road()}>"Try this road again"</button>
+            <button on.click={await retrace_road()}>"Try this road again"</button>
           }
         </Book>
       }
     </tabs.Panel>
   </main>
-}
-
-fn confirm_giving_up() -> Bool {
-  await dialog.confirm(
-    "Give up this saga?",
-    detail: "Its chapters will be lost, but you keep the tools.",
-    accept: "Give it up",
-    is_destructive: true,
-  )
 }
 
 view Stage(saga: Saga, on.finish) {

@@ -1,6 +1,7 @@
 // The game in progress, which the browser keeps between visits.
 import json { Json }
 import storage
+import widgets/dialog
 import ./rules/chapters { chapters }
 import ./rules/journal { Journal, Move }
 import ./rules/road { roads }
@@ -37,6 +38,7 @@ fn Progress.start_over(edit self, shown: Journal?, seed: Int) {
     @tools == (old self).collected() and @journal == Journal { seed, moves: [] }
   }
 
+  if @journal != shown { return }
   @tools = @collected()
   @journal = Journal { seed }
 }
@@ -45,6 +47,7 @@ fn Progress.play(edit self, shown: Journal?, move: Move) {
   claim if old @journal != shown { identical(self, old self) }
   claim @tools == old @tools
 
+  if @journal != shown { return }
   if edit @journal is some(journal) { journal.record(move) }
 }
 
@@ -57,15 +60,33 @@ pub live road_seed: Int? = @progress.value.journal?.seed
 
 pub live collected = @progress.value.collected()
 
-pub fn take_new_road() {
-  (shown, seed) = (@progress.value.journal, Random.below(roads))
-  @progress.change(it => it.start_over(shown, seed))
+// These two return false if the player would rather keep the saga that they have.
+pub fn take_new_road() -> Bool { await start_over(Random.below(roads)) }
+
+pub fn retrace_road() -> Bool {
+  await start_over(@road_seed else panic("there is no road before the first fire"))
 }
 
-pub fn retrace_road() {
-  shown = @progress.value.journal else return
-  @progress.change(it => it.start_over(shown, shown.seed))
+fn start_over(seed: Int) -> Bool {
+  // This is read before the question, since the answer is about this saga and no other.
+  shown = copy @progress.value.journal
+  if not await may_erase_saga() { return false }
+  replace_saga(shown, seed)
+  true
 }
+
+fn may_erase_saga() -> Bool {
+  current = @saga else return true
+  if current.visions.is_empty() or current.ending() is not none { return true }
+  await dialog.confirm(
+    "Give up this saga?",
+    detail: "Its chapters will be lost, but you keep the tools.",
+    accept: "Give it up",
+    is_destructive: true,
+  )
+}
+
+fn replace_saga(shown: Journal?, seed: Int) { @progress.change(it => it.start_over(shown, seed)) }
 
 pub fn play(move: Move) {
   shown = @progress.value.journal
