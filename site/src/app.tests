@@ -88,6 +88,16 @@ test "a finished saga gives way to a new one at once" {
   expect text_of(tab, ".captures") == "Caught 0 of 3"
 }
 
+test "a finished saga isn't erased without a question" {
+  tab = open_road()
+  get_bound(tab)
+  tab.click("The saga")
+  tab.click(each("Start over", "Begin a new saga", "Try this road again"))
+  expect tab.is_visible("Erase this saga?")
+  tab.click("Cancel")
+  expect tab.texts(css(".leaf h3")).size == 3
+}
+
 test "the rules are shown at the start, and again on request" {
   tab = open_tab("/")
   tab.click("Light the fire")
