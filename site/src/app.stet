@@ -17,6 +17,13 @@ import ./trail { Trail }
 // Nothing is left to chance once a road has been dealt.
 claim never uses Random except [game.take_new_road]
 
+// No saga in which a move has been made is erased without a yes, and nothing else writes the save.
+claim before game.replace_saga(shown, _) {
+  (shown?.moves.size else 0) == 0 or dialog.confirm returned true
+}
+
+claim never uses Storage.set except [game.replace_saga, game.play]
+
 table Screen | label: Str {
   flight     | "The flight"
   book       | "The saga"
