@@ -79,11 +79,13 @@ test "a new road clears the bench, even if its first camp is the same" {
   expect tab.is_disabled("Flee")
 }
 
-test "a finished saga gives way to a new one at once" {
+test "a finished saga gives way to a new one" {
   tab = open_road()
   get_bound(tab)
   tab.click("The saga")
   tab.click("Begin a new saga")
+  tab.click("Erase it")
+  expect tab.is_focused(css(".night h2"))
   expect text_of(tab, "h2").starts_with("The first night")
   expect text_of(tab, ".captures") == "Caught 0 of 3"
 }

@@ -70,18 +70,18 @@ pub fn retrace_road() -> Bool {
 fn start_over(seed: Int) -> Bool {
   // This is read before the question, since the answer is about this saga and no other.
   shown = copy @progress.value.journal
-  if not await may_erase_saga() { return false }
+  if shown is some(journal) and not await may_erase(journal) { return false }
   replace_saga(shown, seed)
   true
 }
 
-fn may_erase_saga() -> Bool {
-  current = @saga else return true
-  if current.visions.is_empty() or current.ending() is not none { return true }
+fn may_erase(journal: Journal) -> Bool {
+  if journal.moves.is_empty() { return true }
+  is_over = journal.saga().ending() is not none
   await dialog.confirm(
-    "Give up this saga?",
+    if is_over { "Erase this saga?" } else { "Give up this saga?" },
     detail: "Its chapters will be lost, but you keep the tools.",
-    accept: "Give it up",
+    accept: if is_over { "Erase it" } else { "Give it up" },
     is_destructive: true,
   )
 }

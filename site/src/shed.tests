@@ -16,6 +16,7 @@ test "tools are kept from saga to saga, and each counts once" {
   get_bound(tab)
   tab.click("The saga")
   tab.click("Try this road again")
+  tab.click("Erase it")
   spend_night(tab, old_trap, "Hare")
   spend_night(tab, ["bast rope", "clay pot", "honeycomb", "drawstring"], "Adder")
   spend_night(tab, ["bast rope", "driftwood log", "apple", "iron jaws"], "Crone")
