@@ -67,6 +67,16 @@ test "a save that can't be read gives way to a new game" {
   expect text_of(tab, "h2").starts_with("The first night")
 }
 
+test "a save that can't be read isn't replaced without a word" {
+  save = `{"journal": {"seed": 1, "moves": [{"flee": "wolf"}]}, "tools": ["net", "bell"]}`
+  tab = open_saved(save)
+  tab.click("Light the fire")
+  expect tab.is_visible("Your saved game can’t be read")
+  tab.click("Cancel")
+  expect tab.stored(:local, "progress") == save
+  expect not tab.is_visible("Stay free for nine nights")
+}
+
 test "the game goes on when the browser can't save it" {
   tab = open_road()
   tab.set_storage_full(true)
