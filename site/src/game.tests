@@ -3,6 +3,7 @@ import ./playing {
   choose, flee, imagine, old_trap, open_road, open_saved, parts_in, reach_second_dawn, spend_night,
   text_of,
 }
+import ./rules/gods { first_trap }
 
 with test_tabs
 
@@ -75,6 +76,22 @@ test "a save that can't be read isn't replaced without a word" {
   tab.click("Cancel")
   expect tab.stored(:local, "progress") == save
   expect not tab.is_visible("Stay free for nine nights")
+}
+
+test "wherever a save is damaged, it is kept until the player agrees to lose it" (place: u8) {
+  save = json.encode(Progress {
+    journal: Journal { seed: 1, moves: [:imagine(first_trap), :flee(:hare), :make_camp] },
+    tools: [:net, :bell],
+  })
+
+  at = 1 + Int(place) % (save.size - 1)
+  damaged = each("{save[..at]}", "{save[..at]}x{save[at + 1..]}")
+  tab = open_saved(damaged)
+  tab.click("Light the fire")
+  expect tab.stored(:local, "progress") == damaged
+  tab.click("Start afresh")
+  expect text_of(tab, "h2").starts_with("The first night")
+  expect tab.stored(:local, "progress.unread") == damaged
 }
 
 test "the game goes on when the browser can't save it" {
