@@ -51,7 +51,12 @@ fn Progress.play(edit self, shown: Journal?, move: Move) {
   if edit @journal is some(journal) { journal.record(move) }
 }
 
-live progress = storage.slot("progress", Progress {})
+// To skip a field that isn't known would be to lose what it holds without a word.
+fn read_save(text: Str) -> Progress? {
+  json.decode_strict<Progress>(text) catch _ { none }
+}
+
+live progress = storage.slot("progress", Progress {}, from_text: read_save)
 
 // This is none until the first fire is lit.
 pub live saga: Saga? = @progress.value.journal?.saga()
@@ -70,6 +75,7 @@ pub fn retrace_road() -> Bool {
 fn start_over(seed: Int) -> Bool {
   // This is read before the question, since the answer is about this saga and no other.
   shown = copy @progress.value.journal
+  if @progress.is_unreadable and not await may_erase_unreadable() { return false }
   if shown is some(journal) and not await may_erase(journal) { return false }
   replace_saga(shown, seed)
   true
@@ -82,6 +88,15 @@ fn may_erase(journal: Journal) -> Bool {
     if is_over { "Erase this saga?" } else { "Give up this saga?" },
     detail: "Its chapters will be lost, but you keep the tools.",
     accept: if is_over { "Erase it" } else { "Give it up" },
+    is_destructive: true,
+  )
+}
+
+fn may_erase_unreadable() -> Bool {
+  await dialog.confirm(
+    "Your saved game can’t be read",
+    detail: "It is damaged, or comes from a newer version of this page. If you start afresh, its saga and its tools will be lost.",
+    accept: "Start afresh",
     is_destructive: true,
   )
 }

@@ -65,11 +65,18 @@ test "a save that can't be read gives way to a new game" {
     each("nonsense", `{"journal": {"seed": 1, "moves": [{"imagine": ` + two_cords + "}]}}")
   )
   tab.click("Light the fire")
+  tab.click("Start afresh")
+  expect tab.is_visible("Stay free for nine nights")
   expect text_of(tab, "h2").starts_with("The first night")
 }
 
 test "a save that can't be read isn't replaced without a word" {
-  save = `{"journal": {"seed": 1, "moves": [{"flee": "wolf"}]}, "tools": ["net", "bell"]}`
+  save = each(
+    `{"journal": {"seed": 1, "moves": [{"flee": "wolf"}]}, "tools": ["net", "bell"]}`,
+    `{"journal": null, "toxls": ["net", "bell"]}`,
+    `{`,
+  )
+
   tab = open_saved(save)
   tab.click("Light the fire")
   expect tab.is_visible("Your saved game can’t be read")
