@@ -1,6 +1,6 @@
 // What a mouse can find out, a sighted player with only a keyboard can too.
 import test_tabs { BrowserTab, css, role, wait }
-import ./playing { open_road, text_of }
+import ./playing { flee, open_road, reach_second_dawn, text_of }
 import ./rules/shapes { Shape }
 
 with test_tabs
@@ -29,4 +29,16 @@ test "the rules name the picture of each shape" {
   for shape in Shape.all {
     expect text_of(tab, ".legend li:has([data-shape={shape.name}])") == shape.label
   }
+}
+
+test "on every screen, Tab reaches each tooltip that the rules don't spell out" {
+  tab = open_road()
+  reach_second_dawn(tab)
+  screen = each("night", "morning", "The saga", "The tools")
+  if screen != "night" { flee(tab, "Fly") }
+  if screen.starts_with("The") { tab.click(screen) }
+
+  // The small pictures of shapes are too many to stop at, and the rules name them.
+  expect Set.of(tips_by_keyboard(tab)).size == tab.count(css("[data-tip]:not(.token)"))
+  expect tab.count(css("[title], svg title")) == 0
 }
