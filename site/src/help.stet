@@ -2,6 +2,7 @@ import widgets/dialog
 import ./art/beasts { ShapePicture }
 import ./art/pieces { PartPicture }
 import ./art/tool_pictures { ToolPicture }
+import ./rules/shapes { Shape }
 
 pub view Help(on.close) {
   <dialog.Dialog class="help" aria-label="How to play" on.close={on.close()}>
@@ -36,6 +37,11 @@ pub view Help(on.close) {
         </p>
       </li>
     </ol>
+    <ul class="legend" aria-label="Loki’s shapes">
+      for shape in Shape.all {
+        <li><ShapePicture shape={shape}/> {shape.label}</li>
+      }
+    </ul>
     <button class="primary" on.click={on.close()}>"To the fire"</button>
   </dialog.Dialog>
 }

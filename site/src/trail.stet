@@ -19,6 +19,7 @@ view Stop(saga: Saga, night: Int) {
   live summary = summarize(saga, night)
 
   <li
+    tabindex="0"
     aria-label={@summary}
     data-tip={@summary}
     aria-current={if night == saga.night() { "step" } else { "false" }}
