@@ -42,3 +42,12 @@ test "on every screen, Tab reaches each tooltip that the rules don't spell out" 
   expect Set.of(tips_by_keyboard(tab)).size == tab.count(css("[data-tip]:not(.token)"))
   expect tab.count(css("[title], svg title")) == 0
 }
+
+test "in a narrow window, the smoke doesn't hide the part that has the focus" {
+  tab = open_road()
+  tab.resize(700, 620)
+  tab.focus("Falcon")
+  for _ in 0..8 { tab.press("shift+tab") }
+  expect tab.is_focused("bast rope")
+  expect not tab.bounding_box("bast rope").overlaps(tab.bounding_box(css(".scene")))
+}
