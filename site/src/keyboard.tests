@@ -1,6 +1,6 @@
 // What a mouse can find out, a sighted player with only a keyboard can too.
 import test_tabs { BrowserTab, css, role, wait }
-import ./playing { flee, open_road, reach_second_dawn, text_of }
+import ./playing { choose, flee, open_road, reach_second_dawn, text_of }
 import ./rules/shapes { Shape }
 
 with test_tabs
@@ -50,4 +50,22 @@ test "in a narrow window, the smoke doesn't hide the part that has the focus" {
   for _ in 0..8 { tab.press("shift+tab") }
   expect tab.is_focused("bast rope")
   expect not tab.bounding_box("bast rope").overlaps(tab.bounding_box(css(".scene")))
+}
+
+test "the control that has the focus is in sight, in either direction and at any size" {
+  set_time_limit(120s)
+  (width, height) = each((360, 700), (720, 600), (640, 400), (1000, 700), (1280, 800))
+  tab = open_road()
+  tab.resize(width, height)
+  reach_second_dawn(tab)
+  choose(tab, ["anvil", "Adder"])
+  for key in ["tab", "shift+tab"] {
+    for _ in 0..tab.count(css("button, [tabindex]")) {
+      tab.press(key)
+      if tab.count(css("button:focus")) == 0 { continue }
+      control = tab.bounding_box(css("button:focus"))
+      expect 0.0 < control.y + control.height / 2.0 < F64(height)
+      expect not control.overlaps(tab.bounding_box(css(".scene")))
+    }
+  }
 }
