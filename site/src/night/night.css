@@ -12,4 +12,7 @@
 /* On a phone the bench is long, so the smoke stays in sight while it scrolls. */
 @media (max-width: 720px) and (min-height: 600px) {
   .titled { position: sticky; z-index: 2; top: -3.2rem; margin-inline: -0.5rem; padding: 0 0.5rem 0.3rem; background: var(--night) }
+
+  /* A button that gets the focus is scrolled clear of the smoke, which is about 42vw high. */
+  .camp :global(button) { scroll-margin-top: calc(42vw + 1rem) }
 }
