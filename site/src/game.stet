@@ -45,6 +45,7 @@ fn Progress.start_over(edit self, shown: Journal?, seed: Int) {
 
 fn Progress.play(edit self, shown: Journal?, move: Move) {
   claim if old @journal != shown { identical(self, old self) }
+  claim if old @journal == shown and shown is not none { Journal.record(move: move) called }
   claim @tools == old @tools
 
   if @journal != shown { return }

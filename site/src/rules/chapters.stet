@@ -24,7 +24,7 @@ pub fn chapters(saga: Saga) -> List<Chapter> {
   // A chapter has that night's place and morning, so all that is proved of a saga holds of it.
   claim every night, chapter in result {
     chapter.night == night
-      and chapter.place == saga.camp_on(night).place
+      and chapter.place == saga.camps[night].place
       and chapter.morning == saga.mornings[night]
       and chapter.captures == saga.mornings[..night + 1].count(morning => morning.is_capture())
   }

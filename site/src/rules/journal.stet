@@ -58,6 +58,30 @@ fn Journal.replay(self) -> (Saga, Int) {
 }
 
 fn play(edit saga: Saga, move: Move) {
+  spec before = old saga
+
+  // The claims about saves call this too, so they rest on its making the move that it is given, and
+  // no other.
+  claim succeeds == match move {
+    :imagine(trap) => before.objection(trap) is none
+    :flee(shape) => before.phase == :night and before.choices().has(shape)
+    :make_camp => before.phase == :morning and before.ending() is none
+  }
+
+  claim if succeeds {
+    match move {
+      :imagine(trap) => saga.visions.size == before.visions.size + 1
+        and saga.visions.last()?.trap == trap
+        and saga.mornings == before.mornings
+      :flee(shape) => saga.mornings.size == before.mornings.size + 1
+        and saga.mornings.last()?.shape == shape
+        and saga.visions == before.visions
+      :make_camp => saga.visions == before.visions and saga.mornings == before.mornings
+    }
+  }
+
+  claim if succeeds { (saga.phase == :morning) == (move is :flee(_)) }
+
   match move {
     :imagine(trap) => saga.imagine(trap)
     :flee(shape) => saga.flee(shape)

@@ -47,6 +47,10 @@ claim every part: Part {
   any shape: Shape { slips(shape, part) }
 }
 
-pub fn Part.slipped_by(self) -> List<Shape> { Shape.all.filter(shape => slips(shape, self)) }
+pub fn Part.slipped_by(self) -> List<Shape> {
+  claim every shape: Shape { result.has(shape) == slips(shape, self) }
+
+  Shape.all.filter(shape => slips(shape, self))
+}
 
 pub fn of_kind(parts: [Part], kind: Kind) -> List<Part> { parts.filter(part => part.kind == kind) }

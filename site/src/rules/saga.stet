@@ -31,7 +31,7 @@ pub type Ending = free | bound
 pub type Refusal = not_now | too_late | not_at_hand | already_imagined | no_way_out
 
 pub type Saga {
-  camps: List<Camp>,
+  pub readonly camps: List<Camp>,
   pub readonly gods: Gods,
   pub readonly visions: List<Vision> = [],
   pub readonly mornings: List<Morning> = [],

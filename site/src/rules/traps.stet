@@ -12,8 +12,10 @@ pub data Trap { cord: Part, weight: Part, bait: Part, hinge: Part }
 
 pub Trap is Json
 
-// Returns none unless there is a part of every kind.
 pub fn assemble(parts: [Part]) -> Trap? {
+  claim if result is some(trap) { trap.is_made_from(parts) }
+  claim (result is none) == every trap: Trap { not trap.is_made_from(parts) }
+
   cord = try parts.first_where(part => part.kind == :cord)
   weight = try parts.first_where(part => part.kind == :weight)
   bait = try parts.first_where(part => part.kind == :bait)
