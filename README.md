@@ -13,6 +13,15 @@ After changing a rule, also search every road, which takes about 40 seconds on f
 
 It's written in Stet, whose pages are experimental, and needs Node 22.15 or later to build. It has been tried only in Chromium. The game and the tools that you collect are saved in the browser.
 
+## Questions for the owner
+
+- **Should a save outlast a browser that's killed?** It's in local storage, so a crash can take the last minute of play. Stet's `:unsent` area would keep it, but every save would have to move there, and an older build wouldn't find it.
+- **Should finished sagas be kept?** Only one saga is saved, so beginning another erases it, after a question. The alternative is a shelf of old sagas.
+- **Should a damaged save be salvaged?** The page says that it can't be read, and asks before starting afresh with no tools. The old text stays in the browser under `progress.unread`, but nothing reads it.
+- **Should a half-made trap outlast a reload?** Only moves are saved, so the parts on the bench and the shape that is picked have to be chosen again.
+- **Should a touch screen show the whole road?** The places ahead are in tooltips, which a mouse or the keyboard can open and a finger can't. Tomorrow's ways out are always shown.
+- **Will the rules ever change?** A save has no version, so a change to them would rewrite sagas in progress. Such a change would have to add a version first.
+
 ## How to play
 
 1. **Imagine a trap** from a cord, a weight, a bait and a hinge. A shape that slips any one part slips the trap. You have time for three traps a night.
@@ -48,14 +57,17 @@ So are the rules of play.
 - A tool comes only from a trap that has its parts, and only once in a saga. A morning gives no tool only if its trap has no new one to give.
 - After a move, the save replays to the saga as it was with that move added. A refused move leaves the save alone. No list of moves, even a forged one, can make the replay panic.
 - Starting over keeps exactly the tools that you had collected.
+- No control erases a saga in which you have made a move, finished or not, unless you have answered yes to a question.
+- A move or a start-over changes nothing if the saved saga is no longer the one that it was meant for, as when another tab has played since.
+- The trap that is put together from the bench has only parts that you chose, and the list of shapes that slip a part is exact.
 
-The compiler also checks that the page uses chance only to pick a new road.
+The compiler also checks that the page uses chance only to pick a new road, and that only a move or a start-over writes the save.
 
 ### Where the proofs stop
 
-- No claim says what a view draws or what a sentence says. The proofs end at the values that the screens are given.
+- No claim says what a view draws or what a sentence says. The proofs end at the saga and the chapters that the screens are given. Picking out one night's traps from them, and counting for a sentence, are only tested.
 - The claims take these tables as they stand: which shapes slip which parts, which suit each place, each place's staples, and each tool's recipe.
-- The claims about saves start from a seed and a list of moves. They don't cover the JSON, the browser's storage, or the three lines that hand each kind of move to the saga.
+- The claims about saves start from a seed and a list of moves. They don't cover the JSON, the browser's storage, or the lines in game.stet that note which saga is shown and hand each change to the storage. Nor do they say how a question is worded.
 - It isn't proved that dealing a road comes to an end, since a camp is dealt again until it's fair. The claims are about calls that return.
 - That a trap has one part of each kind is checked at run time when a save is read.
 
@@ -65,9 +77,11 @@ The compiler also checks that the page uses chance only to pick a new road.
 - Old saves: two recorded games replay as they were played, and 1,000 seeds deal the roads that they always have. If one of these tests fails, the change would alter players' sagas in progress.
 - That every road can be dealt, and run with no capture at all. slow/every_road.stet searches all of the million, and the ordinary tests search 20. They also check that every tool can be invented.
 - All that the page shows: which shapes and parts are drawn, the ratings, the gods' shelves and reasons, the saga's text and totals, and the collection of tools. Page tests play whole games to both endings, and in four of them each screen is compared with the model.
-- Saving, reloading, two tabs at once, a damaged save, double clicks, a phone's width, and what the printed saga includes.
+- Saving, reloading, two tabs at once, double clicks, a phone's width, and what the printed saga includes.
+- That a damaged save is kept until you agree to lose it.
+- That the keyboard reaches each tooltip, apart from the names of the shapes, which the rules list, and that at night the button with the focus is in sight.
 
-How the drawings look was checked by eye. How the saga breaks across printed pages isn't tested.
+How the drawings look was checked by eye. So was how a saga of nine chapters breaks across printed pages, which no test covers.
 
 ## The code
 
