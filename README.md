@@ -19,7 +19,6 @@ It's written in Stet, whose pages are experimental, and needs Node 22.15 or late
 - **Should finished sagas be kept?** Only one saga is saved, so beginning another erases it, after a question. The alternative is a shelf of old sagas.
 - **Should a damaged save be salvaged?** The page says that it can't be read, and asks before starting afresh with no tools. The old text stays in the browser under `progress.unread`, but nothing reads it.
 - **Should a half-made trap outlast a reload?** Only moves are saved, so the parts on the bench and the shape that is picked have to be chosen again.
-- **Should a touch screen show the whole road?** The places ahead are in tooltips, which a mouse or the keyboard can open and a finger can't. Tomorrow's ways out are always shown.
 - **Will the rules ever change?** A save has no version, so a change to them would rewrite sagas in progress. Such a change would have to add a version first.
 
 ## How to play
@@ -30,6 +29,8 @@ It's written in Stet, whose pages are experimental, and needs Node 22.15 or late
 4. **Outguess the gods.** They build whatever catches the most shapes that they have seen. In a tie they take their newest cord, then their newest weight, bait and hinge. A part that they find again becomes their newest.
 
 The third capture ends the saga. Last nine mornings without it, and you go free. Nothing is left to chance once a road has been dealt.
+
+To read the road, rest the mouse on one of the nine nights, Tab to it, or tap it. It names the place and its ways out, or how that morning ended. A tapped night's words stay until you tap elsewhere, press a key, or bring the mouse to a night.
 
 Where the brief is silent, the page decides that the gods begin with four parts, that a shape counts once however often they see it, and that they see a shape only after they have set that morning's trap.
 
@@ -61,7 +62,7 @@ So are the rules of play.
 - A move or a start-over changes nothing if the saved saga is no longer the one that it was meant for, as when another tab has played since.
 - The trap that is put together from the bench has only parts that you chose, and the list of shapes that slip a part is exact.
 
-The compiler also checks that the page uses chance only to pick a new road, and that only a move or a start-over writes the save.
+The compiler also checks that the page uses chance only to pick a new road, that only a move or a start-over writes the save, and that looking at the road does neither.
 
 ### Where the proofs stop
 
@@ -80,6 +81,7 @@ The compiler also checks that the page uses chance only to pick a new road, and 
 - Saving, reloading, two tabs at once, double clicks, a phone's width, and what the printed saga includes.
 - That a damaged save is kept until you agree to lose it.
 - That the keyboard reaches each tooltip, apart from the names of the shapes, which the rules list, and that at night the button with the focus is in sight.
+- That a tap shows a night's words, up to date and inside the window, that only one night's show at a time, and that the bench and the picked shape are left alone.
 
 How the drawings look was checked by eye. So was how a saga of nine chapters breaks across printed pages, which no test covers.
 
@@ -93,4 +95,4 @@ How the drawings look was checked by eye. So was how a saga of nine chapters bre
 | night/, morning.stet, book.stet, shed.stet | The screens |
 | game.stet | The saved game, which is a seed and a list of moves |
 
-The page uses Stet's look, tabs, dialogs, tooltips and icons. It leaves out extra/sortable, since parts are picked and not put in order, and toasts, since each message belongs beside the control that it's about. It has no tables.
+The page uses Stet's look, tabs, dialogs, tooltips and icons. Its tooltips don't open for a finger, so a tapped night's words are in its floating panel. It leaves out extra/sortable, since parts are picked and not put in order, and toasts, since each message belongs beside the control that it's about. It has no tables.

@@ -12,7 +12,7 @@ import ./prologue { Prologue }
 import ./rules/chapters { chapters }
 import ./rules/saga { Saga }
 import ./shed { Shed }
-import ./trail { Trail }
+import ./trail { TappedTip, Trail }
 
 // Nothing is left to chance once a road has been dealt.
 claim never uses Random except [game.take_new_road]
@@ -102,6 +102,7 @@ view Game(saga: Saga) {
       </button>
     </div>
   </header>
+  <TappedTip saga={saga}/>
   <main>
     <tabs.Panel id="screens">
       // The stage is only hidden, so that a half-made trap is still there after a look elsewhere.

@@ -7,3 +7,7 @@ li[aria-current="step"] { box-shadow: 0 0 0 2px var(--flame); color: var(--gold)
 .outcome { --picture-size: 25px; background: #d5ecc0 }
 .caught { background: #f0a596; box-shadow: inset 0 0 0 3px var(--madder) }
 .captures { color: var(--dim); font-size: 0.9rem; white-space: nowrap }
+
+/* One line fits above the row on a phone. A tap goes through to whatever the words cover. */
+:global(#tapped-tip) { pointer-events: none }
+[role="tooltip"] { max-width: none }
