@@ -1,4 +1,4 @@
-import test_tabs { css, open_tab }
+import test_tabs { css, open_tab, role, wait }
 import ./playing {
   choose, get_bound, flee, imagine, old_trap, open_road, open_saved, parts_in, reach_second_dawn,
   shapes_in, spend_night, text_of,
@@ -130,4 +130,14 @@ test "every screen fits a small phone, and each stage opens at its top" {
   tab.click("The flight")
   tab.click("Run until nightfall")
   expect tab.bounding_box(css(".night h2")).y >= 0
+}
+
+test "a resting mouse doesn't go on showing a road that another tab has left" {
+  tab = open_road()
+  tab.hover(css(".trail li:nth-child(5)"))
+  wait(1s)
+  expect tab.texts(role(:tooltip)) == ["The Seal Skerry: salmon, seal, falcon, fly"]
+  tab.store(:local, "progress", `{"journal": {"seed": 5}}`)
+  wait(1s)
+  expect not tab.texts(role(:tooltip)).has("The Seal Skerry: salmon, seal, falcon, fly")
 }
