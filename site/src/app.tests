@@ -141,3 +141,23 @@ test "a resting mouse doesn't go on showing a road that another tab has left" {
   wait(1s)
   expect not tab.texts(role(:tooltip)).has("The Seal Skerry: salmon, seal, falcon, fly")
 }
+
+test "however a night's words were opened, another tab can't leave them out of date" {
+  (tab, stop) = (open_road(), css(".trail li:first-child"))
+  tab.click("The tools")
+  match each("mouse", "keyboard", "finger") {
+    "mouse" => tab.hover(stop)
+    "keyboard" => tab.press_in(css(".trail li:nth-child(2)"), "shift+tab")
+    else => tab.tap(stop)
+  }
+
+  wait(1s)
+  expect tab.texts(role(:tooltip)) == ["The House of Four Doors: falcon, fly, mare, hare"]
+  spend_night(open_tab("/"), old_trap, "Hare")
+  expect tab.texts(role(:tooltip))
+    .all(words => words == "The House of Four Doors: escaped as a hare")
+  tab.hover(css("h1"))
+  tab.hover(stop)
+  wait(1s)
+  expect tab.texts(role(:tooltip)) == ["The House of Four Doors: escaped as a hare"]
+}
