@@ -81,7 +81,7 @@ The compiler also checks that the page uses chance only to pick a new road, that
 - Saving, reloading, two tabs at once, double clicks, a phone's width, and what the printed saga includes.
 - That a damaged save is kept until you agree to lose it.
 - That the keyboard reaches each tooltip, apart from the names of the shapes, which the rules list, and that at night the button with the focus is in sight.
-- That a tap shows a night's words, up to date and inside the window, that only one night's show at a time, and that the bench and the picked shape are left alone.
+- That a tap shows a night's words inside the window, that only one night's show at a time, that they are never out of date, and that the bench and the picked shape are left alone.
 
 How the drawings look was checked by eye. So was how a saga of nine chapters breaks across printed pages, which no test covers.
 

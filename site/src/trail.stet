@@ -29,8 +29,10 @@ pub view Trail(saga: Saga) {
 view Stop(saga: Saga, night: Int) {
   live summary = summarize(saga, night)
 
+  // An open tooltip doesn't follow its `data-tip`, so new words need a new element.
   <li
     id="night-{night}"
+    key={@summary}
     tabindex="0"
     aria-label={@summary}
     data-tip={if @tip == :tooltips { @summary } else { none }}
