@@ -106,6 +106,10 @@ test "a finger, a mouse and the keyboard take turns, and never show two nights' 
   ironwood = "Ironwood: falcon, hare, adder, crone"
   tab.tap(night(2))
   expect shows_whole(tab, fen)
+
+  // The browser may leave the hover on a tapped element until the mouse's second move.
+  tab.hover(css("h1"))
+  expect lasting_tips(tab) == [fen]
   tab.hover(night(3))
   expect lasting_tips(tab) == [ironwood]
   tab.tap(night(2))
