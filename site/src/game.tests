@@ -115,3 +115,12 @@ test "clicking at random breaks nothing" {
   reach_second_dawn(tab)
   tab.run_random_steps(150)
 }
+
+test "a move doesn't replace an unreadable save that another tab has written" {
+  tab = open_road()
+  choose(tab, old_trap)
+  newer = `{"journal": {"seed": 1, "pace": 2}, "tools": ["net"]}`
+  tab.store(:local, "progress", newer)
+  tab.click("Imagine it")
+  expect tab.stored(:local, "progress") == newer
+}
