@@ -124,3 +124,45 @@ test "a move doesn't replace an unreadable save that another tab has written" {
   tab.click("Imagine it")
   expect tab.stored(:local, "progress") == newer
 }
+
+test "no control replaces a save that has become unreadable, until the player agrees to lose it" {
+  control = each("Light the fire", "Imagine it", "Flee as a hare", "Start over", "Give it up")
+  tab = if control == "Light the fire" { open_tab("/") } else { open_road() }
+  if control != "Light the fire" {
+    imagine(tab, old_trap)
+    choose(tab, ["iron chain", "Hare"])
+  }
+
+  if control == "Give it up" { tab.click("Start over") }
+  damaged = `{"journal": {"seed": 1, "pace": 2}}`
+  tab.store(:local, "progress", damaged, is_heard: each(true, false))
+  tab.click(control)
+  expect tab.stored(:local, "progress") == damaged
+  answer = each("Cancel", "Start afresh")
+  tab.click(answer)
+  expect tab.stored(:local, if answer == "Cancel" { "progress" } else { "progress.unread" })
+    == damaged
+}
+
+test "a yes to losing one unreadable save doesn't replace another save" {
+  tab = open_saved("nonsense")
+  tab.click("Light the fire")
+  since = each("other nonsense", `{"journal": {"seed": 5}}`, `{"tools": ["net"]}`)
+  tab.store(:local, "progress", since, is_heard: each(true, false))
+  tab.click("Start afresh")
+  expect tab.stored(:local, "progress") == since
+}
+
+test "after a fresh start that the browser can't save, the game goes on" {
+  tab = open_saved("nonsense")
+  tab.set_storage_full(true)
+  choose(tab, ["Light the fire", "Start afresh", "To the fire"])
+  imagine(tab, old_trap)
+  expect text_of(tab, ".remaining") == "Time for 2 more traps tonight"
+  tab.set_storage_full(false)
+  tab.click(css(".kind:first-child .tile[aria-pressed=false]"))
+  tab.click("Imagine it")
+  tab.reload()
+  expect text_of(tab, ".remaining") == "Time for 1 more trap tonight"
+  expect tab.stored(:local, "progress.unread") == "nonsense"
+}
