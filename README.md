@@ -34,6 +34,10 @@ To read the road, rest the mouse on one of the nine nights, Tab to it, or tap it
 
 Where the brief is silent, the page decides that the gods begin with four parts, that a shape counts once however often they see it, and that they see a shape only after they have set that morning's trap.
 
+## The save
+
+If the save can't be read, the page says so, and asks before starting afresh. That goes for one that another tab spoils during a saga too: the next move or start-over brings up the question in place of being made. A yes does nothing if the save has changed since the question. The old text is set aside in the browser under `progress.unread`, where nothing reads it.
+
 ## What's proved
 
 These hold for every game. The claims are in site/src/rules, apart from a few in game.stet and app.stet.
@@ -59,6 +63,7 @@ So are the rules of play.
 - After a move, the save replays to the saga as it was with that move added. A refused move leaves the save alone. No list of moves, even a forged one, can make the replay panic.
 - Starting over keeps exactly the tools that you had collected.
 - No control erases a saga in which you have made a move, finished or not, unless you have answered yes to a question.
+- The page writes the save only after a yes, or after looking for an unreadable one and finding none. The look itself is only tested, and so is looking again once a question has been answered.
 - A move or a start-over changes nothing if the saved saga is no longer the one that it was meant for, as when another tab has played since.
 - The trap that is put together from the bench has only parts that you chose, and the list of shapes that slip a part is exact.
 
@@ -79,7 +84,7 @@ The compiler also checks that the page uses chance only to pick a new road, that
 - That every road can be dealt, and run with no capture at all. slow/every_road.stet searches all of the million, and the ordinary tests search 20. They also check that every tool can be invented.
 - All that the page shows: which shapes and parts are drawn, the ratings, the gods' shelves and reasons, the saga's text and totals, and the collection of tools. Page tests play whole games to both endings, and in four of them each screen is compared with the model.
 - Saving, reloading, two tabs at once, double clicks, a phone's width, and what the printed saga includes.
-- That a damaged save is kept until you agree to lose it.
+- That a damaged save is kept until you agree to lose it, whenever the damage comes.
 - That the keyboard reaches each tooltip, apart from the names of the shapes, which the rules list, and that at night the button with the focus is in sight.
 - That a tap shows a night's words inside the window, that only one night's show at a time, that they are never out of date, and that the bench and the picked shape are left alone.
 

@@ -17,12 +17,18 @@ import ./trail { TappedTip, Trail }
 // Nothing is left to chance once a road has been dealt.
 claim never uses Random except [game.take_new_road]
 
-// No saga in which a move has been made is erased without a yes, and nothing else writes the save.
+// No saga in which a move has been made is erased without a yes.
 claim before game.replace_saga(shown, _) {
   (shown?.moves.size else 0) == 0 or dialog.confirm returned true
 }
 
-claim never uses Storage.set except [game.replace_saga, game.play]
+// Nor is a save that can't be read. The other two writes first look for one, and find none.
+claim before game.replace_unreadable(_, _) { dialog.confirm returned true }
+claim before game.replace_saga(_, _) { game.unreadable_save returned none }
+claim before game.save_move(_) { game.unreadable_save returned none }
+
+// Nothing else writes the save.
+claim never uses Storage.set except [game.replace_saga, game.replace_unreadable, game.save_move]
 
 table Screen | label: Str {
   flight     | "The flight"

@@ -57,7 +57,12 @@ fn read_save(text: Str) -> Progress? {
   json.decode_strict<Progress>(text) catch _ { none }
 }
 
-live progress = storage.slot("progress", Progress {}, from_text: read_save)
+const save_key = "progress"
+
+live progress = storage.slot(save_key, Progress {}, from_text: read_save)
+
+// The unreadable text that the player last agreed to lose. It stays in a browser that can't save.
+var given_up: Text? = none
 
 // This is none until the first fire is lit.
 pub live saga: Saga? = @progress.value.journal?.saga()
@@ -74,12 +79,31 @@ pub fn retrace_road() -> Bool {
 }
 
 fn start_over(seed: Int) -> Bool {
+  if unreadable_save() is some(text) { return await start_afresh(text, seed) }
+
   // This is read before the question, since the answer is about this saga and no other.
   shown = copy @progress.value.journal
-  if @progress.is_unreadable and not await may_erase_unreadable() { return false }
   if shown is some(journal) and not await may_erase(journal) { return false }
+
+  // Another tab may have saved while the question was open.
+  if unreadable_save() is some(text) { return await start_afresh(text, seed) }
   replace_saga(shown, seed)
   true
+}
+
+// A yes is about this text, so it does nothing if another tab has saved since.
+fn start_afresh(text: Str, seed: Int) -> Bool {
+  if not await may_erase_unreadable() or unreadable_save() != text { return false }
+  replace_unreadable(text, seed)
+  true
+}
+
+// The saved text, if it can't be read and the player hasn't agreed to lose it. This asks the
+// storage, since the slot may have missed another tab's save.
+fn unreadable_save() -> Text? {
+  text = try Storage.get(:local, save_key)
+  is_given_up = @progress.has_failed and @given_up == text
+  if is_given_up or read_save(text) is not none { none } else { text }
 }
 
 fn may_erase(journal: Journal) -> Bool {
@@ -104,7 +128,22 @@ fn may_erase_unreadable() -> Bool {
 
 fn replace_saga(shown: Journal?, seed: Int) { @progress.change(it => it.start_over(shown, seed)) }
 
+fn replace_unreadable(text: Str, seed: Int) {
+  @given_up = text
+  @progress.set(Progress { journal: Journal { seed } })
+}
+
 pub fn play(move: Move) {
+  if unreadable_save() is none { save_move(move) } else { offer_fresh_start() }
+}
+
+fn save_move(move: Move) {
   shown = @progress.value.journal
   @progress.change(it => it.play(shown, move))
+}
+
+action offer_fresh_start() {
+  skip if running
+
+  _ = await take_new_road()
 }
