@@ -17,7 +17,6 @@ It's written in Stet, whose pages are experimental, and needs Node 22.15 or late
 
 - **Should a save outlast a browser that's killed?** It's in local storage, so a crash can take the last minute of play. Stet's `:unsent` area would keep it, but every save would have to move there, and an older build wouldn't find it.
 - **Should finished sagas be kept?** Only one saga is saved, so beginning another erases it, after a question. The alternative is a shelf of old sagas.
-- **Should a damaged save be salvaged?** The page says that it can't be read, and asks before starting afresh with no tools. The old text stays in the browser under `progress.unread`, but nothing reads it.
 - **Should a half-made trap outlast a reload?** Only moves are saved, so the parts on the bench and the shape that is picked have to be chosen again.
 - **Will the rules ever change?** A save has no version, so a change to them would rewrite sagas in progress. Such a change would have to add a version first.
 
@@ -37,6 +36,8 @@ Where the brief is silent, the page decides that the gods begin with four parts,
 ## The save
 
 If the save can't be read, the page says so, and asks before starting afresh. That goes for one that another tab spoils during a saga too: the next move or start-over brings up the question in place of being made. A yes does nothing if the save has changed since the question. The old text is set aside in the browser under `progress.unread`, where nothing reads it.
+
+If that text is still well-formed JSON with a "tools" list at its top level, starting afresh keeps every tool that the list names, once each, and the question says how many. Any other entry is passed over. If "tools" is there twice, the last one counts. Nothing else is rescued: the saga is lost, and so are tools that only its moves would have given.
 
 ## What's proved
 
@@ -61,7 +62,8 @@ So are the rules of play.
 - Each chapter has its own night's place and morning, and the traps and captures up to then.
 - A tool comes only from a trap that has its parts, and only once in a saga. A morning gives no tool only if its trap has no new one to give.
 - After a move, the save replays to the saga as it was with that move added. A refused move leaves the save alone. No list of moves, even a forged one, can make the replay panic.
-- Starting over keeps exactly the tools that you had collected.
+- Starting over from a save that can be read keeps exactly the tools that you had collected.
+- The tools salvaged from one that can't be read are exactly those whose names were found in its list, once each. Finding the names in the JSON, and saving the tools, are only tested.
 - No control erases a saga in which you have made a move, finished or not, unless you have answered yes to a question.
 - The page writes the save only after a yes, or after looking for an unreadable one and finding none. The look itself is only tested, and so is looking again once a question has been answered.
 - A move or a start-over changes nothing if the saved saga is no longer the one that it was meant for, as when another tab has played since.
@@ -84,7 +86,7 @@ The compiler also checks that the page uses chance only to pick a new road, that
 - That every road can be dealt, and run with no capture at all. slow/every_road.stet searches all of the million, and the ordinary tests search 20. They also check that every tool can be invented.
 - All that the page shows: which shapes and parts are drawn, the ratings, the gods' shelves and reasons, the saga's text and totals, and the collection of tools. Page tests play whole games to both endings, and in four of them each screen is compared with the model.
 - Saving, reloading, two tabs at once, double clicks, a phone's width, and what the printed saga includes.
-- That a damaged save is kept until you agree to lose it, whenever the damage comes.
+- That a damaged save is kept until you agree to lose it, whenever the damage comes, and that starting afresh then keeps the tools that the question counted.
 - That the keyboard reaches each tooltip, apart from the names of the shapes, which the rules list, and that at night the button with the focus is in sight.
 - That a tap shows a night's words inside the window, that only one night's show at a time, that they are never out of date, and that the bench and the picked shape are left alone.
 

@@ -6,6 +6,7 @@ import ./rules/chapters { chapters }
 import ./rules/journal { Journal, Move }
 import ./rules/road { roads }
 import ./rules/saga { Saga }
+import ./rules/salvage { salvaged_tools }
 import ./rules/tools { Tool }
 
 // `tools` has what was invented in earlier sagas.
@@ -93,7 +94,7 @@ fn start_over(seed: Int) -> Bool {
 
 // A yes is about this text, so it does nothing if another tab has saved since.
 fn start_afresh(text: Str, seed: Int) -> Bool {
-  if not await may_erase_unreadable() or unreadable_save() != text { return false }
+  if not await may_erase_unreadable(text) or unreadable_save() != text { return false }
   replace_unreadable(text, seed)
   true
 }
@@ -117,10 +118,17 @@ fn may_erase(journal: Journal) -> Bool {
   )
 }
 
-fn may_erase_unreadable() -> Bool {
+fn may_erase_unreadable(text: Str) -> Bool {
+  kept = salvaged_tools(text).size
+  outcome: Text = if kept == 0 {
+    "its saga and its tools will be lost"
+  } else {
+    "its saga will be lost, but {kept.with_noun("tool", "tools")} will be kept"
+  }
+
   await dialog.confirm(
     "Your saved game can’t be read",
-    detail: "It is damaged, or comes from a newer version of this page. If you start afresh, its saga and its tools will be lost.",
+    detail: "It is damaged, or comes from a newer version of this page. If you start afresh, {outcome}.",
     accept: "Start afresh",
     is_destructive: true,
   )
@@ -130,7 +138,7 @@ fn replace_saga(shown: Journal?, seed: Int) { @progress.change(it => it.start_ov
 
 fn replace_unreadable(text: Str, seed: Int) {
   @given_up = text
-  @progress.set(Progress { journal: Journal { seed } })
+  @progress.set(Progress { journal: Journal { seed }, tools: salvaged_tools(text) })
 }
 
 pub fn play(move: Move) {
