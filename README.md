@@ -13,13 +13,6 @@ After changing a rule, also search every road, which takes about 40 seconds on f
 
 It's written in Stet, whose pages are experimental, and needs Node 22.15 or later to build. It has been tried only in Chromium. The game and the tools that you collect are saved in the browser.
 
-## Questions for the owner
-
-- **Should a save outlast a browser that's killed?** It's in local storage, so a crash can take the last minute of play. Stet's `:unsent` area would keep it, but every save would have to move there, and an older build wouldn't find it.
-- **Should finished sagas be kept?** Only one saga is saved, so beginning another erases it, after a question. The alternative is a shelf of old sagas.
-- **Should a half-made trap outlast a reload?** Only moves are saved, so the parts on the bench and the shape that is picked have to be chosen again.
-- **Will the rules ever change?** A save has no version, so a change to them would rewrite sagas in progress. Such a change would have to add a version first.
-
 ## How to play
 
 1. **Imagine a trap** from a cord, a weight, a bait and a hinge. A shape that slips any one part slips the trap. You have time for three traps a night.
@@ -38,6 +31,13 @@ Where the brief is silent, the page decides that the gods begin with four parts,
 If the save can't be read, the page says so, and asks before starting afresh. That goes for one that another tab spoils during a saga too: the next move or start-over brings up the question in place of being made. A yes does nothing if the save has changed since the question. The old text is set aside in the browser under `progress.unread`, where nothing reads it.
 
 If that text is still well-formed JSON with a "tools" list at its top level, starting afresh keeps every tool that the list names, once each, and the question says how many. Any other entry is passed over. If "tools" is there twice, the last one counts. Nothing else is rescued: the saga is lost, and so are tools that only its moves would have given.
+
+## Limits
+
+- A browser that's killed may lose the last minute of play, since the save is in local storage.
+- A half-made trap doesn't outlast a reload. Only moves are saved, so the parts on the bench and the shape that is picked have to be chosen again.
+- Only one saga is kept. Beginning another erases it.
+- The rules may change one day, but a saga is always played to its end under the rules that it began with. A save has no version yet, so the first change to a rule has to add one, and keep the old rules for old saves.
 
 ## What's proved
 
