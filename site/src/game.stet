@@ -72,7 +72,7 @@ pub live road_seed: Int? = @progress.value.journal?.seed
 
 pub live collected = @progress.value.collected()
 
-// These two return false if the player would rather keep the saga that they have.
+// These two return false if the player says no, or if the unreadable save in question has changed.
 pub fn take_new_road() -> Bool { await start_over(Random.below(roads)) }
 
 pub fn retrace_road() -> Bool {
