@@ -22,11 +22,21 @@ It's written in Stet, whose pages are experimental, and needs Node 22.15 or late
 
 The third capture ends the saga. Last nine mornings without it, and you go free. Nothing is left to chance once a road has been dealt.
 
+**A net** is any trap with both the linen twine and the drawstring, and has rules of its own.
+
+- Only its weight can be slipped, in the smoke and in the morning.
+- It keeps its pattern in the ash. Imagining one leaves all four of its parts, each as the gods' newest of its kind.
+- The gods can build one whenever they have both parts, however they found them. It gets no favor in a tie, so even at the Falls they may choose a cage.
+- At Franang's Falls, the first trap must be a net. Any other is refused there, at no cost, until you have imagined one.
+- A capture in one binds you at once, on any morning, and has an ending of its own. That's so even if it is also the third capture.
+
 To read the road, rest the mouse on one of the nine nights, Tab to it, or tap it. It names the place and its ways out, or how that morning ended. A tapped night's words stay until you tap elsewhere, press a key, or bring the mouse to a night.
 
 Where the brief is silent, the page decides that the gods begin with four parts, that a shape counts once however often they see it, and that they see a shape only after they have set that morning's trap.
 
 ## The save
+
+A saga is played to its end under the rules that it began with, and its save names them, as `"rules": "nets"`. A save that names none is from before nets had rules. It plays and reads as it did then, with the linen twine and the drawstring as one more cage, and it's written back as it was, with no name. Every saga that is begun now has nets, also by Try this road again. A road deals the same camps under both. A save that names rules which the page doesn't know can't be read.
 
 If the save can't be read, the page says so, and asks before starting afresh. That goes for one that another tab spoils during a saga too: the next move or start-over brings up the question in place of being made. A yes does nothing if the save has changed since the question. The old text is set aside in the browser under `progress.unread`, where nothing reads it.
 
@@ -37,7 +47,7 @@ If that text is still well-formed JSON with a "tools" list at its top level, sta
 - A browser that's killed may lose the last minute of play, since the save is in local storage.
 - A half-made trap doesn't outlast a reload. Only moves are saved, so the parts on the bench and the shape that is picked have to be chosen again.
 - Only one saga is kept. Beginning another erases it.
-- The rules may change one day, but a saga is always played to its end under the rules that it began with. A save has no version yet, so the first change to a rule has to add one, and keep the old rules for old saves.
+- The next change to a rule has to add a name for its rules, and keep both of these for old saves.
 
 ## What's proved
 
