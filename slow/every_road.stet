@@ -27,7 +27,7 @@ fn has_clean_run(saga: Saga) -> Bool {
 
 fn main() -> u8 {
   seeds = List.filled_by(roads, seed => seed)
-  is_clean = parallel.map(seeds, seed => has_clean_run(Saga(seed)) catch e {
+  is_clean = parallel.map(seeds, seed => has_clean_run(Saga(seed, :cages)) catch e {
     panic("road {seed} refused a move: {e.name}")
   })
 

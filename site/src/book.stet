@@ -44,6 +44,7 @@ view Leaf(chapter: Chapter) {
     <Braid/>
     <h3><small>"The {ordinal(chapter.night)} morning"</small> " {telling.title(chapter)}"</h3>
     <Chase
+      rules={chapter.rules()}
       place={chapter.place}
       trap={chapter.morning.trap}
       shape={chapter.morning.shape}
@@ -58,6 +59,7 @@ view Leaf(chapter: Chapter) {
 view LastPlate(ending: Ending, chapter: Chapter) {
   match ending {
     :free => <Fireside
+      rules={chapter.rules()}
       place={:shore}
       parts={[:linen, :stones, :herring, :drawstring]}
       is_sprung={false}
@@ -65,6 +67,7 @@ view LastPlate(ending: Ending, chapter: Chapter) {
       description="Loki sits by the sea, thinking of nets."
     />
     :bound => <Chase
+      rules={chapter.rules()}
       place={:forge}
       trap={chapter.morning.trap}
       shape={:himself}

@@ -73,6 +73,9 @@ test "a save that can't be read gives way to a new game" {
 test "a save that can't be read isn't replaced without a word" {
   save = each(
     `{"journal": {"seed": 1, "moves": [{"flee": "wolf"}]}, "tools": ["net", "bell"]}`,
+    `{"journal": {"seed": 1, "rules": "harpoons"}, "tools": ["net"]}`,
+    `{"journal": {"seed": 1, "rules": 2}}`,
+    `{"journal": {"seed": 1, "rules": null}}`,
     `{"journal": null, "toxls": ["net", "bell"]}`,
     `{`,
   )

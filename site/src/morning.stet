@@ -28,6 +28,7 @@ pub view Morning(chapter: Chapter, saga: Saga, on.finish) {
           "The {ordinal(chapter.night)} morning " <small>{capitalized(chapter.place.label)}</small>
         </h2>
         <Chase
+          rules={saga.rules}
           place={chapter.place}
           trap={chapter.morning.trap}
           shape={chapter.morning.shape}

@@ -5,6 +5,7 @@ pub view Prologue(on.begin) {
   <main class="prologue">
     <h1>"Loki Invents the Net"</h1>
     <Fireside
+      rules={:cages}
       place={:falls}
       parts={[:linen, :stones, :herring, :drawstring]}
       is_sprung={true}

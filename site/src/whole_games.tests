@@ -2,7 +2,7 @@
 import test_tabs { BrowserTab, css, wait }
 import ./playing { choose, open_saved, parts_in, shapes_in, text_of }
 import ./rules/model {
-  Dawn, Model, cornering_road, holds, kinds, known_of_old, parts_of, random_game, slipped_parts,
+  Dawn, Model, cornering_road, kinds, known_of_old, parts_of, random_game, slipped_parts,
   suited_shapes, traps_from,
 }
 import ./rules/parts { Part }
@@ -31,7 +31,7 @@ fn slipping(part: Part) -> Text {
 fn rating(model: Model, shape: Shape) -> Text {
   if not model.ways_out().has(shape) { return "not revealed" }
   traps = traps_from(model.shelves())
-  catching = traps.count(trap => holds(trap, shape))
+  catching = traps.count(trap => model.holds(trap, shape))
   if catching == 0 { "safe" } else if catching == traps.size { "doomed" } else { "risky" }
 }
 
@@ -68,9 +68,10 @@ fn imagine_trap(tab: BrowserTab, model: Model, trap: Trap) {
     }
 
   tab.click("Imagine it")
-  expect shapes_in(tab, ".runaway") == shape_names(Shape.all.filter(it => not holds(trap, it)))
+  expect shapes_in(tab, ".runaway")
+    == shape_names(Shape.all.filter(it => not model.holds(trap, it)))
   expect shapes_in(tab, ".held")
-    == shape_names(Shape.all.filter(it => it != :himself and holds(trap, it)))
+    == shape_names(Shape.all.filter(it => it != :himself and model.holds(trap, it)))
 }
 
 fn flee_as(tab: BrowserTab, model: Model, shape: Shape) {
@@ -87,7 +88,7 @@ fn flee_as(tab: BrowserTab, model: Model, shape: Shape) {
 // A morning is told in the same way on its own screen and in the saga.
 fn check_telling(tab: BrowserTab, within: Str, model: Model, night: Int) {
   dawn = model.dawns[night]
-  is_caught = holds(dawn.trap, dawn.shape)
+  is_caught = model.holds(dawn.trap, dawn.shape)
   expect parts_in(tab, "{within} .contraption > ") == part_names(parts_of(dawn.trap))
   expect shapes_in(tab, "{within} .runner") == dawn.shape.name
   expect tab.count(css("{within} .runner.trapped")) == if is_caught { 1 } else { 0 }
@@ -104,7 +105,7 @@ fn check_telling(tab: BrowserTab, within: Str, model: Model, night: Int) {
   expect between(tale, "a cage of ", ".")
     == "{dawn.trap.cord.label}, weighted it with the {dawn.trap.weight.label}, baited it with the {dawn.trap.bait.label} and rigged it with the {dawn.trap.hinge.label}"
 
-  quarry = model.dawns[..night].map(it => it.shape).filter(shape => holds(dawn.trap, shape))
+  quarry = model.dawns[..night].map(it => it.shape).filter(shape => model.holds(dawn.trap, shape))
   meant = between(tale, "They meant it for", ".")
   expect shape_names(Shape.all.filter(shape => meant.contains(shape.label))) == shape_names(quarry)
   expect tale.contains("his own devising")
@@ -134,7 +135,7 @@ fn check_morning(tab: BrowserTab, model: Model) {
   buildable = traps_from(model.shelves()).size
   if seen.is_empty() or buildable == 1 { return }
   reasons = text_of(tab, ".reasons p")
-  caught = seen.count(shape => holds(trap, shape))
+  caught = seen.count(shape => model.holds(trap, shape))
   expect reasons.starts_with("It catches {caught} of the {seen.size} shape")
   expect reasons.contains("the {buildable} traps that they could build")
   expect between(reasons, "could build, ", " ") == if tied == 1 { "" } else { "{tied}" }
@@ -166,8 +167,8 @@ test "the page shows whole games as the model plays them" {
   // with the net invented, and a run in his own skin followed by binding on the last morning.
   (seed, player) = each((2, 2), (5, 5), (11, 11), (cornering_road, 17))
   tab = open_saved(`{"journal": {"seed": ` + "{seed}" + "}}")
-  var model = Model(seed)
-  for move in random_game(seed, player) {
+  var model = Model(seed, :cages)
+  for move in random_game(seed, :cages, player) {
     if not model.allows(move) { continue }
     match move {
       :imagine(trap) => imagine_trap(tab, model, trap)

@@ -1,5 +1,6 @@
 // The morning's flight: the gods, their trap, and Loki either in it or away.
 import ../rules/road { Place }
+import ../rules/rulebook { Rules }
 import ../rules/shapes { Shape }
 import ../rules/traps { Trap }
 import ./beasts { Beast }
@@ -9,9 +10,16 @@ import ./hunters { Hunters }
 import ./landscape { Landscape }
 
 // The picture is of how the flight ends. If `is_playing`, it first acts out how that came about.
-pub view Chase(place: Place, trap: Trap, shape: Shape, is_playing: Bool, description: Str) {
+pub view Chase(
+  rules: Rules,
+  place: Place,
+  trap: Trap,
+  shape: Shape,
+  is_playing: Bool,
+  description: Str,
+) {
   // A shape that ignores the bait or outruns the hinge is never inside the trap.
-  live course: HtmlName = match trap.flaw(shape)?.kind {
+  live course: HtmlName = match trap.flaw(shape, rules)?.kind {
     none => "trapped"
     some(:bait) | some(:hinge) => "dashing"
     else => "wriggling"
@@ -30,7 +38,7 @@ pub view Chase(place: Place, trap: Trap, shape: Shape, is_playing: Bool, descrip
     <Hunters/>
     <g transform="translate(540 338) scale(1.15)">
       <g class="runner {@course}" data-shape={shape.name}>
-        if not trap.catches(shape) {
+        if not trap.catches(shape, rules) {
           <path class="wind" d="M-58 -62 h-26 M-62 -44 h-36 M-58 -26 h-20"/>
         }
         <Placed x={0} y={-44} size={104}><Beast shape={shape}/></Placed>

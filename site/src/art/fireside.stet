@@ -1,6 +1,7 @@
 // Loki at his fire, with a trap taking shape in the smoke.
 import ../rules/parts { Part }
 import ../rules/road { Place }
+import ../rules/rulebook { Rules }
 import ../rules/shapes { Shape, disguises }
 import ../rules/traps { Trap, assemble }
 import ./beasts { Beast }
@@ -19,7 +20,14 @@ const inside: List<(F64, F64)> = [
   (-26, -16), (26, -16), (-48, -54), (48, -54), (0, -54), (-42, -92), (42, -92), (0, -16),
 ]
 
-pub view Fireside(place: Place, parts: [Part], is_sprung: Bool, ashes: [Part], description: Str) {
+pub view Fireside(
+  rules: Rules,
+  place: Place,
+  parts: [Part],
+  is_sprung: Bool,
+  ashes: [Part],
+  description: Str,
+) {
   <svg class="scene by-night inked" viewBox="0 0 900 380" role="img" aria-label={description}>
     <Stars/>
     <Landscape place={place}/>
@@ -39,20 +47,22 @@ pub view Fireside(place: Place, parts: [Part], is_sprung: Bool, ashes: [Part], d
     }
     <g transform="translate(615 252)">
       <Contraption parts={parts}>
-        if is_sprung and assemble(parts) is some(trap) { <Trial trap={trap} key={trap}/> }
+        if is_sprung and assemble(parts) is some(trap) {
+          <Trial rules={rules} trap={trap} key={trap}/>
+        }
       </Contraption>
     </g>
   </svg>
 }
 
 // Every shape tries the trap. Those that slip it burst out, and the rest are left inside.
-view Trial(trap: Trap) {
-  for i, shape in disguises.filter(shape => trap.catches(shape)) key shape {
+view Trial(rules: Rules, trap: Trap) {
+  for i, shape in disguises.filter(shape => trap.catches(shape, rules)) key shape {
     <g class="held fitted" data-shape={shape.name}>
       <Placed x={inside[i].0} y={inside[i].1} size={46}><Beast shape={shape}/></Placed>
     </g>
   }
-  for i, shape in trap.slipped_by() key shape { <Runaway shape={shape} order={i}/> }
+  for i, shape in trap.slipped_by(rules) key shape { <Runaway shape={shape} order={i}/> }
 }
 
 view Runaway(shape: Shape, order: Int) {

@@ -77,7 +77,7 @@ view Tile(saga: Saga, part: Part, is_chosen: Bool, on.choose) {
 fn advice(saga: Saga, chosen: [Part]) -> Text {
   draft = assemble(chosen)
   if saga.tonight().first_where(vision => draft == vision.trap) is some(vision) {
-    runaways = capitalized(the_shapes(vision.trap.slipped_by()))
+    runaways = capitalized(the_shapes(vision.trap.slipped_by(saga.rules)))
     return "{runaways} slipped it. The fire left the {vision.clue.label}."
   }
 

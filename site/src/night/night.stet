@@ -23,6 +23,7 @@ pub view Night(saga: Saga) {
           "The {ordinal(saga.night())} night " <small>{capitalized(@place.label)}</small>
         </h2>
         <Fireside
+          rules={saga.rules}
           place={@place}
           parts={@chosen}
           is_sprung={saga.tonight().any(vision => assemble(@chosen) == vision.trap)}

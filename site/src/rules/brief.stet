@@ -3,6 +3,7 @@
 import ./chapters { Chapter, chapters }
 import ./gods { Gods, first_trap }
 import ./parts { Part }
+import ./rulebook { Rules }
 import ./saga { Morning, Saga, Vision }
 import ./shapes { Shape }
 import ./traps { Trap }
@@ -15,10 +16,11 @@ pub proof fn chapters_keep_the_brief(saga: Saga, night: Int, other: Trap) {
 
   claim could_build(morning.trap, told[night].visions)
   claim if could_build(other, told[night].visions) {
-    catch_count(other, told[..night]) <= catch_count(morning.trap, told[..night])
+    catch_count(other, told[..night], saga.rules)
+      <= catch_count(morning.trap, told[..night], saga.rules)
   }
 
-  claim morning.is_capture() == not morning.trap.slipped_by().has(morning.shape)
+  claim morning.is_capture() == not morning.trap.slipped_by(saga.rules).has(morning.shape)
 
   prove morning == saga.mornings[night]
   prove every part: Part {
@@ -50,8 +52,8 @@ spec fn was_taken(shape: Shape, told: [Chapter]) -> Bool {
 }
 
 // How many of the shapes that Loki took in these chapters the trap would catch.
-spec fn catch_count(trap: Trap, told: [Chapter]) -> Int {
-  Shape.all.count(shape => was_taken(shape, told) and trap.catches(shape))
+spec fn catch_count(trap: Trap, told: [Chapter], rules: Rules) -> Int {
+  Shape.all.count(shape => was_taken(shape, told) and trap.catches(shape, rules))
 }
 
 proof fn known_by(part: Part, visions: [Vision], night: Int) {
@@ -69,5 +71,5 @@ proof fn taken_before(shape: Shape, told: [Chapter], mornings: [Morning], night:
 
 proof fn score_is_catch_count(gods: Gods, trap: Trap, told: [Chapter]) {
   require every shape: Shape { gods.seen.has(shape) == was_taken(shape, told) }
-  claim gods.score(trap) == catch_count(trap, told)
+  claim gods.score(trap) == catch_count(trap, told, gods.rules)
 }

@@ -2,6 +2,7 @@
 import ./gods { first_trap }
 import ./parts { Part }
 import ./road { Place }
+import ./rulebook { Rules }
 import ./saga { Morning, Saga, Vision }
 import ./shapes { Shape }
 import ./tools { Tool, inventions }
@@ -24,6 +25,7 @@ pub fn chapters(saga: Saga) -> List<Chapter> {
   // A chapter has that night's place and morning, so all that is proved of a saga holds of it.
   claim every night, chapter in result {
     chapter.night == night
+      and chapter.rules() == saga.rules
       and chapter.place == saga.camps[night].place
       and chapter.morning == saga.mornings[night]
       and chapter.captures == saga.mornings[..night + 1].count(morning => morning.is_capture())
@@ -67,6 +69,8 @@ pub fn chapters(saga: Saga) -> List<Chapter> {
   told
 }
 
+pub fn Chapter.rules(self) -> Rules { @morning.gods.rules }
+
 pub fn Chapter.last_night(self) -> List<Vision> {
   @visions.filter(vision => vision.night == @night)
 }
@@ -91,8 +95,8 @@ pub fn Chapter.source_of(self, part: Part) -> Int? {
 // The shapes that the gods had seen, and that their trap would catch.
 pub fn Chapter.quarry(self) -> List<Shape> {
   claim every shape: Shape {
-    result.has(shape) == (@morning.gods.seen.has(shape) and @morning.trap.catches(shape))
+    result.has(shape) == (@morning.gods.seen.has(shape) and @morning.trap.catches(shape, @rules()))
   }
 
-  @morning.gods.seen.filter(shape => @morning.trap.catches(shape))
+  @morning.gods.seen.filter(shape => @morning.trap.catches(shape, @rules()))
 }

@@ -22,31 +22,32 @@ pub type Outlook = safe | uncertain | doomed
 pub fn outlook(gods: Gods, shape: Shape) -> Outlook {
   // Safe and doomed are about every trap that the gods can build.
   claim (result == :safe) == every trap: Trap {
-    if trap.is_made_from(gods.parts) { not trap.catches(shape) }
+    if trap.is_made_from(gods.parts) { not trap.catches(shape, gods.rules) }
   }
 
   claim (result == :doomed) == every trap: Trap {
-    if trap.is_made_from(gods.parts) { trap.catches(shape) }
+    if trap.is_made_from(gods.parts) { trap.catches(shape, gods.rules) }
   }
 
   // So neither is ever belied by the trap that they choose.
-  claim if result == :safe { not gods.choose().catches(shape) }
-  claim if result == :doomed { gods.choose().catches(shape) }
+  claim if result == :safe { not gods.choose().catches(shape, gods.rules) }
+  claim if result == :doomed { gods.choose().catches(shape, gods.rules) }
 
   traps = gods.buildable()
-  if traps.all(trap => trap.catches(shape)) { return :doomed }
-  if traps.any(trap => trap.catches(shape)) { :uncertain } else { :safe }
+  if traps.all(trap => trap.catches(shape, gods.rules)) { return :doomed }
+  if traps.any(trap => trap.catches(shape, gods.rules)) { :uncertain } else { :safe }
 }
 
 // The gods' choice turns on the order of their finds and on the shapes that they have seen. An
 // outlook turns on neither.
 pub proof fn outlook_hides_their_choice(gods: Gods, others: Gods, shape: Shape) {
+  require gods.rules == others.rules
   require every part: Part { gods.parts.has(part) == others.parts.has(part) }
   claim outlook(gods, shape) == outlook(others, shape)
 }
 
 test "a shape is safe only while it slips every part of some kind" {
-  var gods = Gods()
+  var gods = Gods(each(:cages, :nets))
   expect outlook(gods, :hare) == :safe and outlook(gods, :fly) == :doomed
   gods.find(:chain)
   expect outlook(gods, :hare) == :uncertain and outlook(gods, :fly) == :uncertain

@@ -1,5 +1,6 @@
 // What the gods know, and how they choose a trap.
 import ./parts { Part }
+import ./rulebook { Rules }
 import ./shapes { Shape }
 import ./traps { Trap, all_made_from }
 
@@ -7,14 +8,19 @@ import ./traps { Trap, all_made_from }
 pub const first_trap = Trap { cord: :rope, weight: :log, bait: :honey, hinge: :gate }
 
 // `parts` has the newest find first, and `seen` has the shapes in which they have seen Loki flee.
-pub type Gods { pub readonly parts: List<Part>, pub readonly seen: List<Shape> }
+pub type Gods {
+  pub readonly rules: Rules,
+  pub readonly parts: List<Part>,
+  pub readonly seen: List<Shape>,
+}
   claim first_trap.is_made_from(@parts)
   claim @parts.all_distinct(part => part) and @seen.all_distinct(shape => shape)
+  claim every method { @rules == old @rules }
 
-pub fn Gods.new() -> Gods {
-  claim result.parts == first_trap.parts() and result.seen.is_empty()
+pub fn Gods.new(rules: Rules) -> Gods {
+  claim result.rules == rules and result.parts == first_trap.parts() and result.seen.is_empty()
 
-  Gods { parts: first_trap.parts(), seen: [] }
+  Gods { rules, parts: first_trap.parts(), seen: [] }
 }
 
 // A part that they knew already becomes their newest find again.
@@ -37,7 +43,7 @@ pub fn Gods.see(edit self, taken: Shape) {
 
 // How many of the shapes that they have seen the trap would catch. Each shape counts once.
 pub fn Gods.score(self, trap: Trap) -> Int {
-  Shape.all.count(shape => @seen.has(shape) and trap.catches(shape))
+  Shape.all.count(shape => @seen.has(shape) and trap.catches(shape, @rules))
 }
 
 pub fn Gods.buildable(self) -> List<Trap> { all_made_from(@parts) }

@@ -1,13 +1,13 @@
 import ./parts { of_kind, slips }
 
-fn gods_with(finds: [Part], seen: [Shape]) -> Gods {
-  var gods = Gods()
+fn gods_with(finds: [Part], seen: [Shape], rules: Rules = :cages) -> Gods {
+  var gods = Gods(rules)
   for part in finds { gods.find(part) }
   for shape in seen { gods.see(shape) }
   gods
 }
 
-expect Gods().choose() == first_trap
+expect Gods(each(:cages, :nets)).choose() == first_trap
 
 test "with nothing to go on, they use their newest finds" {
   gods = gods_with([:chain, :linen, :apple], [])
@@ -35,6 +35,12 @@ test "they don't mend a flaw if the shape would get out anyway" {
   expect gods_with([:anvil, :log], [:mare]).choose().weight == :log
 }
 
+test "they build a net if it catches the most, but it gets no favor in a tie" {
+  finds: List<Part> = [:linen, :drawstring, :bough]
+  expect gods_with(finds, [:salmon, :hare], :nets).choose().is_net(:nets)
+  expect gods_with(finds, [:salmon], :nets).choose().hinge == :bough
+}
+
 // This tries the traps newest first, and keeps one only if it beats all that came before.
 fn plain_choice(gods: Gods) -> List<Part> {
   var best = List<Part>(), most = -1
@@ -43,7 +49,9 @@ fn plain_choice(gods: Gods) -> List<Part> {
       for bait in of_kind(gods.parts, :bait) {
         for hinge in of_kind(gods.parts, :hinge) {
           parts: List<Part> = [cord, weight, bait, hinge]
-          caught = gods.seen.count(shape => not parts.any(part => slips(shape, part)))
+          is_net = gods.rules == :nets and cord == :linen and hinge == :drawstring
+          flaws: List<Part> = if is_net { [weight] } else { parts }
+          caught = gods.seen.count(shape => not flaws.any(part => slips(shape, part)))
           if caught > most { (best, most) = (parts, caught) }
         }
       }
@@ -54,6 +62,6 @@ fn plain_choice(gods: Gods) -> List<Part> {
 }
 
 test "their choice matches a plain search" (finds: List<Part>, seen: List<Shape>) {
-  gods = gods_with(finds, seen)
+  gods = gods_with(finds, seen, each(:cages, :nets))
   expect gods.choose().parts() == plain_choice(gods)
 }

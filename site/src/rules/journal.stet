@@ -1,34 +1,41 @@
-// A game as it is saved: the seed of its road, and the moves that were made. The saga is played
-// again from these, so not even a forged journal can hold one that breaks the rules.
+// A game as it is saved: the seed of its road, its rules, and the moves that were made. The saga is
+// played again from these, so not even a forged journal can hold one that breaks the rules.
 import json { Json }
+import ./rulebook { Rules }
 import ./saga { Saga }
 import ./shapes { Shape }
 import ./traps { Trap }
 
 pub type Move = imagine(Trap) | flee(Shape) | make_camp
 
-pub data Journal { seed: Int, moves: List<Move> = [] }
+// A journal from before nets names no rules. It stays so, and an older page can still read it.
+pub data Journal { seed: Int, rules: Rules? = none, moves: List<Move> = [] }
 
-pub Journal is Json
+pub Journal is Json { null_is_none = false }
+
+fn Journal.start(self) -> Saga { Saga(@seed, @rules else :cages) }
 
 // The saga stops short at any move that the rules refuse.
 pub fn Journal.saga(self) -> Saga {
   claim never panics  // That's so even for a forged journal.
-  claim result == replayed(Saga(@seed), @moves).0
+  claim result == replayed(@start(), @moves).0
+
+  // No move changes the rules, and a journal that names none has no nets.
+  claim result.rules == (@rules else :cages)
 
   @replay().0
 }
 
 // A move that the rules refuse, such as the second half of a double click, changes nothing.
 pub fn Journal.record(edit self, move: Move) {
-  spec before = replayed(Saga(old @seed), old @moves).0
+  spec before = replayed((old self).start(), old @moves).0
 
   claim never panics
-  claim @seed == old @seed
+  claim @seed == old @seed and @rules == old @rules
 
   // The save replays to the saga as it was, with just this move added.
   claim if after(before, move) is some(next) {
-    replayed(Saga(@seed), @moves).0 == next
+    replayed(@start(), @moves).0 == next
   } else {
     identical(self, old self)
   }
@@ -36,16 +43,16 @@ pub fn Journal.record(edit self, move: Move) {
   (saga, played) = @replay()
   var next = copy saga
   play(edit next, move) catch _ { return }
-  proof good_moves_suffice(Saga(@seed), @moves)
+  proof good_moves_suffice(@start(), @moves)
   @moves.truncate(played)
   @moves.push(move)
 }
 
 fn Journal.replay(self) -> (Saga, Int) {
-  claim result == replayed(Saga(@seed), @moves)
+  claim result == replayed(@start(), @moves)
   claim 0 <= result.1 <= @moves.size
 
-  var saga = Saga(@seed)
+  var saga = @start()
   spec start = saga
   for played, move in @moves {
     invariant replayed(start, @moves[..played]) == (saga, played)
@@ -98,6 +105,7 @@ fn after(take saga: Saga, move: Move) -> Saga? {
 // The saga that these moves lead to, and how many of them were played before one was refused.
 spec fn replayed(start: Saga, moves: [Move]) -> (Saga, Int) {
   claim 0 <= result.1 <= moves.size
+  claim result.0.rules == start.rules
 
   last = moves.last() else return (start, 0)
   (saga, played) = replayed(start, moves[..moves.size - 1])

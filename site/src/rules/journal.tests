@@ -24,10 +24,18 @@ test "a journal reads back as it was saved" (journal: Journal) {
   expect json.decode<Journal>(json.encode(journal)) == journal
 }
 
+test "a journal that names no rules has no nets, and is written back as it was" {
+  var journal = json.decode<Journal>(`{"seed": 1}`)
+  expect json.encode(journal) == `{"seed":1,"moves":[]}`
+  journal.record(:imagine(first_trap))
+  expect journal.saga().rules == :cages and not json.encode(journal).contains("rules")
+}
+
 test "whole games go as they do in a plain model" (any_seed: Int, player: Int) {
   seed = each(any_seed, cornering_road)
-  var journal = Journal { seed }, model = Model(seed), allowed = List<Move>()
-  for move in random_game(seed, player) {
+  rules = each(Rules.cages, :nets)
+  var journal = Journal { seed, rules }, model = Model(seed, rules), allowed = List<Move>()
+  for move in random_game(seed, rules, player) {
     if model.allows(move) { allowed.push(move) }
     model.play(move)
     journal.record(move)

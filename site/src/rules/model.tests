@@ -4,6 +4,7 @@ import random
 import ./journal { Move }
 import ./parts { Part }
 import ./road { Camp, Place, camps }
+import ./rulebook { Rules }
 import ./shapes { Shape }
 import ./tools { Tool }
 import ./traps { Trap }
@@ -58,10 +59,6 @@ const bait_tools: List<Tool> = [:candle, :comb, :fork, :mirror]
 
 pub fn parts_of(trap: Trap) -> List<Part> { [trap.cord, trap.weight, trap.bait, trap.hinge] }
 
-pub fn holds(trap: Trap, shape: Shape) -> Bool {
-  not parts_of(trap).any(part => slipped_parts(shape).has(part))
-}
-
 // The traps that come first have the parts that come first.
 pub fn traps_from(parts: [Part]) -> List<Trap> {
   var traps = List<Trap>()
@@ -87,19 +84,31 @@ pub data Burned { night: Int, trap: Trap, left: Part }
 pub data Dawn { trap: Trap, shape: Shape, tool: Tool? }
 
 pub data Model {
+  has_nets: Bool,
   road: List<Camp>,
   night: Int = 0,
   burned: List<Burned> = [],
   dawns: List<Dawn> = [],
 }
 
-pub fn Model.new(seed: Int) -> Model { Model { road: camps(seed) } }
+pub fn Model.new(seed: Int, rules: Rules) -> Model {
+  Model { has_nets: rules == :nets, road: camps(seed) }
+}
+
+pub fn Model.is_net(self, trap: Trap) -> Bool {
+  @has_nets and parts_of(trap).has(:linen) and parts_of(trap).has(:drawstring)
+}
+
+pub fn Model.holds(self, trap: Trap, shape: Shape) -> Bool {
+  flaws = parts_of(trap).filter(part => weights.has(part) or not @is_net(trap))
+  not flaws.any(part => slipped_parts(shape).has(part))
+}
 
 pub fn Model.is_morning(self) -> Bool { @dawns.size > @night }
 
 pub fn Model.tonight(self) -> List<Burned> { @burned.filter(burned => burned.night == @night) }
 
-pub fn Model.captures(self) -> Int { @dawns.count(dawn => holds(dawn.trap, dawn.shape)) }
+pub fn Model.captures(self) -> Int { @dawns.count(dawn => @holds(dawn.trap, dawn.shape)) }
 
 pub fn Model.is_over(self) -> Bool { @captures() == 3 or @dawns.size == 9 }
 
@@ -119,14 +128,14 @@ pub fn Model.leftover(self, trap: Trap) -> Part {
 // The traps that catch the most shapes seen, with the newest parts first.
 pub fn Model.best_traps(self) -> List<Trap> {
   (traps, seen) = (traps_from(@shelves()), @seen())
-  most = traps.map(trap => seen.count(shape => holds(trap, shape))).max()
-  traps.filter(trap => seen.count(shape => holds(trap, shape)) == most)
+  most = traps.map(trap => seen.count(shape => @holds(trap, shape))).max()
+  traps.filter(trap => seen.count(shape => @holds(trap, shape)) == most)
 }
 
 pub fn Model.ways_out(self) -> List<Shape> {
   tonight = @tonight()
   ways = suited_shapes(@road[@night].place)
-    .filter(shape => tonight.any(burned => not holds(burned.trap, shape)))
+    .filter(shape => tonight.any(burned => not @holds(burned.trap, shape)))
   if ways.is_empty() and tonight.size == 3 { [:himself] } else { ways }
 }
 
@@ -156,14 +165,15 @@ pub fn Model.play(edit self, move: Move) {
 
 // The moves of a whole game, among which are many that the rules refuse. A careful player mostly
 // avoids the gods' trap, and a hapless one imagines traps that reveal nothing wherever he can.
-pub fn random_game(seed: Int, player: Int) -> List<Move> {
-  var rng = random.new(player), model = Model(seed), moves = List<Move>()
+pub fn random_game(seed: Int, rules: Rules, player: Int) -> List<Move> {
+  var rng = random.new(player), model = Model(seed, rules), moves = List<Move>()
   is_careful = rng.chance(0.5)
   while not model.is_over() {
     camp = model.road[model.night]
     at_hand = traps_from(camp.parts)
-    useless = at_hand.filter(trap => suited_shapes(camp.place).all(shape => holds(trap, shape)))
-    escapes = model.ways_out().filter(shape => not holds(model.best_traps()[0], shape))
+    useless =
+      at_hand.filter(trap => suited_shapes(camp.place).all(shape => model.holds(trap, shape)))
+    escapes = model.ways_out().filter(shape => not model.holds(model.best_traps()[0], shape))
     move: Move = match rng.below(8) {
       0 => :imagine(pick(traps_from(Part.all), edit rng))
       1 => :flee(pick(Shape.all, edit rng))
@@ -185,15 +195,15 @@ fn pick<T: Copy>(items: [T], edit rng: random.Rng) -> T { items[rng.below(items.
 // Few roads have a camp where three traps can reveal nothing. This one's second camp is such a one.
 pub const cornering_road = 392
 
-fn played_out(seed: Int, player: Int) -> Model {
-  var model = Model(seed)
-  for move in random_game(seed, player) { model.play(move) }
+fn played_out(seed: Int, rules: Rules, player: Int) -> Model {
+  var model = Model(seed, rules)
+  for move in random_game(seed, rules, player) { model.play(move) }
   model
 }
 
 test "random games often reach each ending, and a night with no way out" {
-  games = List.filled_by(40, player => played_out(player, player))
+  games = List.filled_by(40, player => played_out(player, :cages, player))
   expect 10 <= games.count(game => game.captures() == 3) <= 30
-  cornered = List.filled_by(40, player => played_out(cornering_road, player))
+  cornered = List.filled_by(40, player => played_out(cornering_road, :cages, player))
   expect cornered.count(game => game.dawns[1].shape == :himself) >= 10
 }

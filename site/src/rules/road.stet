@@ -2,6 +2,7 @@
 import random
 import ./gods { first_trap }
 import ./parts { Kind, Part, of_kind, slips }
+import ./rulebook { Rules }
 import ./shapes { Shape }
 import ./traps { all_made_from }
 
@@ -126,8 +127,9 @@ test "each camp has its staples, and two different parts of each kind" (seed: In
 }
 
 test "the traps at a camp reveal all but one of its ways out" (seed: Int) {
+  rules = each(Rules.cages, :nets)
   for camp in camps(seed) {
-    revealed = all_made_from(camp.parts).flat_map(trap => trap.slipped_by())
+    revealed = all_made_from(camp.parts).flat_map(trap => trap.slipped_by(rules))
     expect camp.place.ways_out().count(shape => revealed.has(shape)) >= 3
   }
 }

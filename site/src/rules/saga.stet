@@ -3,6 +3,7 @@ import ./ashes
 import ./gods { Gods, first_trap }
 import ./parts { Part, of_kind }
 import ./road { Camp, Place, nights }
+import ./rulebook { Rules }
 import ./shapes { Shape }
 import ./traps { Trap }
 
@@ -24,19 +25,24 @@ pub type Morning { pub readonly gods: Gods, pub readonly trap: Trap, pub readonl
   // They choose without knowing which shape he will take.
   claim @trap == @gods.choose()
 
-pub fn Morning.is_capture(self) -> Bool { @trap.catches(@shape) }
+pub fn Morning.is_capture(self) -> Bool { @trap.catches(@shape, @gods.rules) }
 
 pub type Phase = night | morning
 pub type Ending = free | bound
 pub type Refusal = not_now | too_late | not_at_hand | already_imagined | no_way_out
 
 pub type Saga {
+  pub readonly rules: Rules,
   pub readonly camps: List<Camp>,
   pub readonly gods: Gods,
   pub readonly visions: List<Vision> = [],
   pub readonly mornings: List<Morning> = [],
   pub readonly phase: Phase = :night,
 }
+  // It is played to its end under the rules that it began with, by Loki and the gods alike.
+  claim every method { @rules == old @rules }
+  claim @gods.rules == @rules and every morning in @mornings { morning.gods.rules == @rules }
+
   // Every trap that Loki imagines leaves one of its own parts behind.
   claim every vision in @visions { vision.trap.parts().has(vision.clue) }
   claim every vision in @visions { 0 <= vision.night <= @mornings.size }
@@ -59,7 +65,7 @@ pub type Saga {
   // Each morning's disguise suits its place, and slipped one of that night's traps. Loki runs as
   // himself only if three traps revealed no such disguise.
   claim every day, morning in @mornings {
-    may_flee(morning.shape, @camps[day].place, @visions, day)
+    may_flee(morning.shape, @camps[day].place, @visions, day, @rules)
   }
 
   // No morning, earlier trap or camp is ever changed, and no trap is added to a night that is over.
@@ -98,22 +104,23 @@ spec fn was_seen(shape: Shape, mornings: [Morning], day: Int) -> Bool {
   any earlier, morning in mornings { earlier < day and morning.shape == shape }
 }
 
-spec fn is_way_out(shape: Shape, place: Place, visions: [Vision], day: Int) -> Bool {
-  place.ways_out().has(shape)
-    and any vision in visions { vision.night == day and not vision.trap.catches(shape) }
+spec fn is_way_out(shape: Shape, place: Place, visions: [Vision], day: Int, rules: Rules) -> Bool {
+  place.ways_out().has(shape) and any vision in visions {
+    vision.night == day and not vision.trap.catches(shape, rules)
+  }
 }
 
-spec fn may_flee(shape: Shape, place: Place, visions: [Vision], day: Int) -> Bool {
-  if shape != :himself { return is_way_out(shape, place, visions, day) }
+spec fn may_flee(shape: Shape, place: Place, visions: [Vision], day: Int, rules: Rules) -> Bool {
+  if shape != :himself { return is_way_out(shape, place, visions, day, rules) }
   visions.count(vision => vision.night == day) == 3
-    and every other: Shape { not is_way_out(other, place, visions, day) }
+    and every other: Shape { not is_way_out(other, place, visions, day, rules) }
 }
 
-pub fn Saga.new(seed: Int) -> Saga {
-  claim result.camps == road.camps(seed) and result.gods == Gods()
+pub fn Saga.new(seed: Int, rules: Rules) -> Saga {
+  claim result.rules == rules and result.camps == road.camps(seed) and result.gods == Gods(rules)
   claim result.visions.is_empty() and result.mornings.is_empty() and result.phase == :night
 
-  Saga { camps: road.camps(seed), gods: Gods() }
+  Saga { rules, camps: road.camps(seed), gods: Gods(rules) }
 }
 
 // The night that it is now, or that has just ended.
@@ -136,7 +143,7 @@ pub fn Saga.traps_left(self) -> Int { traps_a_night - @tonight().size }
 pub fn Saga.captures(self) -> Int { @mornings.count(morning => morning.is_capture()) }
 
 pub fn Saga.ending(self) -> Ending? {
-  spec captures = @mornings.count(morning => morning.trap.catches(morning.shape))
+  spec captures = @mornings.count(morning => morning.trap.catches(morning.shape, @rules))
 
   claim (result == :bound) == (captures == 3)
   claim (result == :free) == (captures < 3 and @mornings.size == 9)
@@ -147,14 +154,14 @@ pub fn Saga.ending(self) -> Ending? {
 
 // Whether Loki has seen this shape slip one of tonight's traps.
 pub fn Saga.has_revealed(self, shape: Shape) -> Bool {
-  @visions.any(vision => vision.night == @night() and not vision.trap.catches(shape))
+  @visions.any(vision => vision.night == @night() and not vision.trap.catches(shape, @rules))
 }
 
 // The shapes in which Loki may flee. If the night is spent and has shown him none, he has to run as
 // himself.
 pub fn Saga.choices(self) -> List<Shape> {
   claim every shape: Shape {
-    result.has(shape) == may_flee(shape, @camps[@night()].place, @visions, @night())
+    result.has(shape) == may_flee(shape, @camps[@night()].place, @visions, @night(), @rules)
   }
 
   revealed = @camp().place.ways_out().filter(shape => @has_revealed(shape))
@@ -205,7 +212,7 @@ pub fn Saga.flee(edit self, shape: Shape) {
   // He never takes a shape that he hasn't just seen slip a trap.
   claim if succeeds and shape != :himself {
     any vision in @visions {
-      vision.night == old @mornings.size and not vision.trap.catches(shape)
+      vision.night == old @mornings.size and not vision.trap.catches(shape, @rules)
     }
   }
 
@@ -257,8 +264,9 @@ pub proof fn is_never_stuck(saga: Saga) {
 }
 
 // If the gods set a trap that Loki has imagined, it catches just the shapes that he saw it catch.
-pub proof fn works_as_imagined(vision: Vision, morning: Morning) {
+pub proof fn works_as_imagined(saga: Saga, vision: Vision, morning: Morning) {
+  require saga.mornings.has(morning)
   claim if morning.trap == vision.trap {
-    morning.is_capture() == not vision.trap.slipped_by().has(morning.shape)
+    morning.is_capture() == not vision.trap.slipped_by(saga.rules).has(morning.shape)
   }
 }

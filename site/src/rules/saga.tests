@@ -13,7 +13,7 @@ fn spend_night(edit saga: Saga, pick: Int) {
 }
 
 test "a shape has to slip one of tonight's traps, and suit the place" {
-  var saga = Saga(1)
+  var saga = Saga(1, each(:cages, :nets))
   expect saga.flee(:hare) fails :no_way_out
   saga.imagine(first_trap)
   expect saga.choices() == [:falcon, :mare, :hare]
@@ -26,7 +26,7 @@ test "a shape has to slip one of tonight's traps, and suit the place" {
 }
 
 test "a night has room for three different traps, made of what is at hand" {
-  var saga = Saga(1)
+  var saga = Saga(1, each(:cages, :nets))
   at_hand = all_made_from(saga.camp().parts)
   elsewhere = all_made_from(Part.all).filter(trap => not at_hand.has(trap))
   expect saga.imagine(elsewhere[0]) fails :not_at_hand
@@ -38,7 +38,7 @@ test "a night has room for three different traps, made of what is at hand" {
 }
 
 test "nothing can be done out of turn" {
-  var saga = Saga(1)
+  var saga = Saga(1, each(:cages, :nets))
   expect saga.make_camp() fails :not_now
   spend_night(edit saga, 0)
   expect saga.flee(:hare) fails :not_now
@@ -46,7 +46,7 @@ test "nothing can be done out of turn" {
 }
 
 test "every saga ends, at the third capture or on the ninth morning" (seed: Int, picks: [u8; 9]) {
-  var saga = Saga(seed)
+  var saga = Saga(seed, :cages)
   for pick in picks {
     spend_night(edit saga, pick)
     if saga.ending() is not none { break }
@@ -81,14 +81,14 @@ fn can_finish(saga: Saga, captures: Int) -> Bool {
 
 test "a road can be run without a single capture" {
   set_time_limit(120s)
-  expect can_finish(Saga(each(0..20)), 0)
+  expect can_finish(Saga(each(0..20), :cages), 0)
 }
 
 test "every tool gets invented on some road" {
   set_time_limit(120s)
   var invented = Set<Tool>()
   for seed in 0..300 {
-    var saga = Saga(seed)
+    var saga = Saga(seed, :cages)
     loop {
       spend_night(edit saga, seed * 7 + saga.night() * 5)
       if saga.ending() is not none { break }

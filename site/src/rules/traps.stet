@@ -2,6 +2,7 @@
 // alike.
 import json { Json }
 import ./parts { Part, slips }
+import ./rulebook { Rules }
 import ./shapes { Shape }
 
 pub data Trap { cord: Part, weight: Part, bait: Part, hinge: Part }
@@ -31,33 +32,55 @@ pub fn Trap.is_made_from(self, parts: [Part]) -> Bool {
   parts.has(@cord) and parts.has(@weight) and parts.has(@bait) and parts.has(@hinge)
 }
 
-// A trap is only as good as its weakest part.
-pub fn Trap.catches(self, shape: Shape) -> Bool {
-  claim result == every part in @parts() { not slips(shape, part) }
+pub fn Trap.is_net(self, rules: Rules) -> Bool {
+  claim result == rules.make_net_of(@parts())
 
+  rules == :nets and @cord == :linen and @hinge == :drawstring
+}
+
+// A cage is only as good as its weakest part, but a net is as good as its weight.
+pub fn Trap.catches(self, shape: Shape, rules: Rules) -> Bool {
+  claim if @is_net(rules) {
+    result == not slips(shape, @weight)
+  } else {
+    result == every part in @parts() { not slips(shape, part) }
+  }
+
+  if @is_net(rules) { return not slips(shape, @weight) }
   not (slips(shape, @cord) or slips(shape, @weight) or slips(shape, @bait) or slips(shape, @hinge))
 }
 
-pub fn Trap.slipped_by(self) -> List<Shape> {
-  claim every shape: Shape { result.has(shape) == not @catches(shape) }
+pub fn Trap.slipped_by(self, rules: Rules) -> List<Shape> {
+  claim every shape: Shape { result.has(shape) == not @catches(shape, rules) }
 
-  Shape.all.filter(shape => not @catches(shape))
+  Shape.all.filter(shape => not @catches(shape, rules))
 }
 
 // The part that gives way first. A shape meets the bait, then the hinge, the cord and the weight.
-pub fn Trap.flaw(self, shape: Shape) -> Part? {
-  claim (result is none) == @catches(shape)
+pub fn Trap.flaw(self, shape: Shape, rules: Rules) -> Part? {
+  claim (result is none) == @catches(shape, rules)
   claim if result is some(part) { @parts().has(part) and slips(shape, part) }
+
+  // Nothing but its weight is ever blamed for an escape from a net.
+  claim if @is_net(rules) and result is some(part) { part == @weight }
+
+  if @is_net(rules) {
+    return if slips(shape, @weight) { @weight } else { none }
+  }
 
   [@bait, @hinge, @cord, @weight].first_where(part => slips(shape, part))
 }
 
 // Every trap can be slipped by some shape, though never by Loki as himself.
 claim every trap: Trap {
-  any shape: Shape { not trap.catches(shape) }
+  every rules: Rules {
+    any shape: Shape { not trap.catches(shape, rules) }
+  }
 }
 
-claim every trap: Trap { trap.catches(:himself) }
+claim every trap: Trap {
+  every rules: Rules { trap.catches(:himself, rules) }
+}
 
 // There are four parts of each kind, so the traps can be numbered in base four.
 fn numbered(number: u8) -> Trap {

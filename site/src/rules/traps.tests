@@ -3,14 +3,20 @@ import ./shapes { disguises }
 const pen = Trap { cord: :rope, weight: :log, bait: :honey, hinge: :gate }
 const net = Trap { cord: :linen, weight: :stones, bait: :herring, hinge: :drawstring }
 
-expect pen.slipped_by() == [:seal, :falcon, :mare, :hare, :adder]
-expect net.slipped_by() == [:salmon, :mare, :adder, :crone]
+expect pen.slipped_by(each(:cages, :nets)) == [:seal, :falcon, :mare, :hare, :adder]
+expect net.slipped_by(:cages) == [:salmon, :mare, :adder, :crone]
+expect net.slipped_by(:nets) == [:salmon, :adder]
 
-test "the flaw is the first part that a shape gets past" {
-  expect pen.flaw(:adder) == :honey
-  expect pen.flaw(:mare) == :gate
-  expect pen.flaw(:hare) == :rope
-  expect pen.flaw(:fly) is none
+test "the salmon leaps the string of a cage, but gets out of a net only by its stones" {
+  expect net.flaw(:salmon, :cages) == :drawstring and net.flaw(:salmon, :nets) == :stones
+  expect Trap { ..net, weight: :anvil }.flaw(:salmon, :nets) is none
+}
+
+test "the flaw is the first part that a shape gets past" (rules: Rules) {
+  expect pen.flaw(:adder, rules) == :honey
+  expect pen.flaw(:mare, rules) == :gate
+  expect pen.flaw(:hare, rules) == :rope
+  expect pen.flaw(:fly, rules) is none
 }
 
 test "a trap takes one part of each kind, in any order" {

@@ -7,7 +7,7 @@ import ./phrases { as_shape, ordinal, the_parts, the_shapes }
 
 pub fn title(chapter: Chapter) -> Text {
   morning = chapter.morning
-  if morning.trap.flaw(morning.shape) is some(part) {
+  if morning.trap.flaw(morning.shape, chapter.rules()) is some(part) {
     "The {morning.shape.label} slips the {part.label}"
   } else {
     "The {morning.shape.label} is caught"
@@ -51,7 +51,7 @@ fn the_flight(chapter: Chapter) -> Text {
     ""
   }
 
-  outcome = if trap.flaw(shape) is some(part) {
+  outcome = if trap.flaw(shape, chapter.rules()) is some(part) {
     ", and {escape(shape, part)}."
   } else {
     ". He went for the {trap.bait.label}, {springing(trap.hinge)}, and the {trap.cord.label} held. {bargain(chapter.captures)}"

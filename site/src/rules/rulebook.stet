@@ -1,0 +1,13 @@
+// The rules that a saga can be played under. It keeps those that it began with.
+import json { Json }
+import ./parts { Part }
+
+// Under `cages`, which came first, no trap is a net. Saves have these names in them.
+pub type Rules = cages | nets
+
+pub Rules is Json
+
+// Whether these parts make a net, or will once the rest have been chosen.
+pub fn Rules.make_net_of(self, parts: [Part]) -> Bool {
+  self == :nets and parts.has(:linen) and parts.has(:drawstring)
+}
