@@ -16,7 +16,12 @@ pub fn open_saved(progress: Str) -> BrowserTab {
   tab
 }
 
+// This saga is from before nets had rules.
 pub fn open_road() -> BrowserTab { open_saved(`{"journal": {"seed": 1}}`) }
+
+pub fn open_road_with_nets() -> BrowserTab {
+  open_saved(`{"journal": {"seed": 1, "rules": "nets"}}`)
+}
 
 pub fn choose(tab: BrowserTab, parts: [Str]) {
   for part in parts { tab.click(part) }

@@ -40,7 +40,7 @@ fn check_night(tab: BrowserTab, model: Model) {
   expect text_of(tab, "h2").starts_with("The {ordinals[model.night]} night")
   expect text_of(tab, "h2 small").equals_no_case_ascii(camp.place.label)
   expect parts_in(tab, ".tile") == part_names(camp.parts)
-  expect parts_in(tab, ".clue") == part_names(model.tonight().map(burned => burned.left))
+  expect parts_in(tab, ".clue") == part_names(model.tonight().flat_map(burned => burned.left))
   for part in camp.parts {
     is_tried = known_of_old.has(part) or model.burned.any(it => parts_of(it.trap).has(part))
     expect shapes_in(tab, "#flaws-{part.name} ") == if is_tried { slipping(part) } else { "" }
@@ -59,7 +59,7 @@ fn check_night(tab: BrowserTab, model: Model) {
 
 fn imagine_trap(tab: BrowserTab, model: Model, trap: Trap) {
   choose(tab, parts_of(trap).map(part => part.label))
-  left = model.leftover(trap)
+  left = model.leftovers(trap)[0]
   expect text_of(tab, ".advice")
     == if model.shelves().has(left) {
       "The gods have all these parts. The {left.label} will be left, and become their newest find."
@@ -100,7 +100,7 @@ fn check_telling(tab: BrowserTab, within: Str, model: Model, night: Int) {
   burned = model.burned.filter(it => it.night == night)
   raked = between(tale, "Kvasir raked", "out of the ashes")
   expect part_names(Part.all.filter(part => raked.contains(part.label)))
-    == part_names(burned.map(it => it.left))
+    == part_names(burned.flat_map(it => it.left))
   expect between(tale, "He imagined ", " ") == ["one", "two", "three"][burned.size - 1]
   expect between(tale, "a cage of ", ".")
     == "{dawn.trap.cord.label}, weighted it with the {dawn.trap.weight.label}, baited it with the {dawn.trap.bait.label} and rigged it with the {dawn.trap.hinge.label}"
@@ -119,7 +119,7 @@ fn between(text: Str, from: Str, to: Str) -> Text {
 
 fn origin(model: Model, part: Part) -> Text {
   if known_of_old.has(part) { return "known of old" }
-  first = model.burned.first_where(burned => burned.left == part) else panic("it was never left")
+  first = model.burned.first_where(burned => burned.left.has(part)) else panic("it was never left")
   "from your ashes, on the {ordinals[first.night]} night"
 }
 

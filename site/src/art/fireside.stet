@@ -20,12 +20,13 @@ const inside: List<(F64, F64)> = [
   (-26, -16), (26, -16), (-48, -54), (48, -54), (0, -54), (-42, -92), (42, -92), (0, -16),
 ]
 
+// `ashes` has what is left of each trap.
 pub view Fireside(
   rules: Rules,
   place: Place,
   parts: [Part],
   is_sprung: Bool,
-  ashes: [Part],
+  ashes: [List<Part>],
   description: Str,
 ) {
   <svg class="scene by-night inked" viewBox="0 0 900 380" role="img" aria-label={description}>
@@ -39,11 +40,8 @@ pub view Fireside(
     <Smoke/>
     <Placed x={120} y={268} size={176}><SeatedLoki/></Placed>
     <Placed x={250} y={296} size={112}><Fire/></Placed>
-    for i, part in ashes key i {
-      <g class="clue fitted" data-part={part.name}>
-        <Placed x={336.0 + 54.0 * F64(i)} y={346} size={44}><Piece part={part}/></Placed>
-        <path class="iron" d="M{310 + 54 * i} 368 q10 -14 26 -9 q16 -5 26 9Z"/>
-      </g>
+    for i, clues in ashes key i {
+      <g transform="translate({310 + ashes[..i].sum(heap_width)} 0)"><Heap clues={clues}/></g>
     }
     <g transform="translate(615 252)">
       <Contraption parts={parts}>
@@ -53,6 +51,18 @@ pub view Fireside(
       </Contraption>
     </g>
   </svg>
+}
+
+// Three nets' heaps just fit beside the fire.
+fn heap_width(clues: [Part]) -> Int { 8 + 46 * clues.size }
+
+view Heap(clues: [Part]) {
+  for i, part in clues key part {
+    <g class="clue fitted" data-part={part.name}>
+      <Placed x={26.0 + 46.0 * F64(i)} y={346} size={44}><Piece part={part}/></Placed>
+      <path class="iron" d="M{46 * i} 368 q10 -14 26 -9 q16 -5 26 9Z"/>
+    </g>
+  }
 }
 
 // Every shape tries the trap. Those that slip it burst out, and the rest are left inside.

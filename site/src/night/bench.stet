@@ -5,7 +5,7 @@ import ../rules/foresight { has_tried }
 import ../rules/parts { Kind, Part, of_kind }
 import ../rules/saga { Saga }
 import ../rules/traps { Trap, assemble }
-import ../words/phrases { capitalized, listed, the_shapes }
+import ../words/phrases { capitalized, listed, the_parts, the_shapes }
 import ./tokens { Tokens }
 
 pub view Bench(saga: Saga, edit chosen: List<Part>, on.imagine: Trap) {
@@ -78,13 +78,21 @@ fn advice(saga: Saga, chosen: [Part]) -> Text {
   draft = assemble(chosen)
   if saga.tonight().first_where(vision => draft == vision.trap) is some(vision) {
     runaways = capitalized(the_shapes(vision.trap.slipped_by(saga.rules)))
-    return "{runaways} slipped it. The fire left the {vision.clue.label}."
+    if vision.trap.is_net(saga.rules) {
+      return "{runaways} slipped the net’s weight. The fire left its pattern, and all four parts."
+    }
+
+    return "{runaways} slipped it. The fire left {the_parts(vision.clues)}."
   }
 
   if saga.traps_left() == 0 { return "The sky is turning gray. It is time to flee." }
   trap = draft else {
     missing = Kind.all.filter(kind => of_kind(chosen, kind).is_empty())
     return "Choose {listed(missing.map(kind => "a {kind.name}"))}."
+  }
+
+  if trap.is_net(saga.rules) {
+    return "This is a net. Only its weight can be slipped, and the gods will find all of it in the ash."
   }
 
   clue = ashes.clue(trap, saga.gods.parts)

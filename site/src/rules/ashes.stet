@@ -1,5 +1,6 @@
 // What is left of a trap once Loki has thrown it on the fire.
 import ./parts { Part }
+import ./rulebook { Rules }
 import ./traps { Trap }
 
 // From the quickest to burn to the slowest. A saved game holds only its moves, so a change to this
@@ -13,6 +14,14 @@ claim every part: Part { burning_order.has(part) }
 
 claim every later in 1..burning_order.size {
   burning_order[later - 1].minutes_to_burn < burning_order[later].minutes_to_burn
+}
+
+// A net keeps its pattern in the ash, which gives all of it away. A cage leaves one part.
+pub fn clues(trap: Trap, known: [Part], rules: Rules) -> List<Part> {
+  claim if trap.is_net(rules) { result == trap.parts() } else { result == [clue(trap, known)] }
+  claim result.all_distinct(part => part)
+
+  if trap.is_net(rules) { trap.parts() } else { [clue(trap, known)] }
 }
 
 // Loki burns what is still secret, and the slowest of those parts outlasts the night. If the trap
@@ -45,3 +54,5 @@ expect clue(snare, []) == :anvil
 expect clue(snare, [:anvil]) == :apple
 expect clue(snare, [:anvil, :apple, :drawstring]) == :linen
 expect clue(snare, snare.parts()) == :anvil
+expect clues(snare, [:anvil], :cages) == [:apple]
+expect clues(snare, [:anvil], :nets) == [:linen, :anvil, :apple, :drawstring]

@@ -40,7 +40,7 @@ pub proof fn chapters_keep_the_brief(saga: Saga, night: Int, other: Trap) {
 }
 
 spec fn could_know(part: Part, visions: [Vision]) -> Bool {
-  first_trap.parts().has(part) or any vision in visions { vision.clue == part }
+  first_trap.parts().has(part) or any vision in visions { vision.clues.has(part) }
 }
 
 spec fn could_build(trap: Trap, visions: [Vision]) -> Bool {
@@ -59,7 +59,7 @@ spec fn catch_count(trap: Trap, told: [Chapter], rules: Rules) -> Int {
 proof fn known_by(part: Part, visions: [Vision], night: Int) {
   claim could_know(part, visions.filter(vision => vision.night <= night))
     == (first_trap.parts().has(part)
-      or any vision in visions { vision.night <= night and vision.clue == part })
+      or any vision in visions { vision.night <= night and vision.clues.has(part) })
 }
 
 proof fn taken_before(shape: Shape, told: [Chapter], mornings: [Morning], night: Int) {

@@ -77,19 +77,19 @@ pub fn Chapter.last_night(self) -> List<Vision> {
 
 // The night whose ashes first gave the gods this part, or none if they have always had it.
 pub fn Chapter.source_of(self, part: Part) -> Int? {
-  spec is_found = any vision in @visions { vision.clue == part }
+  spec is_found = any vision in @visions { vision.clues.has(part) }
 
   claim (result is none) == (first_trap.parts().has(part) or not is_found)
   claim if result is some(night) {
     any at, vision in @visions {
       vision.night == night
-        and vision.clue == part
-        and every earlier in @visions[..at] { earlier.clue != part }
+        and vision.clues.has(part)
+        and every earlier in @visions[..at] { not earlier.clues.has(part) }
     }
   }
 
   if first_trap.parts().has(part) { return none }
-  @visions.first_where(vision => vision.clue == part)?.night
+  @visions.first_where(vision => vision.clues.has(part))?.night
 }
 
 // The shapes that the gods had seen, and that their trap would catch.

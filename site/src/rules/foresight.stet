@@ -49,7 +49,7 @@ pub proof fn outlook_hides_their_choice(gods: Gods, others: Gods, shape: Shape) 
 test "a shape is safe only while it slips every part of some kind" {
   var gods = Gods(each(:cages, :nets))
   expect outlook(gods, :hare) == :safe and outlook(gods, :fly) == :doomed
-  gods.find(:chain)
+  gods.find([:chain])
   expect outlook(gods, :hare) == :uncertain and outlook(gods, :fly) == :uncertain
   expect outlook(gods, :adder) == :safe and outlook(gods, :crone) == :doomed
 }

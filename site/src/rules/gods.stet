@@ -24,14 +24,18 @@ pub fn Gods.new(rules: Rules) -> Gods {
 }
 
 // A part that they knew already becomes their newest find again.
-pub fn Gods.find(edit self, found: Part) {
-  claim every part: Part { @parts.has(part) == (part == found or old @parts.has(part)) }
-  claim @parts.first() == found and @seen == old @seen
+pub fn Gods.find(edit self, found: [Part]) {
+  proved require found.all_distinct(part => part)
+  claim every part: Part {
+    @parts.has(part) == (found.has(part) or old @parts.has(part))
+  }
+
+  claim @parts.starts_with(found) and @seen == old @seen
 
   // Their other parts keep their order.
-  claim @parts[1..] == (old @parts).filter(part => part != found)
+  claim @parts[found.size..] == (old @parts).filter(part => not found.has(part))
 
-  @parts = [found] + @parts.filter(part => part != found)
+  @parts = found + @parts.filter(part => not found.has(part))
 }
 
 pub fn Gods.see(edit self, taken: Shape) {

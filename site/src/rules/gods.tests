@@ -2,7 +2,7 @@ import ./parts { of_kind, slips }
 
 fn gods_with(finds: [Part], seen: [Shape], rules: Rules = :cages) -> Gods {
   var gods = Gods(rules)
-  for part in finds { gods.find(part) }
+  for part in finds { gods.find([part]) }
   for shape in seen { gods.see(shape) }
   gods
 }
@@ -18,6 +18,12 @@ test "finding a part again makes it their newest" {
   gods = gods_with([:chain, :rope], [])
   expect gods.parts == [:rope, :chain, :log, :honey, :gate]
   expect gods.choose() == first_trap
+}
+
+test "parts that are found together are each the newest of their kind" {
+  var gods = gods_with([:linen, :chain, :apple], [])
+  gods.find([:linen, :pot, :honey, :drawstring])
+  expect gods.parts == [:linen, :pot, :honey, :drawstring, :apple, :chain, :rope, :log, :gate]
 }
 
 test "they pass over a newer part that a shape they have seen would slip" {

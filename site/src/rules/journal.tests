@@ -53,7 +53,7 @@ test "whole games go as they do in a plain model" (any_seed: Int, player: Int) {
   expect saga.visions.map(vision => Burned {
     night: vision.night,
     trap: vision.trap,
-    left: vision.clue,
+    left: vision.clues,
   }) == model.burned
 
   expect chapters(saga).map(chapter => Dawn {

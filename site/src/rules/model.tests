@@ -80,7 +80,7 @@ pub fn tools_from(trap: Trap) -> List<Tool> {
   [hinged_tools[at[0]][at[3]], weight_tools[at[1]], bait_tools[at[2]]]
 }
 
-pub data Burned { night: Int, trap: Trap, left: Part }
+pub data Burned { night: Int, trap: Trap, left: List<Part> }
 pub data Dawn { trap: Trap, shape: Shape, tool: Tool? }
 
 pub data Model {
@@ -114,15 +114,16 @@ pub fn Model.is_over(self) -> Bool { @captures() == 3 or @dawns.size == 9 }
 
 // The gods' parts, with the one that they last found first.
 pub fn Model.shelves(self) -> List<Part> {
-  Set.of(@burned.map(burned => burned.left).reversed() + known_of_old).keys()
+  Set.of(@burned.reversed().flat_map(burned => burned.left) + known_of_old).keys()
 }
 
 // The shapes in which Loki fled before this night.
 pub fn Model.seen(self) -> List<Shape> { Set.of(@dawns[..@night].map(dawn => dawn.shape)).keys() }
 
-pub fn Model.leftover(self, trap: Trap) -> Part {
+pub fn Model.leftovers(self, trap: Trap) -> List<Part> {
+  if @is_net(trap) { return parts_of(trap) }
   parts = slowest_first.filter(part => parts_of(trap).has(part))
-  parts.first_where(part => not @shelves().has(part)) else parts[0]
+  [parts.first_where(part => not @shelves().has(part)) else parts[0]]
 }
 
 // The traps that catch the most shapes seen, with the newest parts first.
@@ -153,7 +154,7 @@ pub fn Model.allows(self, move: Move) -> Bool {
 pub fn Model.play(edit self, move: Move) {
   if not @allows(move) { return }
   match move {
-    :imagine(trap) => @burned.push(Burned { night: @night, trap, left: @leftover(trap) })
+    :imagine(trap) => @burned.push(Burned { night: @night, trap, left: @leftovers(trap) })
     :flee(shape) => {
       trap = @best_traps()[0]
       tool = tools_from(trap).first_where(tool => @dawns.all(dawn => dawn.tool != tool))

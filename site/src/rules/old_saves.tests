@@ -23,7 +23,7 @@ fn replayed(save: Str) -> List<Text> {
   saga = json.decode<Journal>(save).saga()
   chapters(saga).map(chapter => {
     morning = chapter.morning
-    ashes = names(chapter.last_night().map(vision => vision.clue))
+    ashes = names(chapter.last_night().flat_map(vision => vision.clues))
     outcome = if morning.is_capture() { "caught" } else { "escaped" }
     tool = chapter.invention?.name else "nothing"
     "{chapter.place.name}: {ashes} / {names(morning.trap.parts())} / {morning.shape.name} {outcome} / {tool}"

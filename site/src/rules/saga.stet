@@ -12,8 +12,8 @@ pub const traps_a_night = 3
 // Loki can talk his way out of a trap twice. The third time, he is bound.
 pub const captures_to_bind = 3
 
-// A trap that Loki imagined, and the part of it that failed to burn. Nights count from zero.
-pub data Vision { night: Int, trap: Trap, clue: Part }
+// A trap that Loki imagined, and the parts of it that failed to burn. Nights count from zero.
+pub data Vision { night: Int, trap: Trap, clues: List<Part> }
 
 // What the gods knew at dawn, the trap that they set, and the shape in which Loki met it.
 pub type Morning { pub readonly gods: Gods, pub readonly trap: Trap, pub readonly shape: Shape }
@@ -43,8 +43,14 @@ pub type Saga {
   claim every method { @rules == old @rules }
   claim @gods.rules == @rules and every morning in @mornings { morning.gods.rules == @rules }
 
-  // Every trap that Loki imagines leaves one of its own parts behind.
-  claim every vision in @visions { vision.trap.parts().has(vision.clue) }
+  // Every trap that Loki imagines leaves one of its own parts behind, and a net leaves all four.
+  claim every vision in @visions {
+    if vision.trap.is_net(@rules) {
+      vision.clues == vision.trap.parts()
+    } else {
+      vision.clues.size == 1 and vision.trap.parts().has(vision.clues[0])
+    }
+  }
   claim every vision in @visions { 0 <= vision.night <= @mornings.size }
 
   // The road has nine camps, and no night begins after the ninth morning or the third capture.
@@ -97,7 +103,7 @@ pub type Saga {
 
 spec fn was_known(part: Part, visions: [Vision], day: Int) -> Bool {
   first_trap.parts().has(part)
-    or any vision in visions { vision.night <= day and vision.clue == part }
+    or any vision in visions { vision.night <= day and vision.clues.has(part) }
 }
 
 spec fn was_seen(shape: Shape, mornings: [Morning], day: Int) -> Bool {
@@ -184,24 +190,24 @@ pub fn Saga.objection(self, trap: Trap) -> Refusal? {
 }
 
 pub fn Saga.imagine(edit self, trap: Trap) {
-  spec clue = ashes.clue(trap, old @gods.parts)
+  spec clues = ashes.clues(trap, old @gods.parts, old @rules)
 
   claim succeeds == (old @objection(trap) is none)
   claim if fails { identical(self, old self) }
   claim if succeeds {
-    @visions == old @visions + [Vision { night: @mornings.size, trap, clue }]
+    @visions == old @visions + [Vision { night: @mornings.size, trap, clues }]
   }
 
-  // The clue becomes the gods' newest find.
+  // The clues become the gods' newest finds.
   claim if succeeds {
-    @gods.parts == [clue] + (old @gods.parts).filter(part => part != clue)
+    @gods.parts == clues + (old @gods.parts).filter(part => not clues.has(part))
   }
 
   claim @mornings == old @mornings and @phase == old @phase
 
   if @objection(trap) is some(refusal) { fail refusal }
-  left = ashes.clue(trap, @gods.parts)
-  @visions.push(Vision { night: @mornings.size, trap, clue: left })
+  left = ashes.clues(trap, @gods.parts, @rules)
+  @visions.push(Vision { night: @mornings.size, trap, clues: left })
   @gods.find(left)
 }
 

@@ -20,7 +20,7 @@ pub fn paragraphs(chapter: Chapter) -> List<Text> {
 
 fn the_night(chapter: Chapter) -> Text {
   visions = chapter.last_night()
-  clues = Set.of(visions.map(vision => vision.clue)).keys()
+  clues = Set.of(visions.flat_map(vision => vision.clues)).keys()
   thoughts = match visions.size {
     1 => "one trap and burned it"
     2 => "two traps and burned them"
@@ -29,6 +29,15 @@ fn the_night(chapter: Chapter) -> Text {
 
   "On the {ordinal(chapter.night)} night Loki hid {whereabouts(chapter.place)}. "
     + "He imagined {thoughts}, but at dawn wise Kvasir raked {the_parts(clues)} out of the ashes."
+    + the_pattern(chapter)
+}
+
+fn the_pattern(chapter: Chapter) -> Text {
+  match chapter.last_night().count(vision => vision.trap.is_net(chapter.rules())) {
+    0 => ""
+    1 => " A net had left its pattern in the ash, and he read it knot by knot."
+    else => " Each net had left its pattern in the ash, and he read them knot by knot."
+  }
 }
 
 fn the_building(chapter: Chapter) -> Text {

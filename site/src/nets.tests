@@ -1,0 +1,66 @@
+// The rules of the net, as they are played and shown on road 1.
+import test_tabs { BrowserTab, css }
+import ./playing {
+  choose, flee, imagine, open_road_with_nets, parts_in, shapes_in, spend_night, text_of,
+}
+
+with test_tabs
+
+const opening: List<Str> = ["iron chain", "driftwood log", "honeycomb", "wicker gate"]
+const fen_net: List<Str> = ["linen twine", "clay pot", "honeycomb", "drawstring"]
+
+fn reach_fen() -> BrowserTab {
+  tab = open_road_with_nets()
+  spend_night(tab, opening, "Fly")
+  tab
+}
+
+test "the bench says what a net will cost, and then the gods have all of it" {
+  tab = reach_fen()
+  choose(tab, fen_net)
+  expect text_of(tab, ".advice")
+    == "This is a net. Only its weight can be slipped, and the gods will find all of it in the ash."
+  tab.click("Imagine it")
+  expect text_of(tab, ".advice")
+    == "The fly slipped the net’s weight. The fire left its pattern, and all four parts."
+  expect shapes_in(tab, ".runaway") == "fly"
+  expect parts_in(tab, ".clue") == "linen pot honey drawstring"
+  expect text_of(tab, ".remaining") == "Time for 2 more traps tonight"
+  expect text_of(tab, ".way b") == "Salmon | Seal | Fly | Adder"
+  expect text_of(tab, ".way small") == "not revealed | not revealed | risky | not revealed"
+  expect text_of(tab, ".find small")
+    == "linen twine | iron chain | bast rope | clay pot | driftwood log | honeycomb | drawstring | wicker gate"
+
+  choose(tab, ["bast rope"])
+  expect shapes_in(tab, "#flaws-linen ") == "crone"
+    and shapes_in(tab, "#flaws-drawstring ") == "salmon"
+}
+
+test "a seal slips the log of the gods' net, and the saga goes on" {
+  tab = reach_fen()
+  imagine(tab, fen_net)
+  imagine(tab, ["bast rope", "clay pot", "apple", "bent bough"])
+  expect text_of(tab, ".advice").ends_with("The fire left the apple.")
+  expect text_of(tab, ".way small") == "not revealed | risky | risky | risky"
+  flee(tab, "Seal")
+  expect parts_in(tab, ".contraption > ") == "linen log apple drawstring"
+  expect text_of(tab, "article h3") == "The seal slips the driftwood log"
+  expect text_of(tab, "article p").contains(
+    "Kvasir raked the linen twine, the clay pot, the honeycomb, the drawstring and the apple out of the ashes. A net had left its pattern in the ash"
+  )
+  expect text_of(tab, ".invention h4") == "How we got the net"
+  expect text_of(tab, ".captures") == "Caught 0 of 3" and tab.is_visible("Run until nightfall")
+}
+
+test "a net gets no favor in a tie, and a capture in a cage is one of three" {
+  tab = reach_fen()
+  imagine(tab, fen_net)
+  imagine(tab, ["bast rope", "clay pot", "honeycomb", "bent bough"])
+  expect text_of(tab, ".advice").ends_with("The fire left the bent bough.")
+  flee(tab, "Fly")
+  expect text_of(tab, ".reasons p").contains("Of the 18 traps that they could build, 6 tied")
+  expect parts_in(tab, ".contraption > ") == "linen log honey bough"
+  expect text_of(tab, "article h3") == "The fly is caught"
+  expect text_of(tab, ".invention h4") == "How we got the umbrella"
+  expect text_of(tab, ".captures") == "Caught 1 of 3" and tab.is_visible("Run until nightfall")
+}
