@@ -7,11 +7,26 @@ import ./playing {
 with test_tabs
 
 const opening: List<Str> = ["iron chain", "driftwood log", "honeycomb", "wicker gate"]
+const falls_cage: List<Str> = ["linen twine", "river stones", "apple", "bent bough"]
+const falls_net: List<Str> = ["linen twine", "river stones", "apple", "drawstring"]
 const fen_net: List<Str> = ["linen twine", "clay pot", "honeycomb", "drawstring"]
 
 fn reach_fen() -> BrowserTab {
   tab = open_road_with_nets()
   spend_night(tab, opening, "Fly")
+  tab
+}
+
+// He is never caught on the way, and imagines no net.
+fn reach_falls() -> BrowserTab {
+  tab = reach_fen()
+  spend_night(tab, ["linen twine", "clay pot", "apple", "bent bough"], "Seal")
+  spend_night(tab, ["iron chain", "driftwood log", "herring", "bent bough"], "Hare")
+  spend_night(tab, ["bast rope", "clay pot", "gold ring", "drawstring"], "Fly")
+  spend_night(tab, ["horsehair", "river stones", "honeycomb", "wicker gate"], "Salmon")
+  spend_night(tab, ["horsehair", "driftwood log", "honeycomb", "bent bough"], "Mare")
+  spend_night(tab, ["horsehair", "clay pot", "gold ring", "wicker gate"], "Mare")
+  spend_night(tab, ["horsehair", "anvil", "gold ring", "bent bough"], "Seal")
   tab
 }
 
@@ -63,4 +78,32 @@ test "a net gets no favor in a tie, and a capture in a cage is one of three" {
   expect text_of(tab, "article h3") == "The fly is caught"
   expect text_of(tab, ".invention h4") == "How we got the umbrella"
   expect text_of(tab, ".captures") == "Caught 1 of 3" and tab.is_visible("Run until nightfall")
+}
+
+test "at the Falls, any trap but a net is refused at no cost" {
+  set_time_limit(120s)
+  tab = reach_falls()
+  save = tab.stored(:local, "progress")
+  choose(tab, falls_cage)
+  expect text_of(tab, ".advice")
+    == "At the Falls, your first trap must be a net. Choose the linen twine and the drawstring."
+  expect tab.is_disabled("Imagine it") and tab.stored(:local, "progress") == save
+  expect text_of(tab, ".remaining") == "Time for 3 more traps tonight"
+  imagine(tab, ["drawstring"])
+  expect shapes_in(tab, ".runaway") == "salmon adder"
+}
+
+test "after the net at the Falls any trap will do, and the crone goes free" {
+  set_time_limit(120s)
+  tab = reach_falls()
+  imagine(tab, falls_net)
+  imagine(tab, falls_cage)
+  expect text_of(tab, ".advice").ends_with("The fire left the river stones.")
+  expect shapes_in(tab, ".way.revealed") == "salmon seal adder crone"
+  flee(tab, "Crone")
+  expect parts_in(tab, ".contraption > ") == "linen anvil apple drawstring"
+  expect text_of(tab, "article h3") == "The crone slips the anvil"
+  expect text_of(tab, ".ending h3") == "Loki goes free"
+  tab.click("Read the saga")
+  expect text_of(tab, ".tally") == "10 traps imagined · 9 escapes · 9 tools invented"
 }

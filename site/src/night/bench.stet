@@ -95,6 +95,10 @@ fn advice(saga: Saga, chosen: [Part]) -> Text {
     return "This is a net. Only its weight can be slipped, and the gods will find all of it in the ash."
   }
 
+  if saga.objection(trap) == :net_first {
+    return "At the Falls, your first trap must be a net. Choose the linen twine and the drawstring."
+  }
+
   clue = ashes.clue(trap, saga.gods.parts)
   if saga.gods.parts.has(clue) {
     "The gods have all these parts. The {clue.label} will be left, and become their newest find."

@@ -140,12 +140,17 @@ pub fn Model.ways_out(self) -> List<Shape> {
   if ways.is_empty() and tonight.size == 3 { [:himself] } else { ways }
 }
 
+pub fn Model.owes_net(self) -> Bool {
+  @has_nets and @night == 8 and not @tonight().any(burned => @is_net(burned.trap))
+}
+
 pub fn Model.allows(self, move: Move) -> Bool {
   match move {
     :imagine(trap) => not @is_morning()
       and @tonight().size < 3
       and @tonight().all(burned => burned.trap != trap)
       and parts_of(trap).all(part => @road[@night].parts.has(part))
+      and (@is_net(trap) or not @owes_net())
     :flee(shape) => not @is_morning() and @ways_out().has(shape)
     :make_camp => @is_morning() and not @is_over()
   }
@@ -180,7 +185,8 @@ pub fn random_game(seed: Int, rules: Rules, player: Int) -> List<Move> {
       1 => :flee(pick(Shape.all, edit rng))
       2 | 3 => :make_camp
       4 | 5 if is_careful and not escapes.is_empty() => :flee(pick(escapes, edit rng))
-      _ if not is_careful and useless.size >= 3 => :imagine(pick(useless, edit rng))
+      _ if not is_careful and useless.size >= 3 and not model.owes_net() =>
+        :imagine(pick(useless, edit rng))
       else => :imagine(pick(at_hand, edit rng))
     }
 

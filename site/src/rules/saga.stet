@@ -29,7 +29,7 @@ pub fn Morning.is_capture(self) -> Bool { @trap.catches(@shape, @gods.rules) }
 
 pub type Phase = night | morning
 pub type Ending = free | bound
-pub type Refusal = not_now | too_late | not_at_hand | already_imagined | no_way_out
+pub type Refusal = not_now | too_late | not_at_hand | already_imagined | net_first | no_way_out
 
 pub type Saga {
   pub readonly rules: Rules,
@@ -54,7 +54,7 @@ pub type Saga {
   claim every vision in @visions { 0 <= vision.night <= @mornings.size }
 
   // The road has nine camps, and no night begins after the ninth morning or the third capture.
-  claim @camps.size == 9
+  claim @camps.size == 9 and @camps[8].place == :falls
   claim if @phase == :night {
     @mornings.size < 9 and @mornings.count(morning => morning.is_capture()) < 3
   } else {
@@ -66,6 +66,11 @@ pub type Saga {
   claim @visions.all_distinct(vision => (vision.night, vision.trap))
   claim every vision in @visions {
     vision.night < 9 and vision.trap.is_made_from(@camps[vision.night].parts)
+  }
+
+  // Once there is any trap at the Falls, there is a net there. So the first of them is a net.
+  claim every vision in @visions {
+    if @rules == :nets and @camps[vision.night].place == :falls { has_net(@visions, vision.night) }
   }
 
   // Each morning's disguise suits its place, and slipped one of that night's traps. Loki runs as
@@ -104,6 +109,10 @@ pub type Saga {
 spec fn was_known(part: Part, visions: [Vision], day: Int) -> Bool {
   first_trap.parts().has(part)
     or any vision in visions { vision.night <= day and vision.clues.has(part) }
+}
+
+spec fn has_net(visions: [Vision], day: Int) -> Bool {
+  any vision in visions { vision.night == day and vision.trap.is_net(:nets) }
 }
 
 spec fn was_seen(shape: Shape, mornings: [Morning], day: Int) -> Bool {
@@ -154,6 +163,13 @@ pub fn Saga.ending(self) -> Ending? {
   claim (result == :bound) == (captures == 3)
   claim (result == :free) == (captures < 3 and @mornings.size == 9)
 
+  // Where there are nets, nobody goes free without having imagined one at the Falls.
+  claim if result == :free and @rules == :nets {
+    any vision in @visions {
+      @camps[vision.night].place == :falls and vision.trap.is_net(@rules)
+    }
+  }
+
   if @captures() >= captures_to_bind { return :bound }
   if @mornings.size >= nights { :free } else { none }
 }
@@ -174,6 +190,11 @@ pub fn Saga.choices(self) -> List<Shape> {
   if revealed.is_empty() and @traps_left() <= 0 { [:himself] } else { revealed }
 }
 
+// Whether Loki is at the Falls, and has yet to imagine the net that has to come first there.
+pub fn Saga.needs_net(self) -> Bool {
+  @rules == :nets and @camp().place == :falls and @tonight().is_empty()
+}
+
 pub fn Saga.objection(self, trap: Trap) -> Refusal? {
   spec day = @mornings.size
 
@@ -181,12 +202,17 @@ pub fn Saga.objection(self, trap: Trap) -> Refusal? {
     == (@phase == :night
       and trap.is_made_from(@camps[day].parts)
       and @visions.count(vision => vision.night == day) < 3
-      and every vision in @visions { vision.night != day or vision.trap != trap })
+      and every vision in @visions { vision.night != day or vision.trap != trap }
+      and (@rules == :cages
+        or @camps[day].place != :falls
+        or trap.is_net(@rules)
+        or has_net(@visions, day)))
 
   if @phase != :night { return :not_now }
   if @tonight().any(vision => vision.trap == trap) { return :already_imagined }
   if @traps_left() <= 0 { return :too_late }
-  if trap.is_made_from(@camp().parts) { none } else { :not_at_hand }
+  if not trap.is_made_from(@camp().parts) { return :not_at_hand }
+  if @needs_net() and not trap.is_net(@rules) { :net_first } else { none }
 }
 
 pub fn Saga.imagine(edit self, trap: Trap) {
@@ -264,7 +290,10 @@ pub proof fn is_never_stuck(saga: Saga) {
 
   // These three traps differ, so fewer than three visions can't have used them all.
   prove cords.all_distinct(part => part) and weights.all_distinct(part => part)
-  prove saga.objection(first) is none
+  net = Trap { ..first, cord: :linen, hinge: :drawstring }
+  prove if saga.needs_net() { saga.objection(net) is none }
+  prove saga.needs_net()
+    or saga.objection(first) is none
     or saga.objection(second) is none
     or saga.objection(third) is none
 }

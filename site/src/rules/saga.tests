@@ -1,12 +1,13 @@
 import ./chapters { chapters }
+import ./clean_runs { has_clean_run }
 import ./tools { Tool }
 import ./traps { all_made_from }
 
 // Imagines traps until there is a way out, and takes the one that `pick` selects.
 fn spend_night(edit saga: Saga, pick: Int) {
-  traps = all_made_from(saga.camp().parts)
   while saga.choices().is_empty() {
-    saga.imagine(traps[(pick + saga.tonight().size) % traps.size])
+    traps = all_made_from(saga.camp().parts).filter(trap => saga.objection(trap) is none)
+    saga.imagine(traps[pick % traps.size])
   }
 
   saga.flee(saga.choices()[pick % saga.choices().size])
@@ -61,34 +62,17 @@ test "every saga ends, at the third capture or on the ninth morning" (seed: Int,
   expect saga.make_camp() fails :not_now
 }
 
-// Searches for a way to the end, with one trap a night and at most `captures` captures.
-fn can_finish(saga: Saga, captures: Int) -> Bool {
-  for trap in all_made_from(saga.camp().parts) {
-    var dawn = saga
-    dawn.imagine(trap)
-    for shape in dawn.choices() {
-      var day = copy dawn
-      day.flee(shape)
-      if day.captures() > captures { continue }
-      if day.ending() == :free { return true }
-      day.make_camp()
-      if can_finish(day, captures) { return true }
-    }
-  }
-
-  false
-}
-
 test "a road can be run without a single capture" {
   set_time_limit(120s)
-  expect can_finish(Saga(each(0..20), :cages), 0)
+  expect has_clean_run(Saga(each(0..20), each(:cages, :nets)))
 }
 
 test "every tool gets invented on some road" {
   set_time_limit(120s)
+  rules = each(Rules.cages, :nets)
   var invented = Set<Tool>()
   for seed in 0..300 {
-    var saga = Saga(seed, :cages)
+    var saga = Saga(seed, rules)
     loop {
       spend_night(edit saga, seed * 7 + saga.night() * 5)
       if saga.ending() is not none { break }
