@@ -66,13 +66,13 @@ view LastPlate(ending: Ending, chapter: Chapter) {
       ashes={[]}
       description="Loki sits by the sea, thinking of nets."
     />
-    :bound => <Chase
+    :bound | :netted => <Chase
       rules={chapter.rules()}
       place={:forge}
       trap={chapter.morning.trap}
       shape={:himself}
       is_playing={false}
-      description="Loki is held in the last trap, in his own skin."
+      description="Loki is held in the {if ending == :netted { "net" } else { "last trap" }}, in his own skin."
     />
   }
 }

@@ -30,6 +30,15 @@ fn reach_falls() -> BrowserTab {
   tab
 }
 
+fn expect_netted(tab: BrowserTab, morning: Str, shape: Str) {
+  expect text_of(tab, "h2").starts_with("The {morning} morning")
+  expect text_of(tab, "article h3") == "The {shape} is caught in the net"
+  expect text_of(tab, "article p").ends_with("nobody talks his way out of a net.")
+  expect tab.count(css(".trail .caught")) == 1 and text_of(tab, ".captures") == "Caught in the net"
+  expect text_of(tab, ".ending h3") == "Loki is bound in the net"
+  expect tab.is_visible("Read the saga") and not tab.is_visible("Run until nightfall")
+}
+
 test "the bench says what a net will cost, and then the gods have all of it" {
   tab = reach_fen()
   choose(tab, fen_net)
@@ -106,4 +115,46 @@ test "after the net at the Falls any trap will do, and the crone goes free" {
   expect text_of(tab, ".ending h3") == "Loki goes free"
   tab.click("Read the saga")
   expect text_of(tab, ".tally") == "10 traps imagined · 9 escapes · 9 tools invented"
+}
+
+test "a first capture in a net binds him, and a reload doesn't free him" {
+  tab = reach_fen()
+  imagine(tab, fen_net)
+  flee(tab, "Fly")
+  for _ in 0..2 {
+    expect parts_in(tab, ".contraption > ") == "linen log honey drawstring"
+    expect text_of(tab, ".reasons p").contains("Of the 12 traps that they could build, 4 tied")
+    expect text_of(tab, ".invention h4") == "How we got the net"
+    expect_netted(tab, "second", "fly")
+    tab.reload()
+  }
+}
+
+test "the gods can come by a net that Loki never imagined" {
+  set_time_limit(120s)
+  tab = open_road_with_nets()
+  spend_night(tab, opening, "Falcon")
+  spend_night(tab, ["bast rope", "clay pot", "honeycomb", "drawstring"], "Salmon")
+  spend_night(tab, ["iron chain", "driftwood log", "apple", "bent bough"], "Falcon")
+  spend_night(tab, ["iron chain", "clay pot", "apple", "drawstring"], "Fly")
+  expect text_of(tab, ".captures") == "Caught 0 of 3"
+  imagine(tab, ["linen twine", "clay pot", "honeycomb", "wicker gate"])
+  expect parts_in(tab, ".clue") == "linen"
+  flee(tab, "Falcon")
+  expect parts_in(tab, ".contraption > ") == "linen log apple drawstring"
+  expect_netted(tab, "fifth", "falcon")
+  tab.click("Read the saga")
+  expect text_of(tab, ".epilogue h3") == "Loki is bound in the net"
+  expect not tab.screen().contains("pattern")
+}
+
+test "a net binds him on the ninth morning too" {
+  set_time_limit(120s)
+  tab = reach_falls()
+  imagine(tab, falls_net)
+  flee(tab, "Salmon")
+  expect parts_in(tab, ".contraption > ") == "linen anvil apple drawstring"
+  expect text_of(tab, ".reasons p")
+    == "It catches 5 of the 5 shapes that they had seen. Of the 144 traps that they could build, 3 tied for best, so they took the newest parts."
+  expect_netted(tab, "ninth", "salmon")
 }

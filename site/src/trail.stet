@@ -21,7 +21,11 @@ pub view Trail(saga: Saga) {
       for night in 0..nights { <Stop saga={saga} night={night}/> }
     </ol>
     <p class="captures" class.after-chase={saga.phase == :morning}>
-      "Caught {saga.captures()} of {captures_to_bind}"
+      if saga.ending() == :netted {
+        "Caught in the net"
+      } else {
+        "Caught {saga.captures()} of {captures_to_bind}"
+      }
     </p>
   </div>
 }

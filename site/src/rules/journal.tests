@@ -44,6 +44,7 @@ test "whole games go as they do in a plain model" (any_seed: Int, player: Int) {
     saga = journal.saga()
     expect saga.night() == model.night and (saga.phase == :morning) == model.is_morning()
     expect saga.captures() == model.captures() and (saga.ending() is not none) == model.is_over()
+    expect (saga.ending() == :netted) == model.is_netted()
     expect saga.gods.parts == model.shelves()
     expect saga.choices() == model.ways_out()
     expect saga.traps_left() == 3 - model.tonight().size

@@ -110,7 +110,11 @@ pub fn Model.tonight(self) -> List<Burned> { @burned.filter(burned => burned.nig
 
 pub fn Model.captures(self) -> Int { @dawns.count(dawn => @holds(dawn.trap, dawn.shape)) }
 
-pub fn Model.is_over(self) -> Bool { @captures() == 3 or @dawns.size == 9 }
+pub fn Model.is_netted(self) -> Bool {
+  @dawns.any(dawn => @is_net(dawn.trap) and @holds(dawn.trap, dawn.shape))
+}
+
+pub fn Model.is_over(self) -> Bool { @is_netted() or @captures() == 3 or @dawns.size == 9 }
 
 // The gods' parts, with the one that they last found first.
 pub fn Model.shelves(self) -> List<Part> {
@@ -213,4 +217,12 @@ test "random games often reach each ending, and a night with no way out" {
   expect 10 <= games.count(game => game.captures() == 3) <= 30
   cornered = List.filled_by(40, player => played_out(cornering_road, :cages, player))
   expect cornered.count(game => game.dawns[1].shape == :himself) >= 10
+}
+
+test "with nets, random games often reach each of the three endings, and the Falls" {
+  games = List.filled_by(100, player => played_out(player, :nets, player))
+  expect games.count(game => game.is_netted()) >= 5
+  expect games.count(game => not game.is_netted() and game.captures() == 3) >= 5
+  expect games.count(game => not game.is_netted() and game.captures() < 3) >= 5
+  expect games.count(game => game.is_netted() and game.night == 8) >= 5
 }

@@ -1,7 +1,7 @@
 // One whole game: nine nights of imagining, and the morning after each.
 import ./ashes
 import ./gods { Gods, first_trap }
-import ./parts { Part, of_kind }
+import ./parts { Part, of_kind, slips }
 import ./road { Camp, Place, nights }
 import ./rulebook { Rules }
 import ./shapes { Shape }
@@ -9,7 +9,7 @@ import ./traps { Trap }
 
 pub const traps_a_night = 3
 
-// Loki can talk his way out of a trap twice. The third time, he is bound.
+// Loki can talk his way out of a cage twice. The third time, he is bound.
 pub const captures_to_bind = 3
 
 // A trap that Loki imagined, and the parts of it that failed to burn. Nights count from zero.
@@ -27,8 +27,13 @@ pub type Morning { pub readonly gods: Gods, pub readonly trap: Trap, pub readonl
 
 pub fn Morning.is_capture(self) -> Bool { @trap.catches(@shape, @gods.rules) }
 
+pub fn Morning.is_netted(self) -> Bool { @trap.is_net(@gods.rules) and @is_capture() }
+
 pub type Phase = night | morning
-pub type Ending = free | bound
+
+// Loki is `bound` at his third capture, and `netted` at any capture in a net, even the third.
+pub type Ending = free | bound | netted
+
 pub type Refusal = not_now | too_late | not_at_hand | already_imagined | net_first | no_way_out
 
 pub type Saga {
@@ -59,6 +64,11 @@ pub type Saga {
     @mornings.size < 9 and @mornings.count(morning => morning.is_capture()) < 3
   } else {
     1 <= @mornings.size <= 9 and @mornings.count(morning => morning.is_capture()) <= 3
+  }
+
+  // Nothing comes after a capture in a net.
+  claim every day, morning in @mornings {
+    if morning.is_netted() { day == @mornings.size - 1 and @phase == :morning }
   }
 
   // A night has at most three traps, all different, and made from the parts at its camp.
@@ -159,9 +169,13 @@ pub fn Saga.captures(self) -> Int { @mornings.count(morning => morning.is_captur
 
 pub fn Saga.ending(self) -> Ending? {
   spec captures = @mornings.count(morning => morning.trap.catches(morning.shape, @rules))
+  spec is_netted = any morning in @mornings {
+    morning.trap.is_net(@rules) and not slips(morning.shape, morning.trap.weight)
+  }
 
-  claim (result == :bound) == (captures == 3)
-  claim (result == :free) == (captures < 3 and @mornings.size == 9)
+  claim (result == :netted) == is_netted
+  claim (result == :bound) == (captures == 3 and not is_netted)
+  claim (result == :free) == (captures < 3 and @mornings.size == 9 and not is_netted)
 
   // Where there are nets, nobody goes free without having imagined one at the Falls.
   claim if result == :free and @rules == :nets {
@@ -170,6 +184,7 @@ pub fn Saga.ending(self) -> Ending? {
     }
   }
 
+  if @mornings.any(morning => morning.is_netted()) { return :netted }
   if @captures() >= captures_to_bind { return :bound }
   if @mornings.size >= nights { :free } else { none }
 }

@@ -46,8 +46,11 @@ test "nothing can be done out of turn" {
   expect saga.imagine(first_trap) fails :not_now
 }
 
-test "every saga ends, at the third capture or on the ninth morning" (seed: Int, picks: [u8; 9]) {
-  var saga = Saga(seed, :cages)
+test "every saga ends in a net, at the third capture or on the ninth morning" (
+  seed: Int,
+  picks: [u8; 9],
+) {
+  var saga = Saga(seed, each(:cages, :nets))
   for pick in picks {
     spend_night(edit saga, pick)
     if saga.ending() is not none { break }
@@ -56,6 +59,7 @@ test "every saga ends, at the third capture or on the ninth morning" (seed: Int,
 
   match saga.ending() else panic("the saga goes on") {
     :bound => expect saga.captures() == 3 and saga.mornings.last()?.is_capture() == true
+    :netted => expect saga.rules == :nets and saga.mornings.last()?.is_netted() == true
     :free => expect saga.captures() < 3 and saga.mornings.size == 9
   }
 

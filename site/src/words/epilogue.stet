@@ -3,8 +3,9 @@ import ../rules/chapters { Chapter }
 import ../rules/saga { Ending }
 
 pub table heading(ending: Ending) -> Str {
-  :free  => "Loki goes free"
-  :bound => "Loki is bound"
+  :free   => "Loki goes free"
+  :bound  => "Loki is bound"
+  :netted => "Loki is bound in the net"
 }
 
 pub fn epilogue(ending: Ending, chapters: [Chapter]) -> Text {
@@ -13,10 +14,13 @@ pub fn epilogue(ending: Ending, chapters: [Chapter]) -> Text {
     :free => "After nine mornings the gods had more new things than they could carry, and went home to try them. "
       + if has_net {
         "Loki is out there still, and every net that comes up empty has just missed him."
+      } else if chapters.any(chapter => chapter.rules() == :nets) {
+        "Kvasir had read the net’s pattern in the ash, but they never built it, and Loki has had the fish to himself ever since."
       } else {
         "But Loki kept the net to himself, and he has lived on fish ever since."
       }
     :bound => "So Loki was bound under the earth, {blame(chapters)}. He is still looking for the flaw in it, and when he tries one, we call it an earthquake."
+    :netted => "So Loki was carried under the earth, {blame(chapters)}, and no one troubled to take him out of it. He is still picking at the knots, and that is why a net tangles whenever it is left alone."
   }
 }
 

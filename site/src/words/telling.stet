@@ -9,6 +9,8 @@ pub fn title(chapter: Chapter) -> Text {
   morning = chapter.morning
   if morning.trap.flaw(morning.shape, chapter.rules()) is some(part) {
     "The {morning.shape.label} slips the {part.label}"
+  } else if morning.is_netted() {
+    "The {morning.shape.label} is caught in the net"
   } else {
     "The {morning.shape.label} is caught"
   }
@@ -62,6 +64,8 @@ fn the_flight(chapter: Chapter) -> Text {
 
   outcome = if trap.flaw(shape, chapter.rules()) is some(part) {
     ", and {escape(shape, part)}."
+  } else if chapter.morning.is_netted() {
+    ". The mesh closed round him, and he could find no way past the {trap.weight.label}. He began to explain, but nobody talks his way out of a net."
   } else {
     ". He went for the {trap.bait.label}, {springing(trap.hinge)}, and the {trap.cord.label} held. {bargain(chapter.captures)}"
   }
