@@ -49,7 +49,9 @@ view Page() {
     } else {
       <Prologue on.begin={await begin()}/>
     }
-    if @is_help_open { <Help on.close={@is_help_open = false}/> }
+    if @is_help_open {
+      <Help rules={game.saga?.rules else :cages} on.close={@is_help_open = false}/>
+    }
     <dialog.ConfirmDialog/>
     <tooltips.Tooltips/>
   </div>

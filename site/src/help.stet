@@ -2,9 +2,12 @@ import widgets/dialog
 import ./art/beasts { ShapePicture }
 import ./art/pieces { PartPicture }
 import ./art/tool_pictures { ToolPicture }
+import ./rules/rulebook { Rules }
 import ./rules/shapes { Shape }
 
-pub view Help(on.close) {
+pub view Help(rules: Rules, on.close) {
+  live has_nets = rules == :nets
+
   <dialog.Dialog class="help" aria-label="How to play" on.close={on.close()}>
     <h2 tabindex="-1" autofocus>"Stay free for nine nights"</h2>
     <ol>
@@ -12,14 +15,14 @@ pub view Help(on.close) {
         <PartPicture part={:rope}/>
         <p>
           <b>"Imagine a trap. "</b>
-          "Give it a cord, a weight, a bait and a hinge. A shape that slips any one of them slips the whole trap, and you may take that shape in the morning if it suits the place."
+          "Give it a cord, a weight, a bait and a hinge. {if @has_nets { "Unless it is a net, a" } else { "A" }} shape that slips any one of them slips the whole trap, and you may take that shape in the morning if it suits the place."
         </p>
       </li>
       <li>
         <PartPicture part={:anvil}/>
         <p>
           <b>"Mind the ashes. "</b>
-          "Each trap leaves one part for the gods: of those that are still secret, the slowest to burn. You have time for three traps a night, but one may be enough."
+          "Each trap{if @has_nets { " but a net" } else { "" }} leaves one part for the gods: of those that are still secret, the slowest to burn. You have time for three traps a night, but one may be enough."
         </p>
       </li>
       <li>
@@ -29,11 +32,20 @@ pub view Help(on.close) {
           "From the parts that they have, they build the trap that catches the most shapes they have seen you take. In a tie they use their newest cord, then weight, bait and hinge. Work out that trap, and flee in a shape that slips it."
         </p>
       </li>
+      if @has_nets {
+        <li>
+          <PartPicture part={:linen}/>
+          <p>
+            <b>"Fear the net. "</b>
+            "Any trap with the linen twine and the drawstring is a net, and only its weight can be slipped. Imagine one, and the gods find all four parts. They can build one whenever they have those two, and a capture in it binds you at once. At Franang’s Falls, your first trap must be a net."
+          </p>
+        </li>
+      }
       <li>
         <ToolPicture tool={:net}/>
         <p>
           <b>"Live to tell it. "</b>
-          "You can talk your way out of two captures, but not a third. Win or lose, their traps become the world’s tools."
+          "You can talk your way out of two captures, but not a third{if @has_nets { ", and never out of a net" } else { "" }}. Win or lose, their traps become the world’s tools."
         </p>
       </li>
     </ol>

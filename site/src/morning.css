@@ -15,7 +15,7 @@ article p { font-size: 1.05rem }
 .reasons ul { display: grid; gap: 0.3rem; margin: 0; padding: 0; list-style: none }
 .reasons li { --picture-size: 38px; display: flex; align-items: center; gap: 0.6rem; padding: 0.25rem 0.6rem; border-radius: 8px; background: #d6c9ad; color: var(--ink) }
 .reasons li div { display: grid; flex: 1; line-height: 1.2 }
-.reasons small { color: inherit; font-size: 0.82rem }
+.reasons small, .reasons i { color: inherit; font-size: 0.82rem }
 .reasons p { font-size: 0.95rem; line-height: 1.35 }
 
 @media (max-width: 1180px) {

@@ -77,8 +77,12 @@ view Reasons(chapter: Chapter) {
         <li>
           <PartPicture part={part}/>
           <div><b>{capitalized(part.label)}</b> <small>{origin(chapter, part)}</small></div>
-          <span class="sr-only">"slipped by"</span>
-          <Tokens shapes={part.slipped_by()} seen={@gods.seen}/>
+          if chapter.morning.trap.is_net(chapter.rules()) and part.kind != :weight {
+            <i>"holds in a net"</i>
+          } else {
+            <span class="sr-only">"slipped by"</span>
+            <Tokens shapes={part.slipped_by()} seen={@gods.seen}/>
+          }
         </li>
       }
     </ul>

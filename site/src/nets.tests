@@ -55,6 +55,10 @@ test "the bench says what a net will cost, and then the gods have all of it" {
   expect text_of(tab, ".find small")
     == "linen twine | iron chain | bast rope | clay pot | driftwood log | honeycomb | drawstring | wicker gate"
 
+  // Its parts count as tried, but their flaws show only once they are out of the net.
+  expect text_of(tab, "#flaws-linen, #flaws-honey, #flaws-drawstring")
+    == "holds in a net | holds in a net | holds in a net"
+  expect shapes_in(tab, ".tile[aria-pressed=true] ") == "fly"
   choose(tab, ["bast rope"])
   expect shapes_in(tab, "#flaws-linen ") == "crone"
     and shapes_in(tab, "#flaws-drawstring ") == "salmon"
@@ -138,9 +142,16 @@ test "the gods can come by a net that Loki never imagined" {
   spend_night(tab, ["iron chain", "driftwood log", "apple", "bent bough"], "Falcon")
   spend_night(tab, ["iron chain", "clay pot", "apple", "drawstring"], "Fly")
   expect text_of(tab, ".captures") == "Caught 0 of 3"
-  imagine(tab, ["linen twine", "clay pot", "honeycomb", "wicker gate"])
+  choose(tab, ["linen twine", "clay pot", "honeycomb", "wicker gate"])
+  expect not tab.screen().contains("can build a net")
+  tab.click("Imagine it")
   expect parts_in(tab, ".clue") == "linen"
+  expect text_of(tab, ".ledger .warning")
+    == "The gods can build a net. Only its weight can be slipped, whatever is shown beside the other parts, and a capture in it binds you at once."
+  tab.click("Falcon")
+  expect text_of(tab, ".counsel").ends_with("marked in green. In a net, that has to be the weight.")
   flee(tab, "Falcon")
+  expect shapes_in(tab, ".reasons ") == "seal mare"
   expect parts_in(tab, ".contraption > ") == "linen log apple drawstring"
   expect_netted(tab, "fifth", "falcon")
   tab.click("Read the saga")
@@ -157,4 +168,16 @@ test "a net binds him on the ninth morning too" {
   expect text_of(tab, ".reasons p")
     == "It catches 5 of the 5 shapes that they had seen. Of the 144 traps that they could build, 3 tied for best, so they took the newest parts."
   expect_netted(tab, "ninth", "salmon")
+}
+
+test "the first night warns of the net, and the rules explain it" {
+  tab = open_road_with_nets()
+  expect text_of(tab, ".warning")
+    == "The net waits at Franang’s Falls. Your first trap there must be one, and the gods will find all of it."
+  tab.click("How to play")
+  rules = tab.texts(css("dialog ol p"))
+  expect rules[0].contains("Unless it is a net, a shape that slips any one")
+  expect rules[1].contains("Each trap but a net leaves one part")
+  expect rules[3].starts_with("Fear the net. Any trap with the linen twine and the drawstring")
+  expect rules[4].contains("and never out of a net")
 }

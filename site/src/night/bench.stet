@@ -31,7 +31,7 @@ pub view Bench(saga: Saga, edit chosen: List<Part>, on.imagine: Trap) {
         <div class="kind" role="group" aria-label={kind.name}>
           <h4>{kind.name}</h4>
           for part in of_kind(saga.camp().parts, kind) {
-            <Tile saga={saga} part={part} is_chosen={@chosen.has(part)} on.choose={fit(part)}/>
+            <Tile saga={saga} part={part} chosen={@chosen} on.choose={fit(part)}/>
           }
         </div>
       }
@@ -49,22 +49,27 @@ pub view Bench(saga: Saga, edit chosen: List<Part>, on.imagine: Trap) {
   </section>
 }
 
-view Tile(saga: Saga, part: Part, is_chosen: Bool, on.choose) {
+view Tile(saga: Saga, part: Part, chosen: [Part], on.choose) {
+  live is_chosen = chosen.has(part)
+  live is_flawless = @is_chosen and saga.rules.make_net_of(chosen) and part.kind != :weight
+
   <button
     class="plain tile"
     data-part={part.name}
     aria-label={part.label}
     aria-describedby="flaws-{part.name} owner-{part.name}"
-    aria-pressed={is_chosen}
+    aria-pressed={@is_chosen}
     on.click={on.choose()}
   >
     <PartPicture part={part}/>
     <b>{capitalized(part.label)}</b>
     <small id="flaws-{part.name}">
-      if has_tried(saga, part) {
-        "slipped by " <Tokens shapes={part.slipped_by()} seen={saga.gods.seen}/>
-      } else {
+      if not has_tried(saga, part) {
         <i>"untried"</i>
+      } else if @is_flawless {
+        "holds in a net"
+      } else {
+        "slipped by " <Tokens shapes={part.slipped_by()} seen={saga.gods.seen}/>
       }
     </small>
     <span id="owner-{part.name}">

@@ -4,6 +4,7 @@ import ../rules/gods { Gods }
 import ../rules/parts { Kind, Part, of_kind, slips }
 import ../rules/shapes { Shape }
 import ./tokens { Tokens }
+import ./warning { Warning }
 
 // The parts that `considered` would slip are marked.
 pub view Ledger(gods: Gods, considered: Shape?) {
@@ -35,6 +36,14 @@ pub view Ledger(gods: Gods, considered: Shape?) {
     <p>
       "Beside each part are the shapes that slip it. The gods take a part from each row, so as to catch the most shapes that they have seen (ringed). In a tie they take the newest, on the left."
     </p>
+    <div role="status">
+      if gods.can_build_net() {
+        <Warning>
+          <b>"The gods can build a net. "</b>
+          "Only its weight can be slipped, whatever is shown beside the other parts, and a capture in it binds you at once."
+        </Warning>
+      }
+    </div>
   </section>
 }
 

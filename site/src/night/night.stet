@@ -8,6 +8,7 @@ import ../rules/traps { assemble }
 import ../words/phrases { capitalized, ordinal, the_parts }
 import ./bench { Bench }
 import ./ledger { Ledger }
+import ./warning { Warning }
 import ./ways { Ways }
 
 pub view Night(saga: Saga) {
@@ -31,6 +32,12 @@ pub view Night(saga: Saga) {
           description="Loki looks into the smoke, and sees {@smoke}."
         />
       </div>
+      if saga.rules == :nets {
+        <Warning>
+          <b>"The net waits at Franang’s Falls. "</b>
+          "Your first trap there must be one, and the gods will find all of it."
+        </Warning>
+      }
       <Bench saga={saga} chosen={edit @chosen} on.imagine={game.play(:imagine(value))}/>
     </div>
     <div class="plans">

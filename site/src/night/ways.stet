@@ -91,6 +91,7 @@ fn counsel(saga: Saga, runner: Shape?) -> Text {
 
   match outlook(saga.gods, shape) {
     :safe => "The {shape.label} slips every trap that they can build."
+    :uncertain if saga.gods.can_build_net() => "The {shape.label} gets away only if they use a part that is marked in green. In a net, that has to be the weight."
     :uncertain => "The {shape.label} gets away only if they use a part that is marked in green."
     :doomed => "Every trap that they can build would catch the {shape.label}."
   }

@@ -52,6 +52,12 @@ pub fn Gods.score(self, trap: Trap) -> Int {
 
 pub fn Gods.buildable(self) -> List<Trap> { all_made_from(@parts) }
 
+pub fn Gods.can_build_net(self) -> Bool {
+  claim result == any trap: Trap { trap.is_made_from(@parts) and trap.is_net(@rules) }
+
+  @rules.make_net_of(@parts)
+}
+
 // Of the traps that score best, they choose the one with the newest cord, then the newest weight,
 // bait and hinge.
 pub fn Gods.choose(self) -> Trap {
