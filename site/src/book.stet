@@ -49,7 +49,7 @@ view Leaf(chapter: Chapter) {
       trap={chapter.morning.trap}
       shape={chapter.morning.shape}
       is_playing={false}
-      description={telling.title(chapter)}
+      description={telling.picture(chapter)}
     />
     for paragraph in telling.paragraphs(chapter) { <p>{paragraph}</p> }
     if chapter.invention is some(tool) { <aside><Invention tool={tool}/></aside> }

@@ -33,7 +33,7 @@ pub view Morning(chapter: Chapter, saga: Saga, on.finish) {
           trap={chapter.morning.trap}
           shape={chapter.morning.shape}
           is_playing={true}
-          description={telling.title(chapter)}
+          description={telling.picture(chapter)}
         />
       </div>
       <article class="vellum after-chase" class.capture={chapter.morning.is_capture()}>

@@ -35,6 +35,9 @@ fn expect_netted(tab: BrowserTab, morning: Str, shape: Str) {
   expect text_of(tab, "article h3") == "The {shape} is caught in the net"
   expect text_of(tab, "article p").ends_with("nobody talks his way out of a net.")
   expect tab.count(css(".trail .caught")) == 1 and text_of(tab, ".captures") == "Caught in the net"
+  expect tab.count(css(".morning .net")) == 1
+  expect tab.count(css(".morning .dragging")) == if morning == "ninth" { 1 } else { 0 }
+  expect text_of(tab, "article p").contains("dragged it through the river") == (morning == "ninth")
   expect text_of(tab, ".ending h3") == "Loki is bound in the net"
   expect tab.is_visible("Read the saga") and not tab.is_visible("Run until nightfall")
 }
@@ -49,6 +52,7 @@ test "the bench says what a net will cost, and then the gods have all of it" {
     == "The fly slipped the net’s weight. The fire left its pattern, and all four parts."
   expect shapes_in(tab, ".runaway") == "fly"
   expect parts_in(tab, ".clue") == "linen pot honey drawstring"
+  expect tab.count(css(".net")) == 1 and tab.count(css(".pattern")) == 1
   expect text_of(tab, ".remaining") == "Time for 2 more traps tonight"
   expect text_of(tab, ".way b") == "Salmon | Seal | Fly | Adder"
   expect text_of(tab, ".way small") == "not revealed | not revealed | risky | not revealed"
@@ -87,7 +91,7 @@ test "a net gets no favor in a tie, and a capture in a cage is one of three" {
   expect text_of(tab, ".advice").ends_with("The fire left the bent bough.")
   flee(tab, "Fly")
   expect text_of(tab, ".reasons p").contains("Of the 18 traps that they could build, 6 tied")
-  expect parts_in(tab, ".contraption > ") == "linen log honey bough"
+  expect parts_in(tab, ".contraption > ") == "linen log honey bough" and tab.count(css(".net")) == 0
   expect text_of(tab, "article h3") == "The fly is caught"
   expect text_of(tab, ".invention h4") == "How we got the umbrella"
   expect text_of(tab, ".captures") == "Caught 1 of 3" and tab.is_visible("Run until nightfall")
@@ -156,6 +160,7 @@ test "the gods can come by a net that Loki never imagined" {
   expect_netted(tab, "fifth", "falcon")
   tab.click("Read the saga")
   expect text_of(tab, ".epilogue h3") == "Loki is bound in the net"
+  expect tab.count(css(".leaf .net")) == 1 and tab.count(css(".epilogue .net")) == 1
   expect not tab.screen().contains("pattern")
 }
 

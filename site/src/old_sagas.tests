@@ -2,7 +2,7 @@
 import codec
 import json
 import sha256 { sha256 }
-import test_tabs { wait }
+import test_tabs { css, wait }
 import ./playing { open_saved }
 import ./rules/journal { Journal }
 
@@ -21,11 +21,13 @@ fn reading(save: Str) -> Text {
     tab.store(:local, "progress", `{"journal": ` + so_far + "}")
     tab.reload()
     wait(2s)
+    expect tab.count(css(".net, .pattern")) == 0
     screens.push(tab.screen())
   }
 
   for control in ["The saga", "How to play"] {
     tab.click(control)
+    expect tab.count(css(".net")) == 0
     screens.push(tab.screen())
   }
 

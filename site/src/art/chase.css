@@ -1,11 +1,14 @@
 .sun { fill: #fff3cf }
 .wind { opacity: 0.5 }
+.river { fill: #86b6d3 }
 .dashing, .wriggling { translate: 240px -12px }
 :is(.dashing, .wriggling):is([data-shape="falcon"], [data-shape="fly"]) { translate: 240px -110px }
+.dragging .wriggling { translate: 384px 22px }
 
 @media (prefers-reduced-motion: no-preference) {
   .playing .sun { animation: sunrise 3s ease-out }
   .playing .cage { animation: spring 2.6s }
+  .playing .hauled { animation: haul 2.6s }
   .playing .trapped { animation: be-trapped 2.6s }
   .playing .dashing { animation: dash 2.6s }
   .playing .wriggling { animation: wriggle 2.6s }
@@ -14,6 +17,11 @@
 
 @keyframes sunrise { from { translate: 0 90px } }
 @keyframes gust { 0%, 85% { opacity: 0 } }
+
+@keyframes haul {
+  0% { translate: 150px 0 }
+  50% { translate: 0 0 }
+}
 
 @keyframes spring {
   0%, 42% { translate: 0 -96px; animation-timing-function: ease-in }

@@ -1,14 +1,24 @@
 // A whole trap, or as much of one as has been chosen. It stands on the origin, and is about 280
 // units wide and 210 high.
 import ../rules/parts { Part, of_kind }
+import ../rules/rulebook { Rules }
 import ./brush { Placed, Strand }
+import ./net { Net }
 import ./pieces { Piece, Rope }
 
 const half_width = 88.0
 const height = 150.0
 
 // The children are drawn inside the trap, behind its cords.
-pub view Contraption(parts: [Part], children: view()) {
+pub view Contraption(rules: Rules, parts: [Part], children: view()) {
+  if rules.make_net_of(parts) {
+    <Net parts={parts} half_width={116}>children()</Net>
+  } else {
+    <Cage parts={parts}>children()</Cage>
+  }
+}
+
+view Cage(parts: [Part], children: view()) {
   <g class="contraption">
     for bait in of_kind(parts, :bait) {
       <g class="fitted" data-part={bait.name}>

@@ -44,7 +44,7 @@ pub view Fireside(
       <g transform="translate({310 + ashes[..i].sum(heap_width)} 0)"><Heap clues={clues}/></g>
     }
     <g transform="translate(615 252)">
-      <Contraption parts={parts}>
+      <Contraption rules={rules} parts={parts}>
         if is_sprung and assemble(parts) is some(trap) {
           <Trial rules={rules} trap={trap} key={trap}/>
         }
@@ -57,10 +57,23 @@ pub view Fireside(
 fn heap_width(clues: [Part]) -> Int { 8 + 46 * clues.size }
 
 view Heap(clues: [Part]) {
+  // Only a net leaves more than one part, and they lie on its pattern.
+  if clues.size > 1 {
+    <g class="pattern">
+      <path class="iron" d="M0 376 q0 -22 22 -22 h146 q22 0 22 22Z"/>
+      <path
+        stroke="#ddd3cb"
+        stroke-width="1.4"
+        d="M11 358 {"l14 16 l14 -16 ".repeat(6)} M11 374 {"l14 -16 l14 16 ".repeat(6)}"
+      />
+    </g>
+  }
   for i, part in clues key part {
     <g class="clue fitted" data-part={part.name}>
-      <Placed x={26.0 + 46.0 * F64(i)} y={346} size={44}><Piece part={part}/></Placed>
-      <path class="iron" d="M{46 * i} 368 q10 -14 26 -9 q16 -5 26 9Z"/>
+      <Placed x={26.0 + 46.0 * F64(i)} y={if clues.size == 1 { 346 } else { 338 }} size={44}>
+        <Piece part={part}/>
+      </Placed>
+      if clues.size == 1 { <path class="iron" d="M0 368 q10 -14 26 -9 q16 -5 26 9Z"/> }
     </g>
   }
 }

@@ -9,7 +9,7 @@ pub view Hunters() {
   </g>
 }
 
-view Odin() {
+pub view Odin() {
   <Strand d="M76 97 V16" width={1.5} pigment="wood"/>
   <path class="ice" d="M76 0 l5 13 l-5 7 l-5 -7Z"/>
   <path class="woad" d="M40 32 Q24 50 24 96 H68 Q68 54 58 34Z"/>
@@ -23,7 +23,7 @@ view Odin() {
   <path class="ink" d="M14 48 L22 36 Q22 27 29 28 L35 31 L30 33 Q32 44 14 48Z"/>
 }
 
-view Thor() {
+pub view Thor() {
   <Strand d="M40 74 V94 h7 M58 74 V94 h7" width={7} pigment="bark"/>
   <Strand d="M80 48 V20" width={3} pigment="wood"/>
   <path class="slate" d="M68 6 L80 9 L92 6 V24 L80 21 L68 24Z"/>
@@ -39,7 +39,7 @@ view Thor() {
 }
 
 // Kvasir kneels at the cold fire, with a pinch of ash in his hand.
-view Kvasir() {
+pub view Kvasir() {
   <path class="iron" d="M62 96 q8 -14 18 -9 q12 -3 18 9Z"/>
   <path d="M86 80 q-6 -7 0 -13 t0 -13" opacity="0.4"/>
   <path class="heather" d="M38 44 Q18 60 16 96 H60 L62 72 L52 70 L56 48Z"/>

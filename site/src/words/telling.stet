@@ -16,8 +16,17 @@ pub fn title(chapter: Chapter) -> Text {
   }
 }
 
+// What the chapter's picture shows.
+pub fn picture(chapter: Chapter) -> Text {
+  if is_dragged(chapter) { "The gods drag the river. {title(chapter)}" } else { title(chapter) }
+}
+
 pub fn paragraphs(chapter: Chapter) -> List<Text> {
   ["{the_night(chapter)} {the_building(chapter)}", the_flight(chapter)]
+}
+
+fn is_dragged(chapter: Chapter) -> Bool {
+  chapter.place == :falls and chapter.morning.trap.is_net(chapter.rules())
 }
 
 fn the_night(chapter: Chapter) -> Text {
@@ -37,8 +46,8 @@ fn the_night(chapter: Chapter) -> Text {
 fn the_pattern(chapter: Chapter) -> Text {
   match chapter.last_night().count(vision => vision.trap.is_net(chapter.rules())) {
     0 => ""
-    1 => " A net had left its pattern in the ash, and he read it knot by knot."
-    else => " Each net had left its pattern in the ash, and he read them knot by knot."
+    1 => " A net had left its pattern in the ash, which Kvasir read knot by knot."
+    else => " Each net had left its pattern in the ash, which Kvasir read knot by knot."
   }
 }
 
@@ -50,8 +59,10 @@ fn the_building(chapter: Chapter) -> Text {
     " They meant it for {the_shapes(chapter.quarry())}."
   }
 
-  "The gods wove a cage of {trap.cord.label}, weighted it with the {trap.weight.label}, "
-    + "baited it with the {trap.bait.label} and rigged it with the {trap.hinge.label}.{purpose}"
+  made = if trap.is_net(chapter.rules()) { "knotted a net" } else { "wove a cage" }
+  dragged = if is_dragged(chapter) { " Then they dragged it through the river." } else { "" }
+  "The gods {made} of {trap.cord.label}, weighted it with the {trap.weight.label}, "
+    + "baited it with the {trap.bait.label} and rigged it with the {trap.hinge.label}.{purpose}{dragged}"
 }
 
 fn the_flight(chapter: Chapter) -> Text {
