@@ -10,6 +10,7 @@ import ./morning { Morning }
 import ./night/night { Night }
 import ./prologue { Prologue }
 import ./rules/chapters { chapters }
+import ./rules/rulebook { newest_rules }
 import ./rules/saga { Saga }
 import ./shed { Shed }
 import ./trail { TappedTip, Trail }
@@ -50,7 +51,7 @@ view Page() {
       <Prologue on.begin={await begin()}/>
     }
     if @is_help_open {
-      <Help rules={game.saga?.rules else :cages} on.close={@is_help_open = false}/>
+      <Help rules={game.saga?.rules else newest_rules} on.close={@is_help_open = false}/>
     }
     <dialog.ConfirmDialog/>
     <tooltips.Tooltips/>

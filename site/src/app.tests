@@ -6,10 +6,11 @@ import ./playing {
 
 with test_tabs
 
-test "the first screen shows a net, and the four shapes that slip it" {
+test "the first screen shows a net, and the two shapes that slip its stones" {
   tab = open_tab("/")
   expect tab.is_visible("Loki Invents the Net")
-  expect tab.count(css(".runaway")) == 4 and tab.count(css(".held")) == 4
+  expect tab.count(css(".net")) == 1 and shapes_in(tab, ".runaway") == "salmon adder"
+  expect tab.count(css(".held")) == 6
 }
 
 test "the trail shows the mornings behind, and the ways out ahead" {

@@ -5,6 +5,7 @@ import widgets/dialog
 import ./rules/chapters { chapters }
 import ./rules/journal { Journal, Move }
 import ./rules/road { roads }
+import ./rules/rulebook { newest_rules }
 import ./rules/saga { Saga }
 import ./rules/salvage { salvaged_tools }
 import ./rules/tools { Tool }
@@ -34,20 +35,21 @@ spec fn Progress.has_invented(self, tool: Tool) -> Bool {
 fn Progress.start_over(edit self, shown: Journal?, seed: Int) {
   claim if old @journal != shown { identical(self, old self) }
 
-  // No tool is lost with the old saga, and none is gained.
+  // No tool is lost with the old saga, and none is gained. The new one has nets.
   claim if old @journal == shown {
-    @tools == (old self).collected() and @journal == Journal { seed, moves: [] }
+    @tools == (old self).collected() and @journal == Journal { seed, rules: :nets, moves: [] }
   }
 
   if @journal != shown { return }
   @tools = @collected()
-  @journal = Journal { seed }
+  @journal = Journal { seed, rules: newest_rules }
 }
 
 fn Progress.play(edit self, shown: Journal?, move: Move) {
   claim if old @journal != shown { identical(self, old self) }
   claim if old @journal == shown and shown is not none { Journal.record(move: move) called }
   claim @tools == old @tools
+  claim @journal?.rules == (old @journal)?.rules
 
   if @journal != shown { return }
   if edit @journal is some(journal) { journal.record(move) }
@@ -138,7 +140,10 @@ fn replace_saga(shown: Journal?, seed: Int) { @progress.change(it => it.start_ov
 
 fn replace_unreadable(text: Str, seed: Int) {
   @given_up = text
-  @progress.set(Progress { journal: Journal { seed }, tools: salvaged_tools(text) })
+  @progress.set(Progress {
+    journal: Journal { seed, rules: newest_rules },
+    tools: salvaged_tools(text),
+  })
 }
 
 pub fn play(move: Move) {

@@ -1,15 +1,14 @@
 // The rules of the net, as they are played and shown on road 1.
 import test_tabs { BrowserTab, css }
 import ./playing {
-  choose, flee, imagine, open_road_with_nets, parts_in, shapes_in, spend_night, text_of,
+  choose, fen_net, flee, imagine, open_road_with_nets, opening, parts_in, shapes_in, spend_night,
+  text_of,
 }
 
 with test_tabs
 
-const opening: List<Str> = ["iron chain", "driftwood log", "honeycomb", "wicker gate"]
 const falls_cage: List<Str> = ["linen twine", "river stones", "apple", "bent bough"]
 const falls_net: List<Str> = ["linen twine", "river stones", "apple", "drawstring"]
-const fen_net: List<Str> = ["linen twine", "clay pot", "honeycomb", "drawstring"]
 
 fn reach_fen() -> BrowserTab {
   tab = open_road_with_nets()

@@ -1,9 +1,12 @@
-// A saga from before nets had rules reads just as it did then.
+// A saga from before nets had rules plays and reads just as it did then, and the next has nets.
 import codec
 import json
 import sha256 { sha256 }
-import test_tabs { css, wait }
-import ./playing { open_saved }
+import test_tabs { css, open_tab, wait }
+import ./playing {
+  choose, fen_net, flee, imagine, open_road, open_saved, opening, parts_in, shapes_in, spend_night,
+  text_of,
+}
 import ./rules/journal { Journal }
 
 with test_tabs
@@ -44,4 +47,61 @@ test "every screen of an old saga says what it always has" {
   )
 
   expect codec.hex(sha256(reading(save))) == sum
+}
+
+test "an old save with no move is played out without nets, and the road is then tried with them" {
+  set_time_limit(120s)
+  tab = open_saved(`{"journal": {"seed": 1}, "tools": ["bell"]}`)
+  always(
+    () => tab.count(css(".warning")) == 0,
+    () => {
+      spend_night(tab, opening, "Fly")
+      imagine(tab, fen_net)
+      expect shapes_in(tab, ".runaway") == "salmon seal fly adder crone"
+      expect parts_in(tab, ".clue") == "pot"
+      flee(tab, "Fly")
+    },
+  )
+
+  for _ in 0..2 {
+    expect parts_in(tab, ".contraption > ") == "rope log honey gate"
+    expect text_of(tab, ".captures") == "Caught 1 of 3" and tab.is_visible("Run until nightfall")
+    tab.reload()
+  }
+
+  wait(2s)
+  tab.click("Run until nightfall")
+  spend_night(tab, ["iron chain", "driftwood log", "apple", "iron jaws"], "Falcon")
+  spend_night(tab, ["iron chain", "clay pot", "gold ring", "bent bough"], "Fly")
+  expect text_of(tab, ".ending h3") == "Loki is bound"
+
+  choose(tab, ["Read the saga", "Try this road again", "Erase it"])
+  expect parts_in(tab, ".tile") == "rope chain log stones honey gold gate jaws"
+  expect text_of(tab, ".warning").starts_with("The net waits")
+  choose(tab, ["The tools"])
+  expect tab.is_visible("How we got the bell")
+  choose(tab, ["The flight"])
+  spend_night(tab, opening, "Fly")
+  imagine(tab, fen_net)
+  expect shapes_in(tab, ".runaway") == "fly"
+    and parts_in(tab, ".clue") == "linen pot honey drawstring"
+  flee(tab, "Fly")
+  expect parts_in(tab, ".contraption > ") == "linen log honey drawstring"
+  expect text_of(tab, ".captures") == "Caught in the net"
+}
+
+test "however a saga is begun, it has nets" {
+  (tab, controls) = match each("first visit", "old tools", "old saga", "unknown rules") {
+    "first visit" => (open_tab("/"), "Light the fire, To the fire")
+    "old tools" => (open_saved(`{"tools": ["bell"]}`), "Light the fire, To the fire")
+    "old saga" => (open_road(), "Start over")
+    else => (
+      open_saved(`{"journal": {"seed": 1, "rules": "harpoons"}}`),
+      "Light the fire, Start afresh, To the fire",
+    )
+  }
+
+  choose(tab, controls.split_text(", ").list())
+  tab.reload()
+  expect text_of(tab, ".warning").starts_with("The net waits")
 }

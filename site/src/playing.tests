@@ -8,6 +8,8 @@ import ./rules/parts { Part }
 import ./rules/shapes { Shape }
 
 pub const old_trap: List<Str> = ["bast rope", "driftwood log", "honeycomb", "wicker gate"]
+pub const opening: List<Str> = ["iron chain", "driftwood log", "honeycomb", "wicker gate"]
+pub const fen_net: List<Str> = ["linen twine", "clay pot", "honeycomb", "drawstring"]
 
 pub fn open_saved(progress: Str) -> BrowserTab {
   tab = open_blank_tab()

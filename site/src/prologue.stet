@@ -1,11 +1,12 @@
 // The first screen, which says what the game is.
 import ./art/fireside { Fireside }
+import ./rules/rulebook { newest_rules }
 
 pub view Prologue(on.begin) {
   <main class="prologue">
     <h1>"Loki Invents the Net"</h1>
     <Fireside
-      rules={:cages}
+      rules={newest_rules}
       place={:falls}
       parts={[:linen, :stones, :herring, :drawstring]}
       is_sprung={true}

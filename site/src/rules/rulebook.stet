@@ -7,6 +7,9 @@ pub type Rules = cages | nets
 
 pub Rules is Json
 
+// Every saga that is begun now has these.
+pub const newest_rules = Rules.nets
+
 // Whether these parts make a net, or will once the rest have been chosen.
 pub fn Rules.make_net_of(self, parts: [Part]) -> Bool {
   self == :nets and parts.has(:linen) and parts.has(:drawstring)
