@@ -185,3 +185,32 @@ test "the first night warns of the net, and the rules explain it" {
   expect rules[3].starts_with("Fear the net. Any trap with the linen twine and the drawstring")
   expect rules[4].contains("and never out of a net")
 }
+
+test "a net's screens fit a small phone" {
+  set_time_limit(120s)
+  tab = reach_fen()
+  tab.resize(360, 700)
+  imagine(tab, fen_net)
+  expect tab.count(css(".warning")) == 2 and not tab.overflows_horizontally(css("html"))
+  tab.click("How to play")
+  expect not tab.overflows_horizontally(css("dialog"))
+  tab.click("To the fire")
+  flee(tab, "Fly")
+  expect not tab.overflows_horizontally(css("html"))
+  tab.click("Read the saga")
+  expect not tab.overflows_horizontally(css("html"))
+}
+
+test "a net can be imagined, and fled from, by keyboard alone" {
+  set_time_limit(120s)
+  tab = reach_fen()
+  for control in fen_net + ["Imagine it", "Fly", "Flee as a fly"] {
+    for _ in 0..tab.count(css("button, [tabindex]")) {
+      if not tab.is_focused(control) { tab.press("tab") }
+    }
+
+    tab.press("enter")
+  }
+
+  expect_netted(tab, "second", "fly")
+}

@@ -6,6 +6,7 @@ import ./rules/model {
   suited_shapes, traps_from,
 }
 import ./rules/parts { Part }
+import ./rules/rulebook { Rules }
 import ./rules/shapes { Shape }
 import ./rules/traps { Trap }
 
@@ -28,6 +29,10 @@ fn slipping(part: Part) -> Text {
   shape_names(Shape.all.filter(shape => slipped_parts(shape).has(part)))
 }
 
+fn is_flawless_in(model: Model, trap: Trap, part: Part) -> Bool {
+  model.is_net(trap) and parts_of(trap).has(part) and part != trap.weight
+}
+
 fn rating(model: Model, shape: Shape) -> Text {
   if not model.ways_out().has(shape) { return "not revealed" }
   traps = traps_from(model.shelves())
@@ -41,9 +46,12 @@ fn check_night(tab: BrowserTab, model: Model) {
   expect text_of(tab, "h2 small").equals_no_case_ascii(camp.place.label)
   expect parts_in(tab, ".tile") == part_names(camp.parts)
   expect parts_in(tab, ".clue") == part_names(model.tonight().flat_map(burned => burned.left))
+  on_bench = model.tonight().last()?.trap
   for part in camp.parts {
     is_tried = known_of_old.has(part) or model.burned.any(it => parts_of(it.trap).has(part))
-    expect shapes_in(tab, "#flaws-{part.name} ") == if is_tried { slipping(part) } else { "" }
+    is_flawless = on_bench.map(trap => is_flawless_in(model, trap, part)) else false
+    expect shapes_in(tab, "#flaws-{part.name} ")
+      == if is_tried and not is_flawless { slipping(part) } else { "" }
     expect (text_of(tab, "#owner-{part.name}") == "secret") == not shelves.has(part)
   }
 
@@ -55,19 +63,25 @@ fn check_night(tab: BrowserTab, model: Model) {
   expect tab.texts(css(".way small")) == suited_shapes(camp.place).map(way => rating(model, way))
   tomorrow = model.road.get(model.night + 1).map(next => suited_shapes(next.place)) else []
   expect shapes_in(tab, ".tomorrow ") == shape_names(tomorrow)
+  expect text_of(tab, ".warning").contains("The net waits") == model.has_nets
+  expect text_of(tab, ".ledger").contains("can build a net")
+    == traps_from(shelves).any(trap => model.is_net(trap))
 }
 
 fn imagine_trap(tab: BrowserTab, model: Model, trap: Trap) {
   choose(tab, parts_of(trap).map(part => part.label))
   left = model.leftovers(trap)[0]
   expect text_of(tab, ".advice")
-    == if model.shelves().has(left) {
+    == if model.is_net(trap) {
+      "This is a net. Only its weight can be slipped, and the gods will find all of it in the ash."
+    } else if model.shelves().has(left) {
       "The gods have all these parts. The {left.label} will be left, and become their newest find."
     } else {
       "The fire will leave the {left.label}, and the gods will learn that secret."
     }
 
   tab.click("Imagine it")
+  expect (tab.count(css(".net")) == 1) == model.is_net(trap)
   expect shapes_in(tab, ".runaway")
     == shape_names(Shape.all.filter(it => not model.holds(trap, it)))
   expect shapes_in(tab, ".held")
@@ -96,13 +110,22 @@ fn check_telling(tab: BrowserTab, within: Str, model: Model, night: Int) {
   expect text_of(tab, "{within} .invention h4")
     == (dawn.tool.map(tool => "How we got the {tool.label}") else "")
 
+  is_net = model.is_net(dawn.trap)
+  expect (tab.count(css("{within} .net")) == 1) == is_net
+  expect (tab.count(css("{within} .dragging")) == 1) == (is_net and night == 8)
+  if is_net and not is_caught {
+    expect text_of(tab, "{within} h3").contains("slips the {dawn.trap.weight.label}")
+  }
+
   tale = text_of(tab, "{within} p")
   burned = model.burned.filter(it => it.night == night)
   raked = between(tale, "Kvasir raked", "out of the ashes")
   expect part_names(Part.all.filter(part => raked.contains(part.label)))
     == part_names(burned.flat_map(it => it.left))
   expect between(tale, "He imagined ", " ") == ["one", "two", "three"][burned.size - 1]
-  expect between(tale, "a cage of ", ".")
+  expect tale.contains("pattern in the ash") == burned.any(it => model.is_net(it.trap))
+  expect tale.contains("nobody talks his way out") == (is_net and is_caught)
+  expect between(tale, if is_net { "a net of " } else { "a cage of " }, ".")
     == "{dawn.trap.cord.label}, weighted it with the {dawn.trap.weight.label}, baited it with the {dawn.trap.bait.label} and rigged it with the {dawn.trap.hinge.label}"
 
   quarry = model.dawns[..night].map(it => it.shape).filter(shape => model.holds(dawn.trap, shape))
@@ -126,9 +149,19 @@ fn origin(model: Model, part: Part) -> Text {
 fn check_morning(tab: BrowserTab, model: Model) {
   check_telling(tab, ".morning", model, model.night)
   trap = model.dawns[model.night].trap
-  expect text_of(tab, ".captures") == "Caught {model.captures()} of 3"
+  expect text_of(tab, ".captures")
+    == if model.is_netted() { "Caught in the net" } else { "Caught {model.captures()} of 3" }
+  expect shapes_in(tab, ".reasons ")
+    == shape_names(Shape.all.filter(it => not model.holds(trap, it)))
   expect tab.texts(css(".reasons small")) == parts_of(trap).map(part => origin(model, part))
-  ending = if model.captures() == 3 { "Loki is bound" } else { "Loki goes free" }
+  ending = if model.is_netted() {
+    "Loki is bound in the net"
+  } else if model.captures() == 3 {
+    "Loki is bound"
+  } else {
+    "Loki goes free"
+  }
+
   expect text_of(tab, ".ending h3") == if model.is_over() { ending } else { "" }
 
   (seen, tied) = (model.seen(), model.best_traps().size)
@@ -152,23 +185,20 @@ fn check_saga(tab: BrowserTab, model: Model) {
   totals = text_of(tab, ".tally").words().list().filter_map(word => word.to_int())
   expect totals == [model.burned.size, model.dawns.size - model.captures(), tools.size]
   epilogue = text_of(tab, ".epilogue p")
-  expect epilogue.contains("kept the net to himself")
-    == (model.captures() < 3 and not tools.has(:net))
+  is_unbuilt = model.captures() < 3 and not tools.has(:net)
+  expect epilogue.contains("kept the net to himself") == (is_unbuilt and not model.has_nets)
+  expect epilogue.contains("they never built it") == (is_unbuilt and model.has_nets)
 
   tab.click("The tools")
   expect tab.texts(css(".invented h4")).sorted()
     == tools.map(tool => "How we got the {tool.label}").sorted()
 }
 
-test "the page shows whole games as the model plays them" {
-  set_time_limit(120s)
-
-  // These have a morning with no new tool, freedom after a capture on the last morning, freedom
-  // with the net invented, and a run in his own skin followed by binding on the last morning.
-  (seed, player) = each((2, 2), (5, 5), (11, 11), (cornering_road, 17))
-  tab = open_saved(`{"journal": {"seed": ` + "{seed}" + "}}")
-  var model = Model(seed, :cages)
-  for move in random_game(seed, :cages, player) {
+fn check_game(seed: Int, rules: Rules, player: Int) {
+  named = if rules == :nets { `, "rules": "nets"` } else { "" }
+  tab = open_saved(`{"journal": {"seed": ` + "{seed}{named}" + "}}")
+  var model = Model(seed, rules)
+  for move in random_game(seed, rules, player) {
     if not model.allows(move) { continue }
     match move {
       :imagine(trap) => imagine_trap(tab, model, trap)
@@ -181,4 +211,22 @@ test "the page shows whole games as the model plays them" {
   }
 
   check_saga(tab, model)
+}
+
+test "the page shows whole games as the model plays them" {
+  set_time_limit(120s)
+
+  // These have a morning with no new tool, freedom after a capture on the last morning, freedom
+  // with the net invented, and a run in his own skin followed by binding on the last morning.
+  (seed, player) = each((2, 2), (5, 5), (11, 11), (cornering_road, 17))
+  check_game(seed, :cages, player)
+}
+
+test "the page shows whole games with nets as the model plays them" {
+  set_time_limit(120s)
+
+  // These have two nets at the Falls and then a third capture that is in a net, freedom after
+  // slipping three nets, and freedom from gods who never build one, even at the Falls.
+  seed = each(12, 27, 97)
+  check_game(seed, :nets, seed)
 }
