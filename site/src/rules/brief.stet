@@ -2,7 +2,7 @@
 // They don't rely on what the gods say that they knew, or on how they score a trap.
 import ./chapters { Chapter, chapters }
 import ./gods { Gods, first_trap }
-import ./parts { Part }
+import ./parts { Part, slips }
 import ./rulebook { Rules }
 import ./saga { Morning, Saga, Vision }
 import ./shapes { Shape }
@@ -21,6 +21,9 @@ pub proof fn chapters_keep_the_brief(saga: Saga, night: Int, other: Trap) {
   }
 
   claim morning.is_capture() == not morning.trap.slipped_by(saga.rules).has(morning.shape)
+  claim if morning.trap.is_net(saga.rules) {
+    morning.is_capture() == not slips(morning.shape, morning.trap.weight)
+  }
 
   prove morning == saga.mornings[night]
   prove every part: Part {

@@ -55,6 +55,9 @@ pub fn Gods.buildable(self) -> List<Trap> { all_made_from(@parts) }
 pub fn Gods.can_build_net(self) -> Bool {
   claim result == any trap: Trap { trap.is_made_from(@parts) and trap.is_net(@rules) }
 
+  // They have always had a weight and a bait.
+  spec net = Trap { ..first_trap, cord: :linen, hinge: :drawstring }
+  prove if @rules.make_net_of(@parts) { net.is_made_from(@parts) and net.is_net(@rules) }
   @rules.make_net_of(@parts)
 }
 

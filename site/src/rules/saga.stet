@@ -141,6 +141,11 @@ spec fn may_flee(shape: Shape, place: Place, visions: [Vision], day: Int, rules:
     and every other: Shape { not is_way_out(other, place, visions, day, rules) }
 }
 
+proof fn has_imagined(shape: Shape, place: Place, visions: [Vision], day: Int, rules: Rules) {
+  require may_flee(shape, place, visions, day, rules)
+  claim any vision in visions { vision.night == day }
+}
+
 pub fn Saga.new(seed: Int, rules: Rules) -> Saga {
   claim result.rules == rules and result.camps == road.camps(seed) and result.gods == Gods(rules)
   claim result.visions.is_empty() and result.mornings.is_empty() and result.phase == :night
@@ -186,6 +191,17 @@ pub fn Saga.ending(self) -> Ending? {
 
   if @mornings.any(morning => morning.is_netted()) { return :netted }
   if @captures() >= captures_to_bind { return :bound }
+
+  // He can't have fled from the Falls without imagining a trap there.
+  prove if @mornings.size >= nights {
+    any vision in @visions { vision.night == 8 }
+  } by {
+    if @mornings.size >= nights {
+      has_imagined(@mornings[8].shape, @camps[8].place, @visions, 8, @rules)
+    }
+  }
+
+  prove if @mornings.size >= nights and @rules == :nets { has_net(@visions, 8) }
   if @mornings.size >= nights { :free } else { none }
 }
 
