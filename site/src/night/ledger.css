@@ -5,7 +5,8 @@ header { display: flex; flex-wrap: wrap; justify-content: space-between; align-i
 h4 { writing-mode: vertical-rl; rotate: 180deg; font-size: 0.6rem; letter-spacing: 0.06em; text-align: center }
 p { margin-top: 0.15rem; color: var(--dim); font-size: 0.82rem; line-height: 1.3 }
 
-[role="status"]:empty { margin-top: -0.3rem }
+/* It is always there, so that its warning is announced, but takes no room until then. */
+[role="status"] { display: contents }
 
 /* Faint boxes stand for the parts that the gods have yet to find. */
 ol {
