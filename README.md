@@ -7,7 +7,7 @@ A puzzle in nine nights, drawn in HTML and SVG. You are Loki, on the run. Each n
     stet prove          # proves the claims
     stet release        # writes the site to site/dist
 
-After changing a rule, also search every road, which takes about 40 seconds on four cores:
+After changing a rule, also search every road, which takes about five minutes on four cores:
 
     stet build slow/every_road.stet -o tmp/every_road && tmp/every_road
 
@@ -15,18 +15,18 @@ It's written in Stet, whose pages are experimental, and needs Node 22.15 or late
 
 ## How to play
 
-1. **Imagine a trap** from a cord, a weight, a bait and a hinge. A shape that slips any one part slips the trap. You have time for three traps a night.
-2. **Mind the ashes.** Each trap leaves one part: the slowest to burn of those that the gods lack, or of all four if they lack none. The page says which before you commit.
+1. **Imagine a trap** from a cord, a weight, a bait and a hinge. A shape that slips any one part slips the trap, unless it's a net. You have time for three traps a night.
+2. **Mind the ashes.** Each trap but a net leaves one part: the slowest to burn of those that the gods lack, or of all four if they lack none. The page says which before you commit.
 3. **Flee** in a shape that suits the place and has slipped one of tonight's traps. If three traps reveal none, you run as yourself, and are caught.
 4. **Outguess the gods.** They build whatever catches the most shapes that they have seen. In a tie they take their newest cord, then their newest weight, bait and hinge. A part that they find again becomes their newest.
 
-The third capture ends the saga. Last nine mornings without it, and you go free. Nothing is left to chance once a road has been dealt.
+The third capture ends the saga, and so does any capture in a net. Last nine mornings without either, and you go free. Nothing is left to chance once a road has been dealt.
 
 **A net** is any trap with both the linen twine and the drawstring, and has rules of its own.
 
 - Only its weight can be slipped, in the smoke and in the morning.
 - It keeps its pattern in the ash. Imagining one leaves all four of its parts, each as the gods' newest of its kind.
-- The gods can build one whenever they have both parts, however they found them. It gets no favor in a tie, so even at the Falls they may choose a cage.
+- The gods can build one whenever they have both parts, however they found them. It gets no favor in a tie, so even at the Falls they may choose a cage. They drag the river only if they choose a net.
 - At Franang's Falls, the first trap must be a net. Any other is refused there, at no cost, until you have imagined one.
 - A capture in one binds you at once, on any morning, and has an ending of its own. That's so even if it is also the third capture.
 
@@ -51,28 +51,32 @@ If that text is still well-formed JSON with a "tools" list at its top level, sta
 
 ## What's proved
 
-These hold for every game. The claims are in site/src/rules, apart from a few in game.stet and app.stet.
+These hold for every game, and in a saga from before nets had rules, no trap is a net. The claims are in site/src/rules, apart from a few in game.stet and app.stet.
 
 The brief's three rules are proved of the saga, and again of the chapters from which the morning and the book are drawn (brief.stet).
 
 - **The gods build only from parts that they found in your ashes or already knew.** On each morning they have exactly their first four parts and those left on the nights up to then, and their trap is made from those.
 - **They choose a trap that catches the most shapes they have seen you take.** No trap that they could build catches more, and what they have seen is exactly the shapes of the earlier mornings. In a tie they take the newest cord, then weight, bait and hinge. Their choice doesn't depend on the shape that you are about to take.
-- **A trap works the same way in their hands as in your imagining.** It catches a shape just when the shape slips none of its parts, in the smoke and in the morning.
+- **A trap works the same way in their hands as in your imagining.** A net catches just the shapes that don't slip its weight, and any other trap just those that slip none of its parts, in the smoke and in the morning.
 
 So are the rules of play.
 
-- Every trap that you imagine leaves one of its own parts: the slowest to burn of those that the gods lack, or of all four if they lack none. It becomes their newest find. The parts burn in the order that ashes.stet lists.
-- You can imagine a trap just when it's night, its parts are at that night's camp, and it isn't a repeat or a fourth that night.
+- A net that you imagine leaves all four of its parts, which become the gods' newest finds. Every other trap leaves one of its own parts: the slowest to burn of those that the gods lack, or of all four if they lack none. It becomes their newest find. The parts burn in the order that ashes.stet lists.
+- You can imagine a trap just when it's night, its parts are at that night's camp, it isn't a repeat or a fourth that night, and it isn't a cage at the Falls before you have imagined a net there. An old saga lacks that last condition.
 - You can take a disguise just when it suits the place and has slipped one of that night's traps. You run as yourself only when three traps revealed none.
-- The saga ends at the third capture, or else on the ninth morning. Until then you always have a move.
-- No move changes the road, an earlier trap or an earlier morning.
+- The saga ends at a capture in a net, at the third capture, or else on the ninth morning. Until then you always have a move.
+- With nets, nobody goes free without having imagined a net at the Falls, or after being caught in one.
+- The part that is picked out as the flaw in a net is always its weight.
+- The test behind the warning that the gods can build a net is true just when one of the traps that they can build is a net.
+- No move changes the rules, the road, an earlier trap or an earlier morning.
 - A shape is rated safe just when it slips every trap that the gods can build, and doomed just when all of them catch it. The rating depends only on which parts they have, so it gives away nothing more about their choice.
 - Every trap can be slipped by some shape.
 - A road visits each of the nine places once, from the house to the falls. Each camp has two different parts of each kind, including its staples, and at least three of its four ways out slip one of them.
 - Each chapter has its own night's place and morning, and the traps and captures up to then.
 - A tool comes only from a trap that has its parts, and only once in a saga. A morning gives no tool only if its trap has no new one to give.
 - After a move, the save replays to the saga as it was with that move added. A refused move leaves the save alone. No list of moves, even a forged one, can make the replay panic.
-- Starting over from a save that can be read keeps exactly the tools that you had collected.
+- A save replays under the rules that it names, and without nets if it names none.
+- Starting over from a save that can be read keeps exactly the tools that you had collected, and begins a saga with nets. That a fresh start from an unreadable save has nets is only tested.
 - The tools salvaged from one that can't be read are exactly those whose names were found in its list, once each. Finding the names in the JSON, and saving the tools, are only tested.
 - No control erases a saga in which you have made a move, finished or not, unless you have answered yes to a question.
 - The page writes the save only after a yes, or after looking for an unreadable one and finding none. The look itself is only tested, and so is looking again once a question has been answered.
@@ -85,16 +89,17 @@ The compiler also checks that the page uses chance only to pick a new road, that
 
 - No claim says what a view draws or what a sentence says. The proofs end at the saga and the chapters that the screens are given. Picking out one night's traps from them, and counting for a sentence, are only tested.
 - The claims take these tables as they stand: which shapes slip which parts, which suit each place, each place's staples, and each tool's recipe.
-- The claims about saves start from a seed and a list of moves. They don't cover the JSON, the browser's storage, or the lines in game.stet that note which saga is shown and hand each change to the storage. Nor do they say how a question is worded.
+- The claims about saves start from a seed, its rules and a list of moves. They don't cover the JSON, the browser's storage, or the lines in game.stet that note which saga is shown and hand each change to the storage. Nor do they say how a question is worded.
 - It isn't proved that dealing a road comes to an end, since a camp is dealt again until it's fair. The claims are about calls that return.
 - That a trap has one part of each kind is checked at run time when a save is read.
 
 ## What's only tested
 
-- Whole games, with refused moves among them, are compared with a plain model that has its own tables (rules/model.tests). That covers the slips, the ways out, the recipes, and which of a trap's tools comes first.
-- Old saves: two recorded games replay as they were played, and 1,000 seeds deal the roads that they always have. If one of these tests fails, the change would alter players' sagas in progress.
-- That every road can be dealt, and run with no capture at all. slow/every_road.stet searches all of the million, and the ordinary tests search 20. They also check that every tool can be invented.
-- All that the page shows: which shapes and parts are drawn, the ratings, the gods' shelves and reasons, the saga's text and totals, and the collection of tools. Page tests play whole games to both endings, and in four of them each screen is compared with the model.
+- Whole games, with refused moves among them, are compared with a plain model that has its own tables (rules/model.tests), under both sets of rules. That covers the slips, the ways out, the recipes, and which of a trap's tools comes first.
+- Old saves: two recorded games replay as they were played, their screens say what they did before nets, and 1,000 seeds deal the roads that they always have. If one of these tests fails, the change would alter players' sagas in progress.
+- That every road can be dealt, and run with no capture at all, with nets and without. slow/every_road.stet finds such a run on all of the million, and the ordinary tests search 20. They also check that every tool can be invented.
+- All that the page shows: which shapes and parts are drawn, the ratings, the gods' shelves and reasons, the warnings of the net, the saga's text and totals, and the collection of tools. Page tests play whole games to all three endings, and in seven of them, three with nets, each screen is compared with the model.
+- That a save which names unknown rules can't be read.
 - Saving, reloading, two tabs at once, double clicks, a phone's width, and what the printed saga includes.
 - That a damaged save is kept until you agree to lose it, whenever the damage comes, and that starting afresh then keeps the tools that the question counted.
 - That the keyboard reaches each tooltip, apart from the names of the shapes, which the rules list, and that at night the button with the focus is in sight.
@@ -110,6 +115,6 @@ How the drawings look was checked by eye. So was how a saga of nine chapters bre
 | words/ | The saga's sentences |
 | art/ | The drawings |
 | night/, morning.stet, book.stet, shed.stet | The screens |
-| game.stet | The saved game, which is a seed and a list of moves |
+| game.stet | The saved game, which is a seed, its rules and a list of moves |
 
 The page uses Stet's look, tabs, dialogs, tooltips and icons. Its tooltips don't open for a finger, so a tapped night's words are in its floating panel. It leaves out extra/sortable, since parts are picked and not put in order, and toasts, since each message belongs beside the control that it's about. It has no tables.
