@@ -34,6 +34,16 @@ To read the road, rest the mouse on one of the nine nights, Tab to it, or tap it
 
 Where the brief is silent, the page decides that the gods begin with four parts, that a shape counts once however often they see it, and that they see a shape only after they have set that morning's trap.
 
+## Sharing a road
+
+The saga screen gives the road's number, as "Road 2027", and a button that copies a link to it. The link is the page's address with `?road=2027` as its only query, and no `#` part. If the browser won't copy it, it's shown as text. Only the number is printed.
+
+- A link opens on the first night of its road, in a saga with nets, and you keep your tools. How to play opens if you would otherwise have had to light the fire.
+- **A link asks before it erases anything,** as Start over does. That's when you have made a move in the saved saga, even on the same road, or when the save can't be read. If you say no, the page is as it would be without the link.
+- The number leaves the address at once, whatever you answer and even if it names no road. The rest of the address stays, and is ignored. If `road` is there twice, the first one counts.
+- A road's number is digits alone, from 0 to 999999, with any leading zeros. For any other value the page opens as usual, and says "That link names no road." until the next move or new saga, in any tab, or a reload.
+- A save that was edited by hand can have a number outside that range. It's shown, but with no button, since no link would deal its camps.
+
 ## The save
 
 A saga is played to its end under the rules that it began with, and its save names them, as `"rules": "nets"`. A save that names none is from before nets had rules. It plays and reads as it did then, with the linen twine and the drawstring as one more cage, and it's written back as it was, with no name. Every saga that is begun now has nets, also by Try this road again. A road deals the same camps under both. A save that names rules which the page doesn't know can't be read.
