@@ -117,8 +117,8 @@ view Game(saga: Saga) {
       // The stage is only hidden, so that a half-made trap is still there after a look elsewhere.
       <div hidden={@screen != :flight}><Stage saga={saga} on.finish={read_saga()}/></div>
       if @screen == :shed { <Shed collected={game.collected}/> }
-      if @screen == :book {
-        <Book saga={saga}>
+      if @screen == :book and game.road_seed is some(seed) {
+        <Book saga={saga} seed={seed}>
           if saga.ending() is not none {
             <button class="primary" on.click={await take_new_road()}>"Begin a new saga"</button>
             <button on.click={await retrace_road()}>"Try this road again"</button>

@@ -4,17 +4,19 @@ import ./art/fireside { Fireside }
 import ./invention { Invention }
 import ./rules/chapters { Chapter, chapters }
 import ./rules/saga { Ending, Saga }
+import ./share { Share }
 import ./words/epilogue { epilogue, heading, tally }
 import ./words/phrases { ordinal }
 import ./words/telling
 
 // The children are the buttons that go at the foot of the page.
-pub view Book(saga: Saga, children: view()) {
+pub view Book(saga: Saga, seed: Int, children: view()) {
   live told = chapters(saga)
 
   <div class="book vellum">
     <header>
       <h2 id="book-title" tabindex="-1">"The Saga of Loki’s Flight"</h2>
+      <Share seed={seed}/>
       if @told.is_empty() {
         <p>"Nothing is written yet. A chapter is added each morning."</p>
       } else {

@@ -34,7 +34,10 @@ fn reading(save: Str) -> Text {
     screens.push(tab.screen())
   }
 
-  screens.join("\n")
+  // The road's number has been added to the saga since, which also shows behind the rules.
+  (said, added) = (screens.join("\n"), " Road {journal.seed}")
+  expect said.split_text(added).list().size - 1 == 2
+  said.replace(added, "")
 }
 
 // The sums were taken from the last version that had no nets. Both games imagine the linen twine
