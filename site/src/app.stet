@@ -1,4 +1,5 @@
 // The frame of the page, and which screen is in it.
+import browser
 import icons { Icon }
 import widgets/dialog
 import widgets/tabs
@@ -10,6 +11,7 @@ import ./morning { Morning }
 import ./night/night { Night }
 import ./prologue { Prologue }
 import ./rules/chapters { chapters }
+import ./rules/links { road_given, road_numbered }
 import ./rules/rulebook { newest_rules }
 import ./rules/saga { Saga }
 import ./shed { Shed }
@@ -43,7 +45,21 @@ fn begin() {
   if await game.take_new_road() { @is_help_open = true }
 }
 
+// The road leaves the address first, so that a link is followed once, whatever comes of it.
+fn follow_link() {
+  given = road_given(Window.address()) else return
+  address = URL(window.location.href)
+  address.search_params.delete("road")
+  window.history.replace_state(window.history.state, "", address)
+
+  seed = road_numbered(given) else return
+  is_first_fire = game.saga is none
+  if await game.take_road(seed) and is_first_fire { @is_help_open = true }
+}
+
 view Page() {
+  task open_link { await follow_link() }
+
   <div class="page dark">
     if game.saga is some(saga) {
       <Game saga={saga}/>

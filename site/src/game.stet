@@ -74,8 +74,10 @@ pub live road_seed: Int? = @progress.value.journal?.seed
 
 pub live collected = @progress.value.collected()
 
-// These two return false if the player says no, or if the unreadable save in question has changed.
+// These three return false if the player says no, or if the unreadable save in question has changed.
 pub fn take_new_road() -> Bool { await start_over(Random.below(roads)) }
+
+pub fn take_road(seed: Int) -> Bool { await start_over(seed) }
 
 pub fn retrace_road() -> Bool {
   await start_over(@road_seed else panic("there is no road before the first fire"))

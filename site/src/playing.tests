@@ -11,10 +11,10 @@ pub const old_trap: List<Str> = ["bast rope", "driftwood log", "honeycomb", "wic
 pub const opening: List<Str> = ["iron chain", "driftwood log", "honeycomb", "wicker gate"]
 pub const fen_net: List<Str> = ["linen twine", "clay pot", "honeycomb", "drawstring"]
 
-pub fn open_saved(progress: Str) -> BrowserTab {
+pub fn open_saved(progress: Str, address: Str = "/") -> BrowserTab {
   tab = open_blank_tab()
   tab.store(:local, "progress", progress)
-  tab.visit("/")
+  tab.visit(address)
   tab
 }
 

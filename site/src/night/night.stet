@@ -17,6 +17,14 @@ pub view Night(saga: Saga) {
   live place = saga.camp().place
   live smoke = if @chosen.is_empty() { "nothing yet" } else { the_parts(@chosen) }
 
+  // A link can begin the same road again on its first night, which keeps this view.
+  task clear_bench {
+    run while saga.visions.is_empty()
+
+    @chosen = []
+    @considered = none
+  }
+
   <div class="night">
     <div class="camp">
       <div class="titled">

@@ -1,0 +1,172 @@
+// Opening a link to a road.
+import test_tabs { BrowserTab, css, open_tab }
+import ./playing {
+  choose, flee, get_bound, imagine, old_trap, open_road, open_saved, parts_in, shapes_in,
+  spend_night, text_of,
+}
+
+with test_tabs
+
+const help: Str = "Stay free for nine nights"
+
+fn expect_first_night(tab: BrowserTab, road: Int) {
+  expect text_of(tab, ".night h2") == "The first night The House of Four Doors"
+  expect text_of(tab, ".warning").starts_with("The net waits")
+  expect text_of(tab, ".remaining") == "Time for 3 more traps tonight"
+  tab.click("The saga")
+  expect text_of(tab, ".road") == "Road {road}"
+  expect tab.is_visible("Nothing is written yet. A chapter is added each morning.")
+  tab.click("The flight")
+}
+
+// All that a newcomer should get from a link to road 2027.
+fn expect_welcome(tab: BrowserTab) {
+  expect tab.is_visible(help) and tab.count(css(".night .warning")) == 1
+  expect tab.address() == "/"
+  tab.click("To the fire")
+  expect parts_in(tab, ".tile") == "rope linen log stones honey herring gate drawstring"
+  expect_first_night(tab, 2027)
+}
+
+fn slip_first_net(tab: BrowserTab) {
+  imagine(tab, ["linen twine", "driftwood log", "herring", "drawstring"])
+  expect shapes_in(tab, ".runaway") == "seal mare"
+  flee(tab, "Mare")
+  expect tab.count(css(".morning .net")) == 1
+  expect parts_in(tab, ".contraption > ") == "linen log herring drawstring"
+  expect text_of(tab, "article h3") == "The mare slips the driftwood log"
+  expect text_of(tab, ".invention h4") == "How we got the net"
+  tab.click("Run until nightfall")
+}
+
+fn expect_second_night(tab: BrowserTab) {
+  expect text_of(tab, "h2") == "The second night Frigg’s Fen"
+  expect text_of(tab, ".captures") == "Caught 0 of 3"
+}
+
+test "a link opens on its road's first night, and a reload doesn't follow it again" {
+  tab = open_tab("/?road=2027")
+  expect_welcome(tab)
+  slip_first_net(tab)
+  tab.reload()
+  expect_second_night(tab)
+}
+
+test "Back doesn't follow a link again" {
+  tab = open_tab("/?before")
+  tab.visit("/?road=2027")
+  tab.click("To the fire")
+  slip_first_net(tab)
+  tab.visit("/?after")
+  for address in ["/", "/?before"] {
+    tab.back()
+    expect tab.address() == address
+    expect_second_night(tab)
+  }
+}
+
+test "the first road and the last can be opened" {
+  (road, second, third) =
+    each((0, "Frigg’s Fen", "The Dwarves’ Forge"), (999999, "The Dwarves’ Forge", "The World Tree"))
+
+  tab = open_tab("/?road={road}")
+  tab.click("To the fire")
+  expect_first_night(tab, road)
+  expect tab.name_of(css("#night-1")).cut(':').0 == second
+  expect tab.name_of(css("#night-2")).cut(':').0 == third
+}
+
+test "leading zeros and the rest of the address are ignored" {
+  (link, left) =
+    each(("/?from=mail&road=007", "/?from=mail"), ("/?road=7&road=8&ro%61d=9#top", "/#top"))
+
+  tab = open_tab(link)
+  expect tab.address() == left
+  tab.click("To the fire")
+  expect parts_in(tab, ".tile") == "rope chain log pot honey apple gate bough"
+  expect_first_night(tab, 7)
+}
+
+test "after a link, Start over still picks a road by chance" {
+  tab = open_tab("/?road=2027")
+  choose(tab, ["To the fire", "Start over", "The saga"])
+  expect text_of(tab, ".road").starts_with("Road ") and text_of(tab, ".road") != "Road 2027"
+}
+
+test "a link replaces a saga with no move without a question, and keeps the tools" {
+  (save, is_help_shown) = each(
+    (`{"journal": {"seed": 1}, "tools": ["bell"]}`, false),
+    (`{"journal": {"seed": 2027}, "tools": ["bell"]}`, false),
+    (`{"tools": ["bell"]}`, true),
+  )
+
+  tab = open_saved(save, address: "/?road=2027")
+  expect tab.is_visible(help) == is_help_shown
+  if is_help_shown { tab.click("To the fire") }
+  expect_first_night(tab, 2027)
+  tab.click("The tools")
+  expect text_of(tab, ".invented h4") == "How we got the bell"
+}
+
+test "a link asks before it erases a saga with a move, even one on the same road" {
+  (tab, road, is_over) = (open_road(), each(1, 2027), each(true, false))
+  if is_over { get_bound(tab) } else { spend_night(tab, old_trap, "Hare") }
+  tab.click("The tools")
+  (save, tools) = (tab.stored(:local, "progress"), text_of(tab, ".invented h4"))
+  question: Str = if is_over { "Erase this saga?" } else { "Give up this saga?" }
+
+  tab.visit("/?road={road}")
+  expect tab.is_visible(question)
+  tab.click("Cancel")
+  tab.reload()
+  expect not tab.is_visible(question) and tab.stored(:local, "progress") == save
+
+  tab.visit("/?road={road}")
+  tab.click(if is_over { "Erase it" } else { "Give it up" })
+  expect not tab.is_visible(help)
+  expect_first_night(tab, road)
+  tab.click("The tools")
+  expect text_of(tab, ".invented h4") == tools
+}
+
+test "a link asks before it erases a save that can't be read" {
+  save = `{"journal": {"seed": 1, "rules": "harpoons"}, "tools": ["bell"]}`
+  tab = open_saved(save, address: "/?road=2027")
+  tab.click("Cancel")
+  expect tab.is_visible("Light the fire") and not tab.is_visible(help)
+  expect tab.stored(:local, "progress") == save
+
+  tab.visit("/?road=2027")
+  tab.click("Start afresh")
+  expect_welcome(tab)
+  tab.click("The tools")
+  expect text_of(tab, ".invented h4") == "How we got the bell"
+}
+
+test "a yes to a link doesn't erase a move that another tab has made since" {
+  first = open_road()
+  imagine(first, old_trap)
+  second = open_tab("/?road=2027")
+  flee(first, "Hare")
+  second.click("Give it up")
+  expect text_of(second, "article h3") == "The hare slips the bast rope"
+}
+
+test "a link to the road that is being played clears the bench, in every tab" {
+  first = open_road()
+  imagine(first, old_trap)
+  first.click("Hare")
+  expect first.count(css(".way[aria-pressed=true]")) == 1
+  second = open_tab("/?road=1")
+  second.click("Give it up")
+  for tab in [first, second] {
+    expect parts_in(tab, ".contraption > ") == "" and tab.count(css(".way[aria-pressed=true]")) == 0
+  }
+}
+
+test "a link opens in a browser that can't save" {
+  tab = open_tab("/")
+  tab.set_storage_full(true)
+  tab.visit("/?road=2027")
+  expect_welcome(tab)
+}

@@ -1,0 +1,42 @@
+// How a link names a road.
+import url
+import ./road { roads }
+
+// What an address gives as its road, which may be any text.
+pub fn road_given(address: Str) -> Text? {
+  query = try address.cut('#').0.cut('?').1
+  url.find_param(query, "road")
+}
+
+// A road's number is its seed.
+pub fn road_numbered(given: Str) -> Int? { given.bytes.parse_digits_max(10, roads - 1) }
+
+test road_given {
+  "/?road=2027"             => "2027"
+  "/?from=mail&road=007#up" => "007"
+  "/?road=1&road=2"         => "1"
+  "/?ro%61d=%37"            => "7"
+  "/?road="                 => ""
+  "/?road"                  => ""
+  "/"                       => none
+  "/?railroad=1&Road=2"     => none
+  "/#?road=1"               => none
+}
+
+test road_numbered {
+  "0"       => 0
+  "007"     => 7
+  "999999"  => 999999
+  "1000000" => none
+  "-0"      => none
+  "+1"      => none
+  " 1"      => none
+  "1\n"     => none
+  "1_0"     => none
+  "0x10"    => none
+  "٧"       => none
+  ""        => none
+}
+
+expect road_numbered("0".repeat(10_000) + "999999") == 999999
+expect road_numbered("18446744073709551617") is none
