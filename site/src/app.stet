@@ -11,7 +11,7 @@ import ./morning { Morning }
 import ./night/night { Night }
 import ./prologue { Prologue }
 import ./rules/chapters { chapters }
-import ./rules/links { road_given, road_numbered }
+import ./rules/links { road_given }
 import ./rules/rulebook { newest_rules }
 import ./rules/saga { Saga }
 import ./shed { Shed }
@@ -52,9 +52,8 @@ fn follow_link() {
   address.search_params.delete("road")
   window.history.replace_state(window.history.state, "", address)
 
-  seed = road_numbered(given) else return
   is_first_fire = game.saga is none
-  if await game.take_road(seed) and is_first_fire { @is_help_open = true }
+  if await game.take_linked_road(given) and is_first_fire { @is_help_open = true }
 }
 
 view Page() {
@@ -64,7 +63,7 @@ view Page() {
     if game.saga is some(saga) {
       <Game saga={saga}/>
     } else {
-      <Prologue on.begin={await begin()}/>
+      <Prologue on.begin={await begin()}><LinkNotice/></Prologue>
     }
     if @is_help_open {
       <Help rules={game.saga?.rules else newest_rules} on.close={@is_help_open = false}/>
@@ -129,6 +128,7 @@ view Game(saga: Saga) {
   </header>
   <TappedTip saga={saga}/>
   <main>
+    <LinkNotice/>
     <tabs.Panel id="screens">
       // The stage is only hidden, so that a half-made trap is still there after a look elsewhere.
       <div hidden={@screen != :flight}><Stage saga={saga} on.finish={read_saga()}/></div>
@@ -143,6 +143,10 @@ view Game(saga: Saga) {
       }
     </tabs.Panel>
   </main>
+}
+
+view LinkNotice() {
+  if game.is_link_bad { <p class="bad-link" role="alert">"That link names no road."</p> }
 }
 
 view Stage(saga: Saga, on.finish) {

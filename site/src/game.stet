@@ -4,6 +4,7 @@ import storage
 import widgets/dialog
 import ./rules/chapters { chapters }
 import ./rules/journal { Journal, Move }
+import ./rules/links { road_numbered }
 import ./rules/road { roads }
 import ./rules/rulebook { newest_rules }
 import ./rules/saga { Saga }
@@ -62,7 +63,15 @@ fn read_save(text: Str) -> Progress? {
 
 const save_key = "progress"
 
-live progress = storage.slot(save_key, Progress {}, from_text: read_save)
+// Whether the page was opened by a link that names no road, and no tab has played since.
+pub var is_link_bad = false
+
+live progress = storage.slot(
+  save_key,
+  Progress {},
+  from_text: read_save,
+  on.outside_change: { @is_link_bad = false },
+)
 
 // The unreadable text that the player last agreed to lose. It stays in a browser that can't save.
 var given_up: Text? = none
@@ -74,13 +83,18 @@ pub live road_seed: Int? = @progress.value.journal?.seed
 
 pub live collected = @progress.value.collected()
 
-// These three return false if the player says no, or if the unreadable save in question has changed.
+// These two return false if the player says no, or if the unreadable save in question has changed.
 pub fn take_new_road() -> Bool { await start_over(Random.below(roads)) }
-
-pub fn take_road(seed: Int) -> Bool { await start_over(seed) }
 
 pub fn retrace_road() -> Bool {
   await start_over(@road_seed else panic("there is no road before the first fire"))
+}
+
+// So does this, and also if what the link gave isn't a road's number.
+pub fn take_linked_road(given: Str) -> Bool {
+  if road_numbered(given) is some(seed) { return await start_over(seed) }
+  @is_link_bad = true
+  false
 }
 
 fn start_over(seed: Int) -> Bool {
@@ -138,9 +152,13 @@ fn may_erase_unreadable(text: Str) -> Bool {
   )
 }
 
-fn replace_saga(shown: Journal?, seed: Int) { @progress.change(it => it.start_over(shown, seed)) }
+fn replace_saga(shown: Journal?, seed: Int) {
+  @is_link_bad = false
+  @progress.change(it => it.start_over(shown, seed))
+}
 
 fn replace_unreadable(text: Str, seed: Int) {
+  @is_link_bad = false
   @given_up = text
   @progress.set(Progress {
     journal: Journal { seed, rules: newest_rules },
@@ -153,6 +171,7 @@ pub fn play(move: Move) {
 }
 
 fn save_move(move: Move) {
+  @is_link_bad = false
   shown = @progress.value.journal
   @progress.change(it => it.play(shown, move))
 }

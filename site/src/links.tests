@@ -1,5 +1,5 @@
 // Opening a link to a road.
-import test_tabs { BrowserTab, css, open_tab }
+import test_tabs { BrowserTab, css, open_tab, role, wait }
 import ./playing {
   choose, flee, get_bound, imagine, old_trap, open_road, open_saved, parts_in, shapes_in,
   spend_night, text_of,
@@ -8,6 +8,7 @@ import ./playing {
 with test_tabs
 
 const help: Str = "Stay free for nine nights"
+const notice: Str = "That link names no road."
 
 fn expect_first_night(tab: BrowserTab, road: Int) {
   expect text_of(tab, ".night h2") == "The first night The House of Four Doors"
@@ -169,4 +170,62 @@ test "a link opens in a browser that can't save" {
   tab.set_storage_full(true)
   tab.visit("/?road=2027")
   expect_welcome(tab)
+}
+
+test "a bad link gives the first screen and a notice, until the fire is lit" {
+  given = each("1000000", "-1", "1.5", "1e3", "loki", "", "9".repeat(30), "+1", "1%20", "%", "%FF")
+  tab = open_tab("/?road={given}")
+  expect tab.texts(role(:alert)) == [notice] and not tab.is_visible(help)
+  expect tab.stored_keys(:local).is_empty()
+  choose(tab, ["Light the fire", "To the fire"])
+  expect text_of(tab, ".night h2").starts_with("The first night") and not tab.is_visible(notice)
+}
+
+test "a query with no road gives the first screen, and no notice" {
+  tab = open_tab("/?from=mail")
+  expect tab.is_visible("Light the fire") and not tab.is_visible(notice)
+  expect tab.address() == "/?from=mail"
+}
+
+test "a bad link leaves a saga alone, and its notice stays until a move, a new saga or a reload" {
+  tab = open_road()
+  imagine(tab, old_trap)
+  save = tab.stored(:local, "progress")
+  tab.visit("/?road=loki")
+  choose(tab, ["The saga", "The flight", "iron chain", "Start over", "Cancel"])
+  wait(1m)
+  expect tab.is_visible(notice) and tab.stored(:local, "progress") == save
+  match each("trap", "flight", "new saga", "other tab", "reload") {
+    "trap" => tab.click("Imagine it")
+    "flight" => flee(tab, "Hare")
+    "new saga" => choose(tab, ["Start over", "Give it up"])
+    "other tab" => flee(open_tab("/"), "Hare")
+    else => tab.reload()
+  }
+
+  expect not tab.is_visible(notice)
+}
+
+test "a bad link's notice goes at a fresh start from a save that can't be read" {
+  tab = open_saved("nonsense", address: "/?road=loki")
+  expect tab.is_visible(notice) and tab.stored(:local, "progress") == "nonsense"
+  choose(tab, ["Light the fire", "Start afresh", "To the fire"])
+  expect not tab.is_visible(notice)
+}
+
+test "a bad link's notice is in sight on a phone, and isn't printed" {
+  tab = open_tab("/")
+  tab.resize(360, 700)
+  screen = each("first screen", "night", "morning")
+  if screen != "first screen" { tab.store(:local, "progress", `{"journal": {"seed": 1}}`) }
+  if screen == "morning" {
+    imagine(tab, old_trap)
+    flee(tab, "Hare")
+  }
+
+  tab.visit("/?road=loki")
+  box = tab.bounding_box(role(:alert))
+  expect 0.0 <= box.y <= 700.0 - box.height and not tab.overflows_horizontally(css("html"))
+  tab.set_printing(true)
+  expect not tab.is_visible(notice)
 }

@@ -2,9 +2,11 @@
 import ./art/fireside { Fireside }
 import ./rules/rulebook { newest_rules }
 
-pub view Prologue(on.begin) {
+// The children go under the title.
+pub view Prologue(on.begin, children: view()) {
   <main class="prologue">
     <h1>"Loki Invents the Net"</h1>
+    children()
     <Fireside
       rules={newest_rules}
       place={:falls}
