@@ -14,8 +14,11 @@ import ./rules/chapters { chapters }
 import ./rules/links { road_given }
 import ./rules/rulebook { newest_rules }
 import ./rules/saga { Saga }
+import ./share { BrowserCopier, Copier }
 import ./shed { Shed }
 import ./trail { TappedTip, Trail }
+
+with Copier = BrowserCopier {}
 
 // Nothing is left to chance once a road has been dealt.
 claim never uses Random except [game.take_new_road]

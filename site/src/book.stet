@@ -16,7 +16,7 @@ pub view Book(saga: Saga, seed: Int, children: view()) {
   <div class="book vellum">
     <header>
       <h2 id="book-title" tabindex="-1">"The Saga of Loki’s Flight"</h2>
-      <Share seed={seed}/>
+      <Share seed={seed} key={seed}/>
       if @told.is_empty() {
         <p>"Nothing is written yet. A chapter is added each morning."</p>
       } else {

@@ -1,4 +1,4 @@
-// Opening a link to a road.
+// Opening a link to a road, and passing one on.
 import test_tabs { BrowserTab, css, open_tab, role, wait }
 import ./playing {
   choose, flee, get_bound, imagine, old_trap, open_road, open_saved, parts_in, shapes_in,
@@ -45,12 +45,53 @@ fn expect_second_night(tab: BrowserTab) {
   expect text_of(tab, ".captures") == "Caught 0 of 3"
 }
 
+// This leaves out the site, which a test's tab is already on.
+fn copy_link(tab: BrowserTab) -> Text {
+  choose(tab, ["The saga", "Copy a link to this road"])
+  expect tab.is_visible("Link copied.")
+  tab.click("The flight")
+  tab.copied()?.strip_prefix("https://page.test") else panic("no whole link was copied")
+}
+
 test "a link opens on its road's first night, and a reload doesn't follow it again" {
   tab = open_tab("/?road=2027")
   expect_welcome(tab)
   slip_first_net(tab)
   tab.reload()
   expect_second_night(tab)
+}
+
+test "a copied link gives a friend the road, and none of the moves or tools" {
+  tab = open_tab("/?road=2027")
+  tab.click("To the fire")
+  slip_first_net(tab)
+  save = tab.stored(:local, "progress")
+  link = copy_link(tab)
+  expect link == "/?road=2027" and tab.stored(:local, "progress") == save
+  expect_second_night(tab)
+
+  friend = open_tab(link, browser: "friend")
+  expect_welcome(friend)
+  friend.click("The tools")
+  expect friend.is_visible("0 of 24 invented, in all your sagas")
+}
+
+test "a link from a saga before nets gives its road with nets, and without its tools" {
+  tab = open_saved(`{"journal": {"seed": 1}, "tools": ["bell"]}`)
+  link = copy_link(tab)
+  expect link == "/?road=1"
+  for screen in ["The flight", "The tools", "The saga"] {
+    tab.click(screen)
+    expect tab.count(css(".warning")) == 0
+  }
+
+  expect text_of(tab, ".road") == "Road 1"
+  friend = open_tab(link, browser: "friend")
+  friend.click("To the fire")
+  expect parts_in(friend, ".tile") == "rope chain log stones honey gold gate jaws"
+  expect_first_night(friend, 1)
+  friend.click("The tools")
+  expect friend.is_visible("0 of 24 invented, in all your sagas")
 }
 
 test "Back doesn't follow a link again" {
@@ -86,6 +127,7 @@ test "leading zeros and the rest of the address are ignored" {
   tab.click("To the fire")
   expect parts_in(tab, ".tile") == "rope chain log pot honey apple gate bough"
   expect_first_night(tab, 7)
+  expect copy_link(tab) == "/?road=7"
 }
 
 test "after a link, Start over still picks a road by chance" {

@@ -34,10 +34,15 @@ fn reading(save: Str) -> Text {
     screens.push(tab.screen())
   }
 
-  // The road's number has been added to the saga since, which also shows behind the rules.
-  (said, added) = (screens.join("\n"), " Road {journal.seed}")
-  expect said.split_text(added).list().size - 1 == 2
-  said.replace(added, "")
+  // The road's number and its button came later. They show in the saga, and behind the rules.
+  var said = screens.join("\n")
+  for state in ["", ", disabled"] {
+    added = " Road {journal.seed} [Copy a link to this road{state}]"
+    (before, some(after)) = said.cut_text(added) else panic("the saga doesn't name its road")
+    said = before + after
+  }
+
+  said
 }
 
 // The sums were taken from the last version that had no nets. Both games imagine the linen twine

@@ -11,6 +11,22 @@ pub fn road_given(address: Str) -> Text? {
 // A road's number is its seed.
 pub fn road_numbered(given: Str) -> Int? { given.bytes.parse_digits_max(10, roads - 1) }
 
+// A link to the page that is at `address`. Only a save that was edited by hand has a seed that no
+// link can name.
+pub fn link_to(seed: Int, address: Str) -> Text? {
+  if not 0 <= seed < roads { return none }
+  page = address.cut('#').0.cut('?').0
+  "{page}?road={seed}"
+}
+
+test link_to {
+  2027, "https://example.com/"                   => "https://example.com/?road=2027"
+  0, "http://example.com:81/loki/?from=mail#top" => "http://example.com:81/loki/?road=0"
+  999999, "https://example.com/a%20b#c?road=1"   => "https://example.com/a%20b?road=999999"
+  1000000, "https://example.com/"                => none
+  -1, "https://example.com/"                     => none
+}
+
 test road_given {
   "/?road=2027"             => "2027"
   "/?from=mail&road=007#up" => "007"
