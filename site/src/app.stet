@@ -149,7 +149,9 @@ view Game(saga: Saga) {
 }
 
 view LinkNotice() {
-  if game.is_link_bad { <p class="bad-link" role="alert">"That link names no road."</p> }
+  if game.is_link_bad {
+    <p class="bad-link" role="alert">"That link names no road."</p>
+  }
 }
 
 view Stage(saga: Saga, on.finish) {

@@ -66,12 +66,9 @@ const save_key = "progress"
 // Whether the page was opened by a link that names no road, and no tab has played since.
 pub var is_link_bad = false
 
-live progress = storage.slot(
-  save_key,
-  Progress {},
-  from_text: read_save,
-  on.outside_change: { @is_link_bad = false },
-)
+live progress = storage.slot(save_key, Progress {}, from_text: read_save, on.outside_change: {
+  @is_link_bad = false
+})
 
 // The unreadable text that the player last agreed to lose. It stays in a browser that can't save.
 var given_up: Text? = none

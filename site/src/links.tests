@@ -94,6 +94,16 @@ test "a link from a saga before nets gives its road with nets, and without its t
   expect friend.is_visible("0 of 24 invented, in all your sagas")
 }
 
+type Road = Int where 0 <= it <= 999_999
+
+test "whatever the road, a friend's saga has the same seed and nothing else" (road: Road) {
+  set_time_limit(120s)
+  journal = `{"journal":{"seed":` + "{road}"
+  link = copy_link(open_saved(journal + `},"tools":["bell"]}`))
+  expect open_tab(link, browser: "friend").stored(:local, "progress")
+    == journal + `,"rules":"nets","moves":[]},"tools":[]}`
+}
+
 test "Back doesn't follow a link again" {
   tab = open_tab("/?before")
   tab.visit("/?road=2027")

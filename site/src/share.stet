@@ -18,6 +18,8 @@ pub BrowserCopier is Copier {
 type Outcome = untried | copied | refused
 
 pub view Share(seed: Int) {
+  claim never uses Storage
+
   var link = link_to(seed, window.origin + Window.address())
   var outcome = Outcome.untried
 

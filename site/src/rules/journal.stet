@@ -1,6 +1,7 @@
 // A game as it is saved: the seed of its road, its rules, and the moves that were made. The saga is
 // played again from these, so not even a forged journal can hold one that breaks the rules.
 import json { Json }
+import ./road { camps }
 import ./rulebook { Rules }
 import ./saga { Saga }
 import ./shapes { Shape }
@@ -22,6 +23,9 @@ pub fn Journal.saga(self) -> Saga {
 
   // No move changes the rules, and a journal that names none has no nets.
   claim result.rules == (@rules else :cages)
+
+  // Its camps depend on the seed alone.
+  claim result.camps == camps(@seed)
 
   @replay().0
 }
@@ -105,7 +109,7 @@ fn after(take saga: Saga, move: Move) -> Saga? {
 // The saga that these moves lead to, and how many of them were played before one was refused.
 spec fn replayed(start: Saga, moves: [Move]) -> (Saga, Int) {
   claim 0 <= result.1 <= moves.size
-  claim result.0.rules == start.rules
+  claim result.0.rules == start.rules and result.0.camps == start.camps
 
   last = moves.last() else return (start, 0)
   (saga, played) = replayed(start, moves[..moves.size - 1])

@@ -1,5 +1,6 @@
 // How a link names a road.
 import url
+import ./journal { Journal }
 import ./road { roads }
 
 // What an address gives as its road, which may be any text.
@@ -9,14 +10,59 @@ pub fn road_given(address: Str) -> Text? {
 }
 
 // A road's number is its seed.
-pub fn road_numbered(given: Str) -> Int? { given.bytes.parse_digits_max(10, roads - 1) }
+pub fn road_numbered(given: Str) -> Int? {
+  spec is_digits = given.size > 0 and every digit in given.bytes { '0' <= digit <= '9' }
+  claim (result is not none) == (is_digits and value_of_digits(given, 10) <= 999_999)
+  claim if result is some(seed) { seed == value_of_digits(given, 10) }
+
+  given.bytes.parse_digits_max(10, roads - 1)
+}
 
 // A link to the page that is at `address`. Only a save that was edited by hand has a seed that no
 // link can name.
 pub fn link_to(seed: Int, address: Str) -> Text? {
+  claim (result is not none) == (0 <= seed <= 999_999)
+
+  // It is the address as far as any query or fragment, and then the road alone.
+  claim if result is some(link) {
+    end = address.bytes.find_where(c => c == '?' or c == '#') else address.size
+    link.bytes == address.bytes[..end] + "?road=" + signed_decimal(seed)
+  }
+
+  claim if result is some(link) { road_given(link) == "{seed}" }
+
   if not 0 <= seed < roads { return none }
   page = address.cut('#').0.cut('?').0
-  "{page}?road={seed}"
+  var query = ""
+  url.add_param(edit query, "road", "{seed}")
+  proof encodes_as_itself("road")
+  proof encodes_as_itself(signed_decimal(seed))
+  link = "{page}?{query}"
+  prove every c in page.bytes { c != '?' and c != '#' }
+  prove every c in link.bytes { c != '#' }
+  prove link.bytes.cut('#').0 == link.bytes
+  prove link.bytes.find('?') == page.size
+  prove link.bytes.cut('?').1 == some(query.bytes)
+  link
+}
+
+proof fn encodes_as_itself(word: [u8]) {
+  require every c in word { c is '0'..='9' | 'a'..='z' }
+  claim url.form_encode(word) == word
+
+  if word.size > 0 { encodes_as_itself(word[1..]) }
+}
+
+// Whoever opens a link is dealt the camps of the saga that it came from, whatever its rules.
+pub proof fn link_deals_same_camps(journal: Journal, address: Str) {
+  claim if link_to(journal.seed, address) is some(link) {
+    road_given(link) is some(given)
+      and road_numbered(given) is some(seed)
+      and seed == journal.seed
+      and Journal { seed, rules: :nets, moves: [] }.saga().camps == journal.saga().camps
+  }
+
+  if journal.seed >= 0 { decimal_back(journal.seed) }
 }
 
 test link_to {
