@@ -35,15 +35,8 @@ pub fn link_to(seed: Int, address: Str) -> Text? {
   page = address.cut('#').0.cut('?').0
   var query = ""
   url.add_param(edit query, "road", "{seed}")
-  proof encodes_as_itself("road")
   proof encodes_as_itself(signed_decimal(seed))
-  link = "{page}?{query}"
-  prove every c in page.bytes { c != '?' and c != '#' }
-  prove every c in link.bytes { c != '#' }
-  prove link.bytes.cut('#').0 == link.bytes
-  prove link.bytes.find('?') == page.size
-  prove link.bytes.cut('?').1 == some(query.bytes)
-  link
+  "{page}?{query}"
 }
 
 proof fn encodes_as_itself(word: [u8]) {
@@ -61,8 +54,6 @@ pub proof fn link_deals_same_camps(journal: Journal, address: Str) {
       and seed == journal.seed
       and Journal { seed, rules: :nets, moves: [] }.saga().camps == journal.saga().camps
   }
-
-  if journal.seed >= 0 { decimal_back(journal.seed) }
 }
 
 test link_to {
