@@ -56,7 +56,7 @@ If that text is still well-formed JSON with a "tools" list at its top level, sta
 
 - A browser that's killed may lose the last minute of play, since the save is in local storage.
 - A half-made trap doesn't outlast a reload. Only moves are saved, so the parts on the bench and the shape that is picked have to be chosen again.
-- Only one saga is kept. Beginning another erases it.
+- Only one saga is kept. Beginning another erases it, by a link too.
 - The next change to a rule has to add a name for its rules, and keep both of these for old saves.
 
 ## What's proved
@@ -88,34 +88,42 @@ So are the rules of play.
 - A save replays under the rules that it names, and without nets if it names none.
 - Starting over from a save that can be read keeps exactly the tools that you had collected, and begins a saga with nets. That a fresh start from an unreadable save has nets is only tested.
 - The tools salvaged from one that can't be read are exactly those whose names were found in its list, once each. Finding the names in the JSON, and saving the tools, are only tested.
-- No control erases a saga in which you have made a move, finished or not, unless you have answered yes to a question.
+- No control or link erases a saga in which you have made a move, finished or not, unless you have answered yes to a question.
 - The page writes the save only after a yes, or after looking for an unreadable one and finding none. The look itself is only tested, and so is looking again once a question has been answered.
 - A move or a start-over changes nothing if the saved saga is no longer the one that it was meant for, as when another tab has played since.
 - The trap that is put together from the bench has only parts that you chose, and the list of shapes that slip a part is exact.
 
-The compiler also checks that the page uses chance only to pick a new road, that only a move or a start-over writes the save, and that looking at the road does neither.
+So are the rules of links (rules/links.stet).
+
+- **A link deals the same nine camps as the saga that it was made for,** whatever that saga's rules and moves. Every road from 0 to 999999 has a link, and reading it gives that road back.
+- **A link carries the road and nothing else.** It is the page's address as far as any `?` or `#`, and then `?road=` and the number.
+- A value names a road just when it's digits alone, worth at most 999999, and it names the road of that number.
+
+The compiler also checks that the page uses chance only to pick a new road, that only a move or a start-over writes the save, and that looking at the road does neither. Following a link is a start-over, and copying one doesn't touch the save.
 
 ### Where the proofs stop
 
 - No claim says what a view draws or what a sentence says. The proofs end at the saga and the chapters that the screens are given. Picking out one night's traps from them, and counting for a sentence, are only tested.
 - The claims take these tables as they stand: which shapes slip which parts, which suit each place, each place's staples, and each tool's recipe.
 - The claims about saves start from a seed, its rules and a list of moves. They don't cover the JSON, the browser's storage, or the lines in game.stet that note which saga is shown and hand each change to the storage. Nor do they say how a question is worded.
+- The claims about links are about their text. That the button copies the link of the saga that is shown, and that the page starts over on the road that it read, are only tested.
 - It isn't proved that dealing a road comes to an end, since a camp is dealt again until it's fair. The claims are about calls that return.
 - That a trap has one part of each kind is checked at run time when a save is read.
 
 ## What's only tested
 
 - Whole games, with refused moves among them, are compared with a plain model that has its own tables (rules/model.tests), under both sets of rules. That covers the slips, the ways out, the recipes, and which of a trap's tools comes first.
-- Old saves: two recorded games replay as they were played, their screens say what they did before nets, and 1,000 seeds deal the roads that they always have. If one of these tests fails, the change would alter players' sagas in progress.
+- Old saves: two recorded games replay as they were played, their screens say what they did before nets, apart from the road's number and its button, and 1,000 seeds deal the roads that they always have. If one of these tests fails, the change would alter players' sagas in progress.
 - That every road can be dealt, and run with no capture at all, with nets and without. slow/every_road.stet finds such a run on all of the million, and the ordinary tests search 20. They also check that every tool can be invented.
 - All that the page shows: which shapes and parts are drawn, the ratings, the gods' shelves and reasons, the warnings of the net, the saga's text and totals, and the collection of tools. Page tests play whole games to all three endings, and in seven of them, three with nets, each screen is compared with the model.
+- Links, from one browser's button to another's save: the road leaving the address, How to play, the notice for a bad link, and the text that's shown when a stand-in for the clipboard refuses.
 - That a save which names unknown rules can't be read.
 - Saving, reloading, two tabs at once, double clicks, a phone's width, and what the printed saga includes.
 - That a damaged save is kept until you agree to lose it, whenever the damage comes, and that starting afresh then keeps the tools that the question counted.
 - That the keyboard reaches each tooltip, apart from the names of the shapes, which the rules list, and that at night the button with the focus is in sight.
 - That a tap shows a night's words inside the window, that only one night's show at a time, that they are never out of date, and that the bench and the picked shape are left alone.
 
-How the drawings look was checked by eye. So was how a saga of nine chapters breaks across printed pages, which no test covers.
+How the drawings look was checked by eye. So was how a saga of nine chapters breaks across printed pages, which no test covers. A real refusal to copy, and Ctrl+C on the link that is then shown, were tried by hand in Chromium.
 
 ## The code
 
@@ -125,6 +133,7 @@ How the drawings look was checked by eye. So was how a saga of nine chapters bre
 | words/ | The saga's sentences |
 | art/ | The drawings |
 | night/, morning.stet, book.stet, shed.stet | The screens |
+| share.stet | The road's number, and the button that copies its link |
 | game.stet | The saved game, which is a seed, its rules and a list of moves |
 
 The page uses Stet's look, tabs, dialogs, tooltips and icons. Its tooltips don't open for a finger, so a tapped night's words are in its floating panel. It leaves out extra/sortable, since parts are picked and not put in order, and toasts, since each message belongs beside the control that it's about. It has no tables.
