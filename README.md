@@ -61,9 +61,9 @@ If that text is still well-formed JSON with a "tools" list at its top level, sta
 
 ## What's proved
 
-These hold for every game, and in a saga from before nets had rules, no trap is a net. The claims are in site/src/rules, apart from a few in game.stet and app.stet.
+These hold for every game, within the gaps that are listed under "Where the proofs stop". In an old saga, from before nets had rules, no trap counts as a net. The claims are in site/src/rules, apart from a few in game.stet and app.stet.
 
-The brief's three rules are proved of the saga, and again of the chapters from which the morning and the book are drawn (brief.stet).
+The three rules in SPEC.md are proved of the saga, and again of the chapters that the morning and the saga screen show (rules/brief.stet).
 
 - **The gods build only from parts that they found in your ashes or already knew.** On each morning they have exactly their first four parts and those left on the nights up to then, and their trap is made from those.
 - **They choose a trap that catches the most shapes they have seen you take.** No trap that they could build catches more, and what they have seen is exactly the shapes of the earlier mornings. In a tie they take the newest cord, then weight, bait and hinge. Their choice doesn't depend on the shape that you are about to take.
@@ -72,28 +72,31 @@ The brief's three rules are proved of the saga, and again of the chapters from w
 So are the rules of play.
 
 - A net that you imagine leaves all four of its parts, which become the gods' newest finds. Every other trap leaves one of its own parts: the slowest to burn of those that the gods lack, or of all four if they lack none. It becomes their newest find. The parts burn in the order that ashes.stet lists.
-- You can imagine a trap just when it's night, its parts are at that night's camp, it isn't a repeat or a fourth that night, and it isn't a cage at the Falls before you have imagined a net there. An old saga lacks that last condition.
+- Each night you can imagine up to three different traps, from any of the parts at that camp and no others. The one exception is at the Falls, where the first must be a net, unless the saga is an old one.
 - You can take a disguise just when it suits the place and has slipped one of that night's traps. You run as yourself only when three traps revealed none.
 - The saga ends at a capture in a net, at the third capture, or else on the ninth morning. Until then you always have a move.
 - With nets, nobody goes free without having imagined a net at the Falls, or after being caught in one.
 - The part that is picked out as the flaw in a net is always its weight.
-- The test behind the warning that the gods can build a net is true just when one of the traps that they can build is a net.
+- The game works out correctly whether the gods can build a net. That it then shows the warning is only tested.
 - No move changes the rules, the road, an earlier trap or an earlier morning.
 - A shape is rated safe just when it slips every trap that the gods can build, and doomed just when all of them catch it. The rating depends only on which parts they have, so it gives away nothing more about their choice.
 - Every trap can be slipped by some shape.
-- A road visits each of the nine places once, from the house to the falls. Each camp has two different parts of each kind, including its staples, and at least three of its four ways out slip one of them.
+- A road visits each of the nine places once, from the house to the falls. Each camp has two different parts of each kind, including those that are always found at that place, and at least three of its four ways out slip one of them.
 - Each chapter has its own night's place and morning, and the traps and captures up to then.
 - A tool comes only from a trap that has its parts, and only once in a saga. A morning gives no tool only if its trap has no new one to give.
-- After a move, the save replays to the saga as it was with that move added. A refused move leaves the save alone. No list of moves, even a forged one, can make the replay panic.
-- A save replays under the rules that it names, and without nets if it names none.
-- Starting over from a save that can be read keeps exactly the tools that you had collected, and begins a saga with nets. That a fresh start from an unreadable save has nets is only tested.
-- The tools salvaged from one that can't be read are exactly those whose names were found in its list, once each. Finding the names in the JSON, and saving the tools, are only tested.
-- No control or link erases a saga in which you have made a move, finished or not, unless you have answered yes to a question.
-- The page writes the save only after a yes, or after looking for an unreadable one and finding none. The look itself is only tested, and so is looking again once a question has been answered.
-- A move or a start-over changes nothing if the saved saga is no longer the one that it was meant for, as when another tab has played since.
 - The trap that is put together from the bench has only parts that you chose, and the list of shapes that slip a part is exact.
 
-So are the rules of links (rules/links.stet).
+So are the rules of saving.
+
+- Adding a move to a saga's list of moves gives the saga as it was, with that move made. A refused move leaves the list alone. No list, even a forged one, can make the replay panic.
+- A save replays under the rules that it names, and without nets if it names none.
+- Starting over from a save that can be read keeps exactly the tools that you had collected, and begins a saga with nets. That a fresh start from an unreadable save has nets is only tested.
+- The tools rescued from a save that can't be read are exactly those whose names were found in its list, once each. Finding the names in the JSON, and saving the tools, are only tested.
+- Starting over, by a button or a link, never erases a saga in which you have made a move, finished or not, unless you have said yes.
+- The page writes the save only after a yes, or after checking that the save isn't unreadable. That the check is right, and is made again after a question, is only tested.
+- A move or a start-over changes nothing if the saved saga is no longer the one that it was meant for, as when another tab has played since. For a fresh start from an unreadable save, that is only tested.
+
+So are the rules for a link's text (rules/links.stet).
 
 - **A link deals the same nine camps as the saga that it was made for,** whatever that saga's rules and moves. Every road from 0 to 999999 has a link, and reading it gives that road back.
 - **A link carries the road and nothing else.** It is the page's address as far as any `?` or `#`, and then `?road=` and the number.
@@ -103,10 +106,11 @@ The compiler also checks that the page uses chance only to pick a new road, that
 
 ### Where the proofs stop
 
-- No claim says what a view draws or what a sentence says. The proofs end at the saga and the chapters that the screens are given. Picking out one night's traps from them, and counting for a sentence, are only tested.
-- The claims take these tables as they stand: which shapes slip which parts, which suit each place, each place's staples, and each tool's recipe.
-- The claims about saves start from a seed, its rules and a list of moves. They don't cover the JSON, the browser's storage, or the lines in game.stet that note which saga is shown and hand each change to the storage. Nor do they say how a question is worded.
-- The claims about links are about their text. That the button copies the link of the saga that is shown, and that the page starts over on the road that it read, are only tested.
+- No claim says what a screen draws, what a sentence or a question says, or which move a button makes. The proofs end at the saga and the chapters that the screens are given. Picking out one night's traps from them, and counting for a sentence, are only tested.
+- The claims take these tables as they stand: which shapes slip which parts, which suit each place, which parts are always found there, and each tool's recipe.
+- The claims about saves start from a seed, its rules and a list of moves. They don't cover the JSON, the browser's storage, or how game.stet tells which saga is shown and stores each change. So it's only tested that, after a move, the browser's save still has your road and your earlier moves.
+- The claims allow a damaged save to be cut short. If it can still be read but has a move that the rules refuse, the saga stops before that move. Your next move then erases the rest, and the tools that they gave, with no question. REVIEWS.md lists this as a bug.
+- It's only tested that the button copies this page's link to the road that is shown, and that opening a link begins a saga on the road that it names.
 - It isn't proved that dealing a road comes to an end, since a camp is dealt again until it's fair. The claims are about calls that return.
 - That a trap has one part of each kind is checked at run time when a save is read.
 
