@@ -1,6 +1,12 @@
 // Play that the browser wouldn't save.
-import test_tabs { BrowserTab, css, open_tab, role }
-import ./playing { choose, flee, imagine, old_trap, opening, parts_in, text_of }
+import json
+import test_tabs { BrowserTab, css, open_tab, role, wait }
+import ./playing {
+  choose, flee, imagine, old_trap, open_saved, opening, parts_in, spend_night, text_of,
+}
+import ./rules/journal { Journal, Move }
+import ./rules/model { Model, kinds, parts_of, traps_from }
+import ./rules/tools { Tool }
 
 with test_tabs
 
@@ -58,4 +64,194 @@ test "another tab's save wins over unsaved play, and the first tab then saves as
   first.reload()
   expect text_of(first, "article h3") == "The hare slips the bast rope"
   expect_one_tool(first, "basket")
+}
+
+test "a tab catches up while storage is still full, and leaves the other tab's text alone" {
+  tab = open_link()
+  tab.set_storage_full(true)
+  spend_night(tab, opening, "Fly")
+  save = `{"journal": {"seed": 5}}`
+  is_heard = each(true, false)
+  tab.store(:local, "progress", save, is_heard: is_heard)
+  if not is_heard { choose(tab, ["Start over", "Give it up"]) }
+  expect road_shown(tab) == 5 and not tab.is_visible(notice)
+  expect tab.stored(:local, "progress") == save
+}
+
+test "unsaved play outlasts making room by removing the save" {
+  tab = open_link()
+  tab.set_storage_full(true)
+  imagine(tab, opening)
+  tab.store(:local, "progress", none, is_heard: each(true, false))
+  tab.set_storage_full(false)
+  expect tab.is_visible(notice)
+  flee(tab, "Fly")
+  expect not tab.is_visible(notice)
+  tab.reload()
+  expect_one_tool(tab, "cradle")
+}
+
+test "a saga isn't shown as saved once its save can't be read, and doesn't replace that" {
+  tab = open_link()
+  tab.set_storage_full(each(true, false))
+  imagine(tab, opening)
+  tab.set_storage_full(false)
+  tab.store(:local, "progress", "nonsense")
+  expect tab.is_visible(notice)
+  flee(tab, "Fly")
+  tab.click("Cancel")
+  expect tab.is_visible(notice) and tab.stored(:local, "progress") == "nonsense"
+  choose(tab, ["Start over", "Start afresh"])
+  expect not tab.is_visible(notice) and tab.stored(:local, "progress.unread") == "nonsense"
+  tab.store(:local, "progress", "nonsense")
+  tab.click("Start over")
+  expect tab.is_visible("Your saved game can’t be read")
+}
+
+test "a fresh start that couldn't be saved gives way to another tab's" {
+  first = open_saved("nonsense")
+  expect not first.is_visible(notice)
+  first.set_storage_full(true)
+  choose(first, ["Light the fire", "Start afresh", "To the fire"])
+  expect first.is_visible(notice)
+  first.set_storage_full(false)
+  open_tab("/?road=5").click("Start afresh")
+  expect road_shown(first) == 5 and not first.is_visible(notice)
+}
+
+fn expect_notice_in_the_clear(tab: BrowserTab, height: Int) {
+  box = tab.bounding_box(role(:alert))
+  expect 0.0 <= box.y <= F64(height) - box.height
+  expect not tab.bounding_boxes(css("button, .trail li")).any(control => control.overlaps(box))
+}
+
+test "the notice comes into sight, covers no control, and isn't printed" {
+  set_time_limit(120s)
+  (width, height) = each((360, 700), (1280, 800))
+  tab = open_link()
+  tab.resize(width, height)
+  tab.set_storage_full(true)
+  imagine(tab, opening)
+  expect_notice_in_the_clear(tab, height)
+  flee(tab, "Fly")
+  for screen in ["The flight", "The tools", "The saga"] {
+    tab.click(screen)
+    expect_notice_in_the_clear(tab, height)
+  }
+
+  tab.set_printing(true)
+  expect tab.is_visible(css(".leaf")) and not tab.is_visible(notice)
+}
+
+// A game as the model has it, with the tools of earlier sagas.
+data Game { seed: Int, moves: List<Move> = [], tools: List<Tool> = [] }
+
+fn Game.model(self) -> Model {
+  var model = Model(@seed, :nets)
+  for move in @moves { model.play(move) }
+  model
+}
+
+fn Game.collected(self) -> List<Tool> {
+  Set.of(@tools + @model().dawns.filter_map(dawn => dawn.tool)).keys()
+}
+
+fn Game.text(self) -> Text {
+  journal = json.encode(Journal { seed: @seed, rules: :nets, moves: @moves })
+  `{"journal":` + journal + `,"tools":` + json.encode(@tools) + "}"
+}
+
+// The two players choose different moves wherever they can. There is none once the saga is over.
+fn Game.next_move(self, is_rival: Bool) -> Move? {
+  model = @model()
+  traps = traps_from(model.road[model.night].parts).map(trap => Move.imagine(trap))
+  moves = (model.ways_out().map(shape => Move.flee(shape)) + [:make_camp] + traps).filter(
+    move => model.allows(move)
+  )
+  if is_rival { moves.last() } else { moves.first() }
+}
+
+fn make_move(tab: BrowserTab, move: Move) {
+  match move {
+    :imagine(trap) => imagine(tab, parts_of(trap).map(part => part.label))
+    :flee(shape) => {
+      if shape != :himself { tab.click(css(".way[data-shape={shape.name}]")) }
+      tab.click(css(".ways > button"))
+    }
+    :make_camp => {
+      wait(2s)
+      tab.click("Run until nightfall")
+    }
+  }
+}
+
+fn road_shown(tab: BrowserTab) -> Int {
+  tab.click("The saga")
+  road = text_of(tab, ".road").strip_prefix("Road ")?.to_int() else panic("no road is named")
+  tab.click("The flight")
+  road
+}
+
+fn expect_shown(tab: BrowserTab, game: Game) {
+  model = game.model()
+  expect tab.count(css(".trail .outcome")) == model.dawns.size
+  expect tab.count(css(".morning")) == if model.is_morning() { 1 } else { 0 }
+  if model.is_morning() { return }
+  expect text_of(tab, ".remaining").contains("Time for {3 - model.tonight().size} ")
+    or model.tonight().size == 3
+  shelved = kinds.flat_map(kind => model.shelves().filter(part => kind.has(part)))
+  expect tab.texts(css(".find small")) == shelved.map(part => "{part.label}")
+}
+
+// `has_room` is whether the browser can save just then. A frozen tab doesn't hear of another's
+// move.
+type Step = move(has_room: Bool) | start_over(has_room: Bool) | rival_moves(is_heard: Bool) | reload
+type Steps = List<Step> where it.size <= 8
+
+test "whatever fails and whoever plays, what shows is saved or is said not to be" (steps: Steps) {
+  set_time_limit(120s)
+  tab = open_link()
+  var saved = Game { seed: 1 }, shown = Game { seed: 1 }, is_behind = false
+  for step in steps {
+    var played = copy shown
+    match step {
+      :move(has_room) => {
+        move = shown.next_move(false) else continue
+        tab.set_storage_full(not has_room)
+        make_move(tab, move)
+        played.moves.push(move)
+      }
+      :start_over(has_room) => {
+        tab.set_storage_full(not has_room)
+        tab.click("Start over")
+        if not shown.moves.is_empty() { tab.click(css("dialog .danger")) }
+        played = Game { seed: road_shown(tab), tools: shown.collected() }
+      }
+      :rival_moves(_) => {
+        move = saved.next_move(true) else continue
+        tab.set_storage_full(false)
+        saved.moves.push(move)
+        tab.store(:local, "progress", saved.text(), is_heard: step is :rival_moves(true))
+        is_behind = true
+      }
+      :reload => tab.reload()
+    }
+
+    match step {
+      :rival_moves(false) => {}
+      :move(has_room) | :start_over(has_room) if not is_behind or saved == shown => {
+        if has_room { saved = played }
+        (shown, is_behind) = (played, false)
+      }
+      else => (shown, is_behind) = (saved, false)
+    }
+
+    expect tab.stored(:local, "progress") == saved.text()
+    expect_shown(tab, shown)
+    expect is_behind or tab.is_visible(notice) == (shown != saved)
+  }
+
+  expect road_shown(tab) == shown.seed
+  tab.click("The tools")
+  expect text_of(tab, ".count").starts_with("{shown.collected().size} of 24")
 }
