@@ -48,6 +48,8 @@ The saga screen gives the road's number, as "Road 2027", and a button that copie
 
 A saga is played to its end under the rules that it began with, and its save names them, as `"rules": "nets"`. A save that names none is from before nets had rules. It plays and reads as it did then, with the linen twine and the drawstring as one more cage, and it's written back as it was, with no name. Every saga that is begun now has nets, also by Try this road again. A road deals the same camps under both. A save that names rules which the page doesn't know can't be read.
 
+For as long as what a tab shows isn't saved, every screen says "This game isn't saved." The words can't be dismissed, cover no control and aren't printed, and the page scrolls up to them when they appear. Play goes on, and the next move that can be saved saves all of it, even if the old save was removed to make room. If another tab has saved meanwhile, its save wins. The first tab catches up as soon as it hears of that, or else in place of its next move or start-over, and then saves as usual.
+
 If the save can't be read, the page says so, and asks before starting afresh. That goes for one that another tab spoils during a saga too: the next move or start-over brings up the question in place of being made. A yes does nothing if the save has changed since the question. The old text is set aside in the browser under `progress.unread`, where nothing reads it.
 
 If that text is still well-formed JSON with a "tools" list at its top level, starting afresh keeps every tool that the list names, once each, and the question says how many. Any other entry is passed over. If "tools" is there twice, the last one counts. Nothing else is rescued: the saga is lost, and so are tools that only its moves would have given.
@@ -55,6 +57,7 @@ If that text is still well-formed JSON with a "tools" list at its top level, sta
 ## Limits
 
 - A browser that's killed may lose the last minute of play, since the save is in local storage.
+- Play that isn't saved is lost at a reload, or when another tab saves, and so are the tools that it gave.
 - A half-made trap doesn't outlast a reload. Only moves are saved, so the parts on the bench and the shape that is picked have to be chosen again.
 - Only one saga is kept. Beginning another erases it, by a link too.
 - The next change to a rule has to add a name for its rules, and keep both of these for old saves.

@@ -5,7 +5,7 @@ main :global([role="tabpanel"]) { margin: 0; padding: 0 }
 .controls { display: flex; align-items: center; gap: 0.3rem }
 h1 { color: var(--gold); font-size: 1.35rem }
 .masthead :global([role="tablist"]) { margin: 0 0.6rem 0 0; border: 0; box-shadow: none }
-.bad-link { margin-bottom: 0.6rem; padding: 0.4rem 1rem; border-radius: 8px; background: #54261f; color: var(--vellum); text-align: center }
+.notice { margin-bottom: 0.6rem; padding: 0.4rem 1rem; border-radius: 8px; background: #54261f; color: var(--vellum); text-align: center }
 
 @media (max-width: 720px) {
   .masthead { justify-content: center }
@@ -16,5 +16,5 @@ h1 { color: var(--gold); font-size: 1.35rem }
 }
 
 @media print {
-  .masthead, .bad-link { display: none }
+  .masthead, .notice { display: none }
 }

@@ -131,6 +131,7 @@ view Game(saga: Saga) {
   </header>
   <TappedTip saga={saga}/>
   <main>
+    if game.is_unsaved { <UnsavedNotice/> }
     <LinkNotice/>
     <tabs.Panel id="screens">
       // The stage is only hidden, so that a half-made trap is still there after a look elsewhere.
@@ -148,9 +149,16 @@ view Game(saga: Saga) {
   </main>
 }
 
+// It takes room of its own, so as to cover nothing. On a phone that is far above the bench.
+view UnsavedNotice() {
+  task come_into_sight { Window.scroll_to("masthead") }
+
+  <p class="notice" role="alert">"This game isn’t saved."</p>
+}
+
 view LinkNotice() {
   if game.is_link_bad {
-    <p class="bad-link" role="alert">"That link names no road."</p>
+    <p class="notice" role="alert">"That link names no road."</p>
   }
 }
 

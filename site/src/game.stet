@@ -66,19 +66,35 @@ const save_key = "progress"
 // Whether the page was opened by a link that names no road, and no tab has played since.
 pub var is_link_bad = false
 
-live progress = storage.slot(save_key, Progress {}, from_text: read_save, on.outside_change: {
-  @is_link_bad = false
-})
+// The slot only reads, since one whose own save has failed takes no more saves from other tabs.
+live saved =
+  storage.slot(save_key, Progress {}, from_text: read_save, on.outside_change: catch_up())
 
-// The unreadable text that the player last agreed to lose. It stays in a browser that can't save.
+// The game as this tab has played it, if the browser wouldn't save that.
+var unsaved: Progress? = none
+
+// The unreadable text that the player has agreed to lose, while the browser can't replace it.
 var given_up: Text? = none
 
+// A newer save wins over unsaved play. One that has only been removed, say to make room, doesn't.
+fn catch_up() {
+  @is_link_bad = false
+  @given_up = none
+  if Storage.get(:local, save_key) is not none { @unsaved = none }
+}
+
+live progress = @unsaved else @saved.value
+
+// A saga also stays on screen when its save becomes unreadable.
+pub live is_unsaved =
+  @progress.journal is not none and (@unsaved is not none or @saved.is_unreadable)
+
 // This is none until the first fire is lit.
-pub live saga: Saga? = @progress.value.journal?.saga()
+pub live saga: Saga? = @progress.journal?.saga()
 
-pub live road_seed: Int? = @progress.value.journal?.seed
+pub live road_seed: Int? = @progress.journal?.seed
 
-pub live collected = @progress.value.collected()
+pub live collected = @progress.collected()
 
 // These two return false if the player says no, or if the unreadable save in question has changed.
 pub fn take_new_road() -> Bool { await start_over(Random.below(roads)) }
@@ -98,7 +114,7 @@ fn start_over(seed: Int) -> Bool {
   if unreadable_save() is some(text) { return await start_afresh(text, seed) }
 
   // This is read before the question, since the answer is about this saga and no other.
-  shown = copy @progress.value.journal
+  shown = copy @progress.journal
   if shown is some(journal) and not await may_erase(journal) { return false }
 
   // Another tab may have saved while the question was open.
@@ -118,8 +134,7 @@ fn start_afresh(text: Str, seed: Int) -> Bool {
 // storage, since the slot may have missed another tab's save.
 fn unreadable_save() -> Text? {
   text = try Storage.get(:local, save_key)
-  is_given_up = @progress.has_failed and @given_up == text
-  if is_given_up or read_save(text) is not none { none } else { text }
+  if @given_up == text or read_save(text) is not none { none } else { text }
 }
 
 fn may_erase(journal: Journal) -> Bool {
@@ -151,16 +166,14 @@ fn may_erase_unreadable(text: Str) -> Bool {
 
 fn replace_saga(shown: Journal?, seed: Int) {
   @is_link_bad = false
-  @progress.change(it => it.start_over(shown, seed))
+  change_progress(it => it.start_over(shown, seed))
 }
 
 fn replace_unreadable(text: Str, seed: Int) {
   @is_link_bad = false
   @given_up = text
-  @progress.set(Progress {
-    journal: Journal { seed, rules: newest_rules },
-    tools: salvaged_tools(text),
-  })
+  fresh = Progress { journal: Journal { seed, rules: newest_rules }, tools: salvaged_tools(text) }
+  change_progress(it => it = fresh)
 }
 
 pub fn play(move: Move) {
@@ -169,8 +182,29 @@ pub fn play(move: Move) {
 
 fn save_move(move: Move) {
   @is_link_bad = false
-  shown = @progress.value.journal
-  @progress.change(it => it.play(shown, move))
+  shown = copy @progress.journal
+  change_progress(it => it.play(shown, move))
+}
+
+// Makes the change to the newest game, and saves all of that game if the browser will.
+fn change_progress(make_change: fn(edit Progress)) {
+  stored = Storage.get(:local, save_key)
+  @saved.read_again()
+  var changed = copy @progress
+  make_change(edit changed)
+  @unsaved = if save(changed, stored) { none } else { changed }
+  @saved.read_again()
+}
+
+// Returns false unless the browser then has this game.
+fn save(game: Progress, replaced: Text?) -> Bool {
+  if @saved.is_unreadable {
+    if not Storage.set(:local, "{save_key}.unread", replaced) { return false }
+  } else if game == @saved.value {
+    return true
+  }
+
+  Storage.set_if_unchanged(:local, save_key, replaced, json.encode(game))
 }
 
 action offer_fresh_start() {
