@@ -58,6 +58,9 @@ fn Progress.play(edit self, shown: Journal?, move: Move) {
 
 // To skip a field that isn't known would be to lose what it holds without a word.
 fn read_save(text: Str) -> Progress? {
+  // No move of a save that is read is left out of its saga.
+  claim if result?.journal is some(journal) { journal.plays_to_its_end() }
+
   json.decode_strict<Progress>(text) catch _ { none }
 }
 

@@ -4,6 +4,8 @@ import ./playing {
   text_of,
 }
 import ./rules/gods { first_trap }
+import ./rules/model { Model, random_game }
+import ./rules/rulebook { Rules }
 
 with test_tabs
 
@@ -102,6 +104,46 @@ test "wherever a save is damaged, it is kept until the player agrees to lose it"
   tab.click("Start afresh")
   expect text_of(tab, "h2").starts_with("The first night")
   expect tab.stored(:local, "progress.unread") == damaged
+}
+
+// The ways to edit a save that leave it well-formed. A move's place is counted round the list.
+type Edit = seed(Int) | rules(Rules?) | drop(u8) | replace(u8, Move) | insert(u8, Move) | swap(u8)
+
+fn Edit.apply(self, edit journal: Journal) {
+  size = journal.moves.size
+  match self {
+    :seed(seed) => journal.seed = seed
+    :rules(rules) => journal.rules = rules
+    :drop(at) => _ = journal.moves.remove(Int(at) % size)
+    :replace(at, move) => journal.moves[Int(at) % size] = move
+    :insert(at, move) => journal.moves.insert(Int(at) % (size + 1), move)
+    :swap(at) => journal.moves.swap(Int(at) % size, (Int(at) + 1) % size)
+  }
+}
+
+fn model_allows(journal: Journal) -> Bool {
+  var model = Model(journal.seed, journal.rules else :cages)
+  for move in journal.moves {
+    if not model.allows(move) { return false }
+    model.play(move)
+  }
+
+  true
+}
+
+test "a save that was played is read, and an edited one just if the model allows every move" (
+  seed: Int,
+  rules: Rules?,
+  player: Int,
+  damage: Edit,
+) {
+  var journal = Journal { seed, rules }
+  for move in random_game(seed, rules else :cages, player) { journal.record(move) }
+  expect read_save(json.encode(Progress { journal })) == Progress { journal }
+
+  damage.apply(edit journal)
+  expect read_save(json.encode(Progress { journal }))
+    == if model_allows(journal) { Progress { journal } } else { none }
 }
 
 test "the game goes on when the browser can't save it" {

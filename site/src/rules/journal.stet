@@ -30,12 +30,18 @@ pub fn Journal.saga(self) -> Saga {
   @replay().0
 }
 
+// Whether the saga has every one of the moves.
+pub spec fn Journal.plays_to_its_end(self) -> Bool { replayed(@start(), @moves).1 == @moves.size }
+
 // A move that the rules refuse, such as the second half of a double click, changes nothing.
 pub fn Journal.record(edit self, move: Move) {
   spec before = replayed((old self).start(), old @moves).0
 
   claim never panics
   claim @seed == old @seed and @rules == old @rules
+
+  // No move is lost, even from a forged journal.
+  claim @moves == old @moves or @moves == old @moves + [move]
 
   // The save replays to the saga as it was, with just this move added.
   claim if after(before, move) is some(next) {
