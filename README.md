@@ -46,7 +46,7 @@ The saga screen gives the road's number, as "Road 2027", and a button that copie
 
 ## The save
 
-A saga is played to its end under the rules that it began with, and its save names them, as `"rules": "nets"`. A save that names none is from before nets had rules. It plays and reads as it did then, with the linen twine and the drawstring as one more cage, and it's written back as it was, with no name. Every saga that is begun now has nets, also by Try this road again. A road deals the same camps under both. A save that names rules which the page doesn't know can't be read.
+A saga is played to its end under the rules that it began with, and its save names them, as `"rules": "nets"`. A save that names none is from before nets had rules. It plays and reads as it did then, with the linen twine and the drawstring as one more cage, and it's written back as it was, with no name. Every saga that is begun now has nets, also by Try this road again. A road deals the same camps under both. A save that names rules which the page doesn't know can't be read, and nor can one with any move that its rules refuse.
 
 For as long as what a tab shows isn't saved, every screen says "This game isn't saved." The words can't be dismissed, cover no control and aren't printed, and the page scrolls up to them when they appear. Play goes on, and the next move that can be saved saves all of it, even if the old save was removed to make room. If another tab has saved meanwhile, its save wins. The first tab catches up as soon as it hears of that, or else in place of its next move or start-over, and then saves as usual.
 
@@ -58,6 +58,7 @@ If that text is still well-formed JSON with a "tools" list at its top level, sta
 
 - A browser that's killed may lose the last minute of play, since the save is in local storage.
 - Play that isn't saved is lost at a reload, or when another tab saves, and so are the tools that it gave.
+- Damage to a save that leaves every move legal can't be told from play, so the page goes on from it without a question.
 - A half-made trap doesn't outlast a reload. Only moves are saved, so the parts on the bench and the shape that is picked have to be chosen again.
 - Only one saga is kept. Beginning another erases it, by a link too.
 - The next change to a rule has to add a name for its rules, and keep both of these for old saves.
@@ -91,7 +92,8 @@ So are the rules of play.
 
 So are the rules of saving.
 
-- Adding a move to a saga's list of moves gives the saga as it was, with that move made. A refused move leaves the list alone. No list, even a forged one, can make the replay panic.
+- A save is read only if its rules allow every one of its moves. That every such save is read is only tested.
+- Adding a move to such a list of moves gives another, whose saga is the same with that move made. A refused move leaves the list alone, and adding a move never drops an earlier one. No list, even a forged one, can make the replay panic.
 - A save replays under the rules that it names, and without nets if it names none.
 - Starting over from a save that can be read keeps exactly the tools that you had collected, and begins a saga with nets. That a fresh start from an unreadable save has nets is only tested.
 - The tools rescued from a save that can't be read are exactly those whose names were found in its list, once each. Finding the names in the JSON, and saving the tools, are only tested.
@@ -112,7 +114,6 @@ The compiler also checks that the page uses chance only to pick a new road, that
 - No claim says what a screen draws, what a sentence or a question says, or which move a button makes. The proofs end at the saga and the chapters that the screens are given. Picking out one night's traps from them, and counting for a sentence, are only tested.
 - The claims take these tables as they stand: which shapes slip which parts, which suit each place, which parts are always found there, and each tool's recipe.
 - The claims about saves start from a seed, its rules and a list of moves. They don't cover the JSON, the browser's storage, or how game.stet tells which saga is shown and stores each change. So it's only tested that, after a move, the browser's save still has your road and your earlier moves.
-- The claims allow a damaged save to be cut short. If it can still be read but has a move that the rules refuse, the saga stops before that move. Your next move then erases the rest, and the tools that they gave, with no question. REVIEWS.md lists this as a bug.
 - It's only tested that the button copies this page's link to the road that is shown, and that opening a link begins a saga on the road that it names.
 - It isn't proved that dealing a road comes to an end, since a camp is dealt again until it's fair. The claims are about calls that return.
 - That a trap has one part of each kind is checked at run time when a save is read.

@@ -56,12 +56,13 @@ fn Progress.play(edit self, shown: Journal?, move: Move) {
   if edit @journal is some(journal) { journal.record(move) }
 }
 
-// To skip a field that isn't known would be to lose what it holds without a word.
+// To skip a field that isn't known, or a move that is refused, would be to lose it without a word.
 fn read_save(text: Str) -> Progress? {
   // No move of a save that is read is left out of its saga.
   claim if result?.journal is some(journal) { journal.plays_to_its_end() }
 
-  json.decode_strict<Progress>(text) catch _ { none }
+  found = json.decode_strict<Progress>(text) catch _ { return none }
+  if found.journal is some(journal) and not journal.plays_to_its_end() { none } else { found }
 }
 
 const save_key = "progress"

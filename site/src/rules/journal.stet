@@ -30,8 +30,13 @@ pub fn Journal.saga(self) -> Saga {
   @replay().0
 }
 
-// Whether the saga has every one of the moves.
-pub spec fn Journal.plays_to_its_end(self) -> Bool { replayed(@start(), @moves).1 == @moves.size }
+// Whether the rules allow every one of the moves. Only a damaged journal has one that they refuse.
+pub fn Journal.plays_to_its_end(self) -> Bool {
+  claim never panics
+  claim result == (replayed(@start(), @moves).1 == @moves.size)
+
+  @replay().1 == @moves.size
+}
 
 // A move that the rules refuse, such as the second half of a double click, changes nothing.
 pub fn Journal.record(edit self, move: Move) {
@@ -43,18 +48,17 @@ pub fn Journal.record(edit self, move: Move) {
   // No move is lost, even from a forged journal.
   claim @moves == old @moves or @moves == old @moves + [move]
 
-  // The save replays to the saga as it was, with just this move added.
-  claim if after(before, move) is some(next) {
-    replayed(@start(), @moves).0 == next
+  // The save replays to its end, and gives the saga as it was with just this move added.
+  claim if (old self).plays_to_its_end() and after(before, move) is some(next) {
+    @plays_to_its_end() and replayed(@start(), @moves).0 == next
   } else {
     identical(self, old self)
   }
 
   (saga, played) = @replay()
+  if played < @moves.size { return }
   var next = copy saga
   play(edit next, move) catch _ { return }
-  proof good_moves_suffice(@start(), @moves)
-  @moves.truncate(played)
   @moves.push(move)
 }
 
@@ -133,10 +137,4 @@ proof fn stops_short(start: Saga, moves: [Move], size: Int) {
   }
 
   if size < moves.size { stops_short(start, moves[..moves.size - 1], size) }
-}
-
-proof fn good_moves_suffice(start: Saga, moves: [Move]) {
-  claim replayed(start, moves[..replayed(start, moves).1]) == replayed(start, moves)
-
-  if moves.size > 0 { good_moves_suffice(start, moves[..moves.size - 1]) }
 }

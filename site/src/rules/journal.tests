@@ -13,11 +13,11 @@ test "a move that is made twice is recorded once" {
   expect journal.saga().night() == 1
 }
 
-test "play goes on from the last good move of a forged journal" {
+test "a forged journal doesn't play to its end, and takes no more moves" {
   var journal = Journal { seed: 1, moves: [:imagine(first_trap), :flee(:fly), :make_camp] }
-  expect journal.saga().mornings.is_empty()
+  expect journal.saga().mornings.is_empty() and not journal.plays_to_its_end()
   journal.record(:flee(:mare))
-  expect journal.moves == [:imagine(first_trap), :flee(:mare)]
+  expect journal.moves == [:imagine(first_trap), :flee(:fly), :make_camp]
 }
 
 test "a journal reads back as it was saved" (journal: Journal) {
