@@ -1,0 +1,48 @@
+// The narrowest window that the page is meant for.
+import test_tabs { BoundingBox, BrowserTab, css, open_blank_tab, role }
+import ./playing { imagine }
+
+with test_tabs
+
+const screen = BoundingBox { x: 0.0, y: 0.0, width: 320.0, height: 700.0 }
+
+fn imagine_first_net() -> BrowserTab {
+  tab = open_blank_tab()
+  tab.add_touch_screen()
+  tab.resize(320, 700)
+  tab.visit("/?road=2027")
+  tab.click("To the fire")
+  imagine(tab, ["linen twine", "driftwood log", "herring", "drawstring"])
+  tab.scroll_by(css(".bench"), 0.0, -5000.0)
+  tab
+}
+
+fn is_inside(inner: BoundingBox, outer: BoundingBox) -> Bool {
+  outer.x <= inner.x <= outer.x + outer.width - inner.width
+    and outer.y <= inner.y <= outer.y + outer.height - inner.height
+}
+
+test "at 320 pixels all nine nights are whole, and so are the words of the first and the last" {
+  set_time_limit(120s)
+  tab = imagine_first_net()
+  expect not tab.overflows_horizontally(css("html"))
+  nights = tab.bounding_boxes(css(".trail li"))
+  expect nights.size == 9 and nights.all(night => is_inside(night, screen))
+  for night in ["#night-0", "#night-8"] {
+    tab.tap(css(night))
+    expect is_inside(tab.bounding_box(role(:tooltip)), screen)
+    expect not tab.overflows_horizontally(css(".floating-panel"))
+  }
+}
+
+test "at 320 pixels a part's name and shapes are whole and apart, on its tile and on the shelf" {
+  set_time_limit(120s)
+  tab = imagine_first_net()
+  (card, name) = each((".tile[data-part=log]", "b"), (".find[data-part=log]", "small"))
+  marks = tab.bounding_boxes(css("{card} > {name}, {card} .token"))
+  expect marks.size == 3 and not tab.overflows_horizontally(css(card))
+  for at, mark in marks {
+    expect is_inside(mark, tab.bounding_box(css(card)))
+    expect not marks[..at].any(other => other.overlaps(mark))
+  }
+}
