@@ -1,0 +1,238 @@
+#!/usr/bin/env node
+// Checks that every screen and question fits, from the narrowest window up, with the usual default
+// font and a larger one. This drives Chromium itself, since a page test can't set the default font.
+import { spawn } from "node:child_process"
+import { once } from "node:events"
+import { existsSync, mkdtempSync, readFileSync } from "node:fs"
+import { rm } from "node:fs/promises"
+import { createServer } from "node:http"
+import { tmpdir } from "node:os"
+import { extname, join } from "node:path"
+import { setTimeout as sleep } from "node:timers/promises"
+
+// For each default font, the least width beside a scroll bar and without one, and then the widths on
+// either side of a change of layout. With the usual font, the tiles don't fit just above 720 and
+// 1180 pixels (README.md, Limits), so there it's the first widths at which they do.
+const widths = {
+  16: [305, 320, 359, 360, 480, 481, 720, 740, 859, 860, 1180, 1210],
+  20: [345, 360, 449, 450, 480, 481, 600, 720, 721, 860, 900, 901, 1074, 1075, 1181, 1475, 1476],
+}
+
+// Each night's traps, and then its flight. By the Falls the gods have every part and have seen every
+// shape, and there they catch him in a net.
+const nights = [
+  "chain stones gold gate, rope log gold bough, hare",
+  "horsehair anvil honey gate, horsehair log herring gate, mare",
+  "chain pot herring gate, rope stones herring gate, chain stones honey bough, salmon",
+  "linen log herring gate, linen pot herring gate, fly",
+  "linen stones honey jaws, adder",
+  "linen pot gold bough, linen anvil herring bough, rope anvil gold bough, crone",
+  "rope pot herring bough, chain pot herring bough, chain pot honey bough, seal",
+  "horsehair log herring gate, rope stones herring gate, horsehair log herring bough, falcon",
+  "linen pot herring drawstring, chain pot apple jaws, chain stones apple drawstring, salmon",
+]
+
+const moves = nights.flatMap(night => [...night.split(", ").map(move), "make_camp"]).slice(0, -1)
+
+function move(words) {
+  const [cord, weight, bait, hinge] = words.split(" ")
+  return weight ? { imagine: { cord, weight, bait, hinge } } : { flee: words }
+}
+
+function saveAfter(count) {
+  const journal = { seed: 79, rules: "nets", moves: moves.slice(0, count) }
+  return JSON.stringify({ journal, tools: ["clothes_peg", "rolling_pin"] })
+}
+
+const firstNet = ["linen twine", "driftwood log", "herring", "drawstring", "Imagine it"]
+const finished = saveAfter(moves.length)
+
+// A scene is reached by its save, its query and its buttons, and must then say `says`. If it has a
+// `tap`, it's the words of that night that are measured.
+const scenes = [
+  { says: "Light the fire" },
+  { says: "That link names no road", query: "?road=loki" },
+  { says: "Stay free for nine nights", query: "?road=2027" },
+  { says: "holds in a net", query: "?road=2027", buttons: ["To the fire", ...firstNet] },
+  { says: "The first night", save: saveAfter(0), tap: "night-0" },
+  { says: "The first night", save: saveAfter(0), tap: "night-8" },
+  { says: "can’t be read", save: `{"tools": ["net", 7]}`, query: "?road=999999" },
+  { says: "Give up this saga?", save: saveAfter(1), query: "?road=999999" },
+  { says: "Erase this saga?", save: finished, buttons: ["Start over"] },
+  { says: "Nothing is written yet", save: saveAfter(0), buttons: ["The saga"] },
+  { says: "Try this road again", save: finished, buttons: ["The saga"] },
+  { says: "Still to be invented", save: finished, buttons: ["The tools"] },
+  ...moves.flatMap(({ flee }, at) => flee ? [
+    { says: "Ways out of here", save: saveAfter(at) },
+    { says: "What the gods built", save: saveAfter(at + 1) },
+  ] : []),
+]
+
+// This runs in the page. A mark is a line of words, a small picture or one of the nine nights.
+function measure() {
+  scrollTo(0, 0)
+  const top = document.querySelector("dialog[open], #tapped-tip") ?? document.documentElement
+  const marks = [], sizes = [], faults = []
+  const shows = element => element.checkVisibility() && !element.closest(".sr-only")
+  const texts = document.createTreeWalker(top, NodeFilter.SHOW_TEXT)
+  while (texts.nextNode()) {
+    const { currentNode: node } = texts, element = node.parentElement, range = new Range()
+    if (!node.data.trim() || !shows(element)) continue
+    const name = `"${node.data.trim().slice(0, 30)}"`, style = getComputedStyle(element)
+    sizes.push({ name, size: parseFloat(style.fontSize) })
+    range.selectNodeContents(node)
+
+    // A line's box is taller than its letters.
+    for (const { left, right, top, bottom, height } of range.getClientRects()) {
+      const slack = style.writingMode == "horizontal-tb" ? height / 6 : 0
+      marks.push({ name, node, element, left, right, top: top + slack, bottom: bottom - slack })
+    }
+  }
+
+  for (const element of [...top.querySelectorAll(".picture, .trail li")].filter(shows)) {
+    const name = element.closest("[aria-label]")?.ariaLabel ?? "a picture"
+    marks.push({ name, node: element, element, ...element.getBoundingClientRect().toJSON() })
+  }
+
+  if (top.scrollWidth > top.clientWidth) faults.push("it scrolls sideways")
+  for (const [at, mark] of marks.entries()) {
+    if (mark.left < 0 || mark.right > innerWidth) faults.push(`${mark.name} is off the screen`)
+
+    // It has to be inside whatever clips it, and the nearest thing that is painted behind it.
+    let isOnPaint = false
+    for (let box = mark.element; box != top; box = box.parentElement) {
+      const style = getComputedStyle(box), { left, right, top, bottom } = box.getBoundingClientRect()
+      const isPainted = style.backgroundColor != "rgba(0, 0, 0, 0)"
+      const beyond = Math.max(left - mark.left, mark.right - right, top - mark.top, mark.bottom - bottom)
+      if (beyond > 0.5 && (style.overflowX != "visible" || isPainted && !isOnPaint)) {
+        faults.push(`${mark.name} spills out of ${box.localName}.${box.classList[0] ?? ""}`)
+      }
+
+      isOnPaint ||= isPainted
+    }
+
+    for (const other of marks.slice(0, at)) {
+      const across = Math.min(mark.right, other.right) - Math.max(mark.left, other.left)
+      const down = Math.min(mark.bottom, other.bottom) - Math.max(mark.top, other.top)
+      if (across > 0.5 && down > 0.5 && !other.node.contains(mark.node) && !mark.node.contains(other.node)) {
+        faults.push(`${mark.name} overlaps ${other.name}`)
+      }
+    }
+  }
+
+  return { faults, sizes }
+}
+
+const types = { ".html": "text/html", ".js": "text/javascript", ".css": "text/css" }
+const server = createServer((request, response) => {
+  const file = join(process.env.SITE, request.url.split("?")[0].replace(/\/$/, "/index.html"))
+  response.writeHead(existsSync(file) ? 200 : 404, { "content-type": types[extname(file)] ?? "" })
+  response.end(existsSync(file) ? readFileSync(file) : "")
+}).listen(0, "127.0.0.1")
+
+await once(server, "listening")
+const origin = `http://127.0.0.1:${server.address().port}`
+
+// Opens a browser with this default font, and gives `use` a function that sends its tab a command.
+async function withTab(font, use) {
+  const profile = mkdtempSync(join(tmpdir(), "fit-"))
+  const browser = spawn(process.env.CHROME_PATH ?? "chromium", [
+    "--headless", "--no-sandbox", "--hide-scrollbars", "--force-prefers-reduced-motion",
+    "--remote-debugging-pipe", `--user-data-dir=${profile}`, `--blink-settings=defaultFontSize=${font}`,
+  ], { stdio: ["ignore", "ignore", "ignore", "pipe", "pipe"], timeout: 300_000 })
+
+  const replies = [], exited = once(browser, "close")
+  let unread = ""
+  browser.stdio[4].setEncoding("utf8").on("data", data => {
+    const messages = (unread + data).split("\0")
+    unread = messages.pop()
+    for (const message of messages.map(text => JSON.parse(text))) replies[message.id]?.(message)
+  })
+
+  async function send(method, params, sessionId) {
+    const reply = new Promise(resolve => replies.push(resolve))
+    browser.stdio[3].write(JSON.stringify({ id: replies.length - 1, method, params, sessionId }) + "\0")
+    const { result, error } = await Promise.race([reply, exited.then(() => ({ error: "no browser" }))])
+    if (error || result.exceptionDetails) throw new Error(JSON.stringify(error ?? result))
+    return result
+  }
+
+  try {
+    const { targetId } = await send("Target.createTarget", { url: "about:blank" })
+    const { sessionId } = await send("Target.attachToTarget", { targetId, flatten: true })
+    await use((method, params) => send(method, params, sessionId))
+  } finally {
+    browser.stdio[3].write(JSON.stringify({ id: replies.length, method: "Browser.close" }) + "\0")
+    await exited
+    await rm(profile, { recursive: true, force: true, maxRetries: 10 })
+  }
+}
+
+async function run(tab, code, ...values) {
+  const expression = `(${code})(...${JSON.stringify(values)})`
+  return (await tab("Runtime.evaluate", { expression, returnByValue: true })).result.value
+}
+
+async function until(tab, code, value) {
+  for (let tries = 0; !await run(tab, code, value); tries++) {
+    if (tries == 1000) throw new Error(`the page never had ${value}`)
+    await sleep(20)
+  }
+}
+
+async function show(tab, { says, save, query = "", buttons = [] }) {
+  await tab("Page.navigate", { url: `${origin}/licenses.txt` })
+  await until(tab, path => location.pathname == path, "/licenses.txt")
+  await run(tab, save => save ? localStorage.setItem("progress", save) : localStorage.clear(), save)
+  await tab("Page.navigate", { url: `${origin}/${query}` })
+  for (const label of buttons) {
+    await until(tab, label => {
+      const button = [...document.querySelectorAll("button:enabled")]
+        .find(button => (button.ariaLabel ?? button.textContent) == label)
+      button?.click()
+      return button != null
+    }, label)
+  }
+
+  await until(tab, words => document.body?.innerText.includes(words), says)
+}
+
+async function measureAt(tab, width, tap) {
+  await tab("Emulation.setDeviceMetricsOverride", { width, height: 700, deviceScaleFactor: 1, mobile: false })
+  await until(tab, width => innerWidth == width, width)
+  if (tap) {
+    const { x, y } = await run(tab, id => document.getElementById(id).getBoundingClientRect().toJSON(), tap)
+    await tab("Input.dispatchTouchEvent", { type: "touchStart", touchPoints: [{ x: x + 15, y: y + 15 }] })
+    await tab("Input.dispatchTouchEvent", { type: "touchEnd", touchPoints: [] })
+    await until(tab, id => document.getElementById(id)?.checkVisibility(), "tapped-tip")
+  }
+
+  return run(tab, measure)
+}
+
+async function check(tab, font, pointer) {
+  await tab("Emulation.setTouchEmulationEnabled", { enabled: pointer == "finger" })
+  for (const [number, scene] of scenes.entries()) {
+    if (scene.tap && pointer == "mouse") continue
+    await show(tab, scene)
+    const rem = await run(tab, () => getComputedStyle(document.documentElement).fontSize)
+    if (rem != `${font}px`) throw new Error(`the default font is ${rem}`)
+
+    // Up to 480 pixels, no text is smaller than it is there.
+    const usual = (await measureAt(tab, 480, scene.tap)).sizes
+    for (const width of widths[font].filter(width => width < 480 || pointer == "mouse")) {
+      const { faults, sizes } = await measureAt(tab, width, scene.tap)
+      const shrunk = sizes.filter(({ size }, at) => width < 480 && size < usual[at].size)
+      for (const fault of new Set([...faults, ...shrunk.map(({ name }) => `${name} is smaller`)])) {
+        console.error(`font ${font}, width ${width}, ${pointer}, scene ${number} (${scene.says}): ${fault}`)
+        process.exitCode = 1
+      }
+    }
+  }
+}
+
+// On a phone there is also a finger, for which the look's controls are larger.
+await Promise.all(["mouse", "finger"].flatMap(pointer =>
+  Object.keys(widths).map(font => withTab(font, tab => check(tab, font, pointer)))))
+
+server.close()
