@@ -4,6 +4,7 @@ A puzzle in nine nights, drawn in HTML and SVG. You are Loki, on the run. Each n
 
     stet run --watch    # serves it at http://127.0.0.1:8080
     stet test           # runs the tests, some of them in Chromium
+    stet test --scripts # also checks that every screen fits, in test/fit.mjs
     stet prove          # proves the claims
     stet release        # writes the site to site/dist
 
@@ -56,6 +57,8 @@ If that text is still well-formed JSON with a "tools" list at its top level, sta
 
 ## Limits
 
+- The page fits a window from 320 pixels wide with the usual default font of 16 pixels, and from 360 with one of 20. Nothing narrower or larger is supported, and nor are forced colors.
+- With the usual font, the shapes on a part's tile can still cover its name at widths of about 721 to 739 and 1181 to 1209 pixels. That is left because the owner asked that the page keep its look from 360 pixels up.
 - A browser that's killed may lose the last minute of play, since the save is in local storage.
 - Play that isn't saved is lost at a reload, or when another tab saves, and so are the tools that it gave.
 - Damage to a save that leaves every move legal can't be told from play, so the page goes on from it without a question.

@@ -11,6 +11,12 @@ h1 { color: var(--gold); font-size: 1.35rem }
   .masthead { justify-content: center }
 }
 
+/* A narrow window, here and in the other sheets: under 360px, or more with a larger default font. */
+@media (width < 22.5em) {
+  .controls { flex-wrap: wrap; justify-content: center }
+  .masthead :global([role="tablist"]) { flex-basis: 100%; justify-content: center; margin: 0 }
+}
+
 @media screen and (min-width: 1760px) and (min-height: 880px) {
   .masthead, main { zoom: 1.25 }
 }

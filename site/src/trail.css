@@ -11,3 +11,8 @@ li[aria-current="step"] { box-shadow: 0 0 0 2px var(--flame); color: var(--gold)
 /* One line fits above the row on a phone. A tap goes through to whatever the words cover. */
 :global(#tapped-tip) { pointer-events: none }
 [role="tooltip"] { max-width: none }
+
+@media (width < 22.5em) {
+  ol { gap: 2px }
+  li, .outcome { width: 30px; height: 30px }
+}

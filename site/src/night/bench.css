@@ -33,9 +33,14 @@ footer { display: flex; justify-content: space-between; align-items: center; gap
 footer button { flex: none; min-height: 2.7rem; padding-inline: 1.6rem }
 .advice { line-height: 1.3 }
 
-@media (max-width: 720px) {
+@media (max-width: 45em) {
   .kinds { grid-template-columns: 1fr }
   .kind { grid-template-columns: 1fr 1fr; row-gap: 0.3rem }
   .kind h4 { grid-column: span 2 }
   .tile { --picture-size: 38px }
+}
+
+@media (width < 22.5em) {
+  .kind { grid-template-columns: 1fr; row-gap: 0.5rem }
+  .kind h4 { grid-column: auto }
 }

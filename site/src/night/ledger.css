@@ -43,3 +43,13 @@ ol {
   .find { --picture-size: 24px; --token-size: 23px }
   .find small { font-size: 0.64rem }
 }
+
+/* A shelf stays one row, so that the newest part is still on the left. */
+@media (width < 22.5em) {
+  .shelf { grid-template-columns: 1fr }
+  h4 { writing-mode: horizontal-tb; rotate: none; text-align: start }
+  .find { grid-template: "name" 1fr "picture" 28px "flaws" 28px / minmax(0, 1fr) }
+  .find > :global(.picture) { margin-inline: auto }
+  .find small { padding-top: 2px; line-height: 1.15; white-space: normal; overflow-wrap: anywhere }
+  .flaws { border-radius: 0 }
+}

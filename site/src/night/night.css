@@ -1,11 +1,11 @@
 .night { display: grid; grid-template-columns: minmax(0, 1fr) 27.5rem; gap: 1.4rem; align-items: start }
 .camp, .plans { display: grid; gap: 0.7rem }
 
-@media (max-width: 1180px) {
+@media (max-width: 73.75em) {
   .night { grid-template-columns: minmax(0, 1fr) }
 }
 
-@media (min-width: 860px) and (max-width: 1180px) {
+@media (min-width: 53.75em) and (max-width: 73.75em) {
   .plans { grid-template-columns: 27.5rem minmax(0, 1fr); align-items: start }
 }
 

@@ -28,3 +28,7 @@ small { color: inherit; font-size: 0.8rem }
 .is-doomed { background: var(--madder) }
 .counsel { display: grid; align-items: center; min-height: 2.6em; font-size: 0.95rem; line-height: 1.3 }
 .primary { min-height: 2.7rem }
+
+@media (width < 22.5em) {
+  .shapes { grid-template-columns: repeat(2, minmax(0, 1fr)) }
+}
