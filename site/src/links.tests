@@ -1,7 +1,7 @@
 // Opening a link to a road, and passing one on.
 import test_tabs { BrowserTab, css, open_tab, role, wait }
 import ./playing {
-  choose, flee, get_bound, imagine, old_trap, open_road, open_saved, parts_in, shapes_in,
+  choose, flee, get_bound, imagine, old_trap, open_road, open_saved, opening, parts_in, shapes_in,
   spend_night, text_of,
 }
 
@@ -194,6 +194,29 @@ test "a link asks before it erases a save that can't be read" {
   expect_welcome(tab)
   tab.click("The tools")
   expect text_of(tab, ".invented h4") == "How we got the bell"
+}
+
+test "a link's question says where it leads, and Start over's doesn't" {
+  (tab, is_over) = (open_road(), each(false, true))
+  if is_over { get_bound(tab) } else { imagine(tab, opening) }
+  save = tab.stored(:local, "progress")
+  question: Str = if is_over { "Erase this saga?" } else { "Give up this saga?" }
+  detail = "Its chapters will be lost, but you keep the tools."
+
+  tab.visit("/?road=2027")
+  expect tab.is_visible(question)
+  expect text_of(tab, "dialog p") == "{detail} The link that you opened leads to Road 2027."
+  tab.click("Cancel")
+  expect tab.count(role(:alert)) == 0 and tab.stored(:local, "progress") == save
+  tab.click("Start over")
+  expect tab.is_visible(question) and text_of(tab, "dialog p") == detail
+}
+
+test "so does its question about a save that can't be read" {
+  tab = open_saved("nonsense", address: "/?road=007")
+  expect tab.is_visible("Your saved game can’t be read")
+  expect text_of(tab, "dialog p")
+    == "It is damaged, or comes from a newer version of this page. If you start afresh, its saga and its tools will be lost. The link that you opened leads to Road 7."
 }
 
 test "a yes to a link doesn't erase a move that another tab has made since" {
