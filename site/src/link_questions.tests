@@ -1,0 +1,59 @@
+// Every question that a link can bring up, whatever another tab saves while it is open.
+import test_tabs { BrowserTab, css }
+import ./playing { open_saved, text_of }
+
+with test_tabs
+
+const bound: Str = embed "rules/old_saves/bound.json"
+
+type Save = begun | finished | nonsense | damaged | new_road | removed
+
+fn Save.text(self) -> Text? {
+  trap = `{"imagine": {"cord": "chain", "weight": "log", "bait": "honey", "hinge": "gate"}}`
+  match self {
+    :begun => `{"journal": {"seed": 1, "moves": [` + trap + "]}}"
+    :finished => `{"journal": ` + bound + "}"
+    :nonsense => "nonsense"
+    :damaged => `{"journal": {"seed": 1, "moves": ["make_camp"]}, "tools": ["bell"]}`
+    :new_road => `{"journal": {"seed": 5}}`
+    :removed => none
+  }
+}
+
+// Opens a save that is worth a question, by the link to road 6 or else by a button.
+fn ask_about(save: Save, is_by_link: Bool) -> BrowserTab {
+  text = save.text() else panic("nothing is asked without a save")
+  tab = open_saved(text, address: if is_by_link { "/?road=6" } else { "/" })
+  if not is_by_link {
+    tab.click(if tab.is_visible("Start over") { "Start over" } else { "Light the fire" })
+  }
+
+  tab
+}
+
+// Says yes for as long as the page asks, and returns each question's title and words.
+fn agree_to_all(tab: BrowserTab) -> List<Text> {
+  var questions = List<Text>()
+  while tab.count(css("dialog.confirm")) == 1 {
+    questions.push(text_of(tab, "dialog.confirm :is(h2, p)"))
+    tab.click(css("dialog.confirm .danger"))
+  }
+
+  questions
+}
+
+fn questions_about(save: Save, since: Save, is_by_link: Bool) -> List<Text> {
+  tab = ask_about(save, is_by_link)
+  tab.store(:local, "progress", since.text())
+  questions = agree_to_all(tab)
+  tab.close()
+  questions
+}
+
+test "a link asks just what a button would, and says each time where it leads" (since: Save) {
+  save = each(Save.begun, :finished, :nonsense, :damaged)
+  by_button = questions_about(save, since, false)
+  expect not by_button.is_empty() and not by_button.any(question => question.contains("link"))
+  expect questions_about(save, since, true)
+    == by_button.map(question => "{question} The link that you opened leads to Road 6.")
+}
