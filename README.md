@@ -40,7 +40,7 @@ Where the brief is silent, the page decides that the gods begin with four parts,
 The saga screen gives the road's number, as "Road 2027", and a button that copies a link to it. The link is the page's address with `?road=2027` as its only query, and no `#` part. If the browser won't copy it, it's shown as text. Only the number is printed.
 
 - A link opens on the first night of its road, in a saga with nets, and you keep your tools. How to play opens if you would otherwise have had to light the fire.
-- **A link asks before it erases anything,** as Start over does. That's when you have made a move in the saved saga, even on the same road, or when the save can't be read. If you say no, the page is as it would be without the link.
+- **A link asks before it erases anything,** as Start over does. That's when you have made a move in the saved saga, even on the same road, or when the save can't be read. Each such question adds "The link that you opened leads to Road 2027." If you say no, the page is as it would be without the link.
 - The number leaves the address at once, whatever you answer and even if it names no road. The rest of the address stays, and is ignored. If `road` is there twice, the first one counts.
 - A road's number is digits alone, from 0 to 999999, with any leading zeros. For any other value the page opens as usual, and says "That link names no road." until the next move or new saga, in any tab, or a reload.
 - A save that was edited by hand can have a number outside that range. It's shown, but with no button, since no link would deal its camps.

@@ -100,36 +100,40 @@ pub live road_seed: Int? = @progress.journal?.seed
 
 pub live collected = @progress.collected()
 
+// What a start-over was asked for by.
+type Cause = button | link
+
 // These two return false if the player says no, or if the unreadable save in question has changed.
-pub fn take_new_road() -> Bool { await start_over(Random.below(roads)) }
+pub fn take_new_road() -> Bool { await start_over(Random.below(roads), :button) }
 
 pub fn retrace_road() -> Bool {
-  await start_over(@road_seed else panic("there is no road before the first fire"))
+  await start_over(@road_seed else panic("there is no road before the first fire"), :button)
 }
 
 // So does this, and also if what the link gave isn't a road's number.
 pub fn take_linked_road(given: Str) -> Bool {
-  if road_numbered(given) is some(seed) { return await start_over(seed) }
+  if road_numbered(given) is some(seed) { return await start_over(seed, :link) }
   @is_link_bad = true
   false
 }
 
-fn start_over(seed: Int) -> Bool {
-  if unreadable_save() is some(text) { return await start_afresh(text, seed) }
+fn start_over(seed: Int, cause: Cause) -> Bool {
+  if unreadable_save() is some(text) { return await start_afresh(text, seed, cause) }
 
   // This is read before the question, since the answer is about this saga and no other.
   shown = copy @progress.journal
-  if shown is some(journal) and not await may_erase(journal) { return false }
+  if shown is some(journal) and not await may_erase(journal, offer(seed, cause)) { return false }
 
   // Another tab may have saved while the question was open.
-  if unreadable_save() is some(text) { return await start_afresh(text, seed) }
+  if unreadable_save() is some(text) { return await start_afresh(text, seed, cause) }
   replace_saga(shown, seed)
   true
 }
 
 // A yes is about this text, so it does nothing if another tab has saved since.
-fn start_afresh(text: Str, seed: Int) -> Bool {
-  if not await may_erase_unreadable(text) or unreadable_save() != text { return false }
+fn start_afresh(text: Str, seed: Int, cause: Cause) -> Bool {
+  if not await may_erase_unreadable(text, offer(seed, cause)) { return false }
+  if unreadable_save() != text { return false }
   replace_unreadable(text, seed)
   true
 }
@@ -141,18 +145,23 @@ fn unreadable_save() -> Text? {
   if @given_up == text or read_save(text) is not none { none } else { text }
 }
 
-fn may_erase(journal: Journal) -> Bool {
+// What a question adds at its end, since a link gives no other sign of what a yes would bring.
+fn offer(seed: Int, cause: Cause) -> Text {
+  if cause == :link { " The link that you opened leads to Road {seed}." } else { "" }
+}
+
+fn may_erase(journal: Journal, offered: Str) -> Bool {
   if journal.moves.is_empty() { return true }
   is_over = journal.saga().ending() is not none
   await dialog.confirm(
     if is_over { "Erase this saga?" } else { "Give up this saga?" },
-    detail: "Its chapters will be lost, but you keep the tools.",
+    detail: "Its chapters will be lost, but you keep the tools.{offered}",
     accept: if is_over { "Erase it" } else { "Give it up" },
     is_destructive: true,
   )
 }
 
-fn may_erase_unreadable(text: Str) -> Bool {
+fn may_erase_unreadable(text: Str, offered: Str) -> Bool {
   kept = salvaged_tools(text).size
   outcome: Text = if kept == 0 {
     "its saga and its tools will be lost"
@@ -162,7 +171,7 @@ fn may_erase_unreadable(text: Str) -> Bool {
 
   await dialog.confirm(
     "Your saved game can’t be read",
-    detail: "It is damaged, or comes from a newer version of this page. If you start afresh, {outcome}.",
+    detail: "It is damaged, or comes from a newer version of this page. If you start afresh, {outcome}.{offered}",
     accept: "Start afresh",
     is_destructive: true,
   )
