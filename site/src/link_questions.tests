@@ -20,6 +20,11 @@ fn Save.text(self) -> Text? {
   }
 }
 
+// A save that is asked about, and what another tab makes of it before the answer.
+fn each_race() -> (Save, Save) {
+  (each(Save.begun, :finished, :nonsense, :damaged), Save.all[each(0..Save.all.size)])
+}
+
 // Opens a save that is worth a question, by the link to road 6 or else by a button.
 fn ask_about(save: Save, is_by_link: Bool) -> BrowserTab {
   text = save.text() else panic("nothing is asked without a save")
@@ -50,8 +55,8 @@ fn questions_about(save: Save, since: Save, is_by_link: Bool) -> List<Text> {
   questions
 }
 
-test "a link asks just what a button would, and says each time where it leads" (since: Save) {
-  save = each(Save.begun, :finished, :nonsense, :damaged)
+test "a link asks just what a button would, and says each time where it leads" {
+  (save, since) = each_race()
   by_button = questions_about(save, since, false)
   expect not by_button.is_empty() and not by_button.any(question => question.contains("link"))
   expect questions_about(save, since, true)
