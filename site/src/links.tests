@@ -228,6 +228,33 @@ test "a yes to a link doesn't erase a move that another tab has made since" {
   expect text_of(second, "article h3") == "The hare slips the bast rope"
 }
 
+test "if another tab's link was followed first, a yes says so until the next move, and a no doesn't" {
+  imagine(open_road(), opening)
+  (first, second) = (open_tab("/?road=5"), open_tab("/?road=6"))
+  first.click("Give it up")
+  save = first.stored(:local, "progress")
+  answer = each("Give it up", "Cancel")
+  second.click(answer)
+  expect_first_night(first, 5)
+  expect_first_night(second, 5)
+  expect second.stored(:local, "progress") == save and first.count(role(:alert)) == 0
+  expect text_of(second, "[role=alert]")
+    == if answer == "Cancel" {
+      ""
+    } else {
+      "The link to Road 6 wasn’t followed, because another tab changed the save."
+    }
+
+  match each("move", "new saga", "other tab", "reload") {
+    "move" => imagine(second, old_trap)
+    "new saga" => second.click("Start over")
+    "other tab" => imagine(first, old_trap)
+    else => second.reload()
+  }
+
+  expect second.count(role(:alert)) == 0
+}
+
 test "a link to the road that is being played clears the bench, in every tab" {
   first = open_road()
   imagine(first, old_trap)
