@@ -1,5 +1,5 @@
 // Every question that a link can bring up, whatever another tab saves while it is open.
-import test_tabs { BrowserTab, css }
+import test_tabs { BrowserTab, css, role, wait }
 import ./playing { open_saved, text_of }
 
 with test_tabs
@@ -61,4 +61,30 @@ test "a link asks just what a button would, and says each time where it leads" {
   expect not by_button.is_empty() and not by_button.any(question => question.contains("link"))
   expect questions_about(save, since, true)
     == by_button.map(question => "{question} The link that you opened leads to Road 6.")
+}
+
+test "a yes to a link gives its road, or else erases nothing and says so, and a no says nothing" {
+  (save, since) = each_race()
+  (is_heard, answer) = (each(true, false), each("yes", "no", "a button's yes"))
+  tab = ask_about(save, answer != "a button's yes")
+  tab.store(:local, "progress", since.text(), is_heard: is_heard)
+  if answer == "no" { tab.click("Cancel") } else { _ = agree_to_all(tab) }
+
+  // The news of the other tab's save may come only now.
+  stored = tab.stored(:local, "progress")
+  tab.store(:local, "progress", stored)
+  wait(1s)
+
+  said = tab.texts(role(:alert)).filter(words => words.contains("link"))
+  if answer != "yes" {
+    expect said == []
+  } else if stored == since.text() {
+    expect since != save
+    expect said == ["The link to Road 6 wasn’t followed, because another tab changed the save."]
+  } else {
+    expect said == [] and since is not (:new_road | :removed)
+    if tab.is_visible("To the fire") { tab.click("To the fire") }
+    tab.click("The saga")
+    expect text_of(tab, ".road") == "Road 6"
+  }
 }
