@@ -43,6 +43,7 @@ The saga screen gives the road's number, as "Road 2027", and a button that copie
 - **A link asks before it erases anything,** as Start over does. That's when you have made a move in the saved saga, even on the same road, or when the save can't be read. Each such question adds "The link that you opened leads to Road 2027." If you say no, the page is as it would be without the link.
 - The number leaves the address at once, whatever you answer and even if it names no road. The rest of the address stays, and is ignored. If `road` is there twice, the first one counts.
 - A road's number is digits alone, from 0 to 999999, with any leading zeros. For any other value the page opens as usual, and says "That link names no road." until the next move or new saga, in any tab, or a reload.
+- If another tab changes the save while a link's question is open, a yes erases nothing. The page says "The link to Road 6 wasn't followed, because another tab changed the save." for as long as it would of a bad link. If a saga's save has become unreadable meanwhile, the link asks about that instead.
 - A save that was edited by hand can have a number outside that range. It's shown, but with no button, since no link would deal its camps.
 
 ## The save

@@ -157,8 +157,13 @@ view UnsavedNotice() {
 }
 
 view LinkNotice() {
-  if game.is_link_bad {
-    <p class="notice" role="alert">"That link names no road."</p>
+  if game.link_fault is some(fault) {
+    <p class="notice" role="alert">
+      match fault {
+        :no_road => "That link names no road."
+        :overtaken(road) => "The link to Road {road} wasn’t followed, because another tab changed the save."
+      }
+    </p>
   }
 }
 

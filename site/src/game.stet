@@ -33,7 +33,8 @@ spec fn Progress.has_invented(self, tool: Tool) -> Bool {
 
 // Another tab may have saved since the player made up their mind. So each change is told which
 // journal was `shown` then, and is for that one alone.
-fn Progress.start_over(edit self, shown: Journal?, seed: Int) {
+fn Progress.start_over(edit self, shown: Journal?, seed: Int) -> Bool {
+  claim result == (old @journal == shown)
   claim if old @journal != shown { identical(self, old self) }
 
   // No tool is lost with the old saga, and none is gained. The new one has nets.
@@ -41,9 +42,10 @@ fn Progress.start_over(edit self, shown: Journal?, seed: Int) {
     @tools == (old self).collected() and @journal == Journal { seed, rules: :nets, moves: [] }
   }
 
-  if @journal != shown { return }
+  if @journal != shown { return false }
   @tools = @collected()
   @journal = Journal { seed, rules: newest_rules }
+  true
 }
 
 fn Progress.play(edit self, shown: Journal?, move: Move) {
@@ -67,8 +69,10 @@ fn read_save(text: Str) -> Progress? {
 
 const save_key = "progress"
 
-// Whether the page was opened by a link that names no road, and no tab has played since.
-pub var is_link_bad = false
+pub type LinkFault = no_road | overtaken(road: Int)
+
+// Why the link that opened the page wasn't followed, if no tab has played since.
+pub var link_fault: LinkFault? = none
 
 // The slot only reads, since one whose own save has failed takes no more saves from other tabs.
 live saved =
@@ -82,7 +86,7 @@ var given_up: Text? = none
 
 // A newer save wins over unsaved play. One that has only been removed, say to make room, doesn't.
 fn catch_up() {
-  @is_link_bad = false
+  @link_fault = none
   @given_up = none
   if Storage.get(:local, save_key) is not none { @unsaved = none }
 }
@@ -113,7 +117,7 @@ pub fn retrace_road() -> Bool {
 // So does this, and also if what the link gave isn't a road's number.
 pub fn take_linked_road(given: Str) -> Bool {
   if road_numbered(given) is some(seed) { return await start_over(seed, :link) }
-  @is_link_bad = true
+  @link_fault = :no_road
   false
 }
 
@@ -126,16 +130,28 @@ fn start_over(seed: Int, cause: Cause) -> Bool {
 
   // Another tab may have saved while the question was open.
   if unreadable_save() is some(text) { return await start_afresh(text, seed, cause) }
-  replace_saga(shown, seed)
+  if not replace_saga(shown, seed) { report_overtaken(seed, cause) }
   true
 }
 
 // A yes is about this text, so it does nothing if another tab has saved since.
 fn start_afresh(text: Str, seed: Int, cause: Cause) -> Bool {
   if not await may_erase_unreadable(text, offer(seed, cause)) { return false }
-  if unreadable_save() != text { return false }
+  if unreadable_save() != text {
+    report_overtaken(seed, cause)
+    return false
+  }
+
   replace_unreadable(text, seed)
   true
+}
+
+fn report_overtaken(seed: Int, cause: Cause) {
+  if cause != :link { return }
+
+  // The other tab's save would take the notice away, if it were heard of later.
+  @saved.read_again()
+  @link_fault = :overtaken(seed)
 }
 
 // The saved text, if it can't be read and the player hasn't agreed to lose it. This asks the
@@ -177,13 +193,14 @@ fn may_erase_unreadable(text: Str, offered: Str) -> Bool {
   )
 }
 
-fn replace_saga(shown: Journal?, seed: Int) {
-  @is_link_bad = false
+// Returns false if `shown` is no longer the saga.
+fn replace_saga(shown: Journal?, seed: Int) -> Bool {
+  @link_fault = none
   change_progress(it => it.start_over(shown, seed))
 }
 
 fn replace_unreadable(text: Str, seed: Int) {
-  @is_link_bad = false
+  @link_fault = none
   @given_up = text
   fresh = Progress { journal: Journal { seed, rules: newest_rules }, tools: salvaged_tools(text) }
   change_progress(it => it = fresh)
@@ -194,19 +211,20 @@ pub fn play(move: Move) {
 }
 
 fn save_move(move: Move) {
-  @is_link_bad = false
+  @link_fault = none
   shown = copy @progress.journal
   change_progress(it => it.play(shown, move))
 }
 
 // Makes the change to the newest game, and saves all of that game if the browser will.
-fn change_progress(make_change: fn(edit Progress)) {
+fn change_progress<R: Owned>(make_change: fn(edit Progress) -> R) -> R {
   stored = Storage.get(:local, save_key)
   @saved.read_again()
   var changed = copy @progress
-  make_change(edit changed)
+  outcome = make_change(edit changed)
   @unsaved = if save(changed, stored) { none } else { changed }
   @saved.read_again()
+  outcome
 }
 
 // Returns false unless the browser then has this game.
