@@ -50,7 +50,7 @@ The saga screen gives the road's number, as "Road 2027", and a button that copie
 
 A saga is played to its end under the rules that it began with, and its save names them, as `"rules": "nets"`. A save that names none is from before nets had rules. It plays and reads as it did then, with the linen twine and the drawstring as one more cage, and it's written back as it was, with no name. Every saga that is begun now has nets, also by Try this road again. A road deals the same camps under both. A save that names rules which the page doesn't know can't be read, and nor can one with any move that its rules refuse.
 
-For as long as what a tab shows isn't saved, every screen says "This game isn't saved." The words can't be dismissed, cover no control and aren't printed, and the page scrolls up to them when they appear. Play goes on, and the next move that can be saved saves all of it, even if the old save was removed to make room. If another tab has saved meanwhile, its save wins. The first tab catches up as soon as it hears of that, or else in place of its next move or start-over, and then saves as usual.
+For as long as what a tab shows isn't saved, every screen says "This game isn't saved." The words can't be dismissed, cover no control and aren't printed, and the page scrolls up to them when they appear. Play goes on, and the next move that can be saved saves all of it, even if the old save was removed to make room. If another tab has saved meanwhile, its save wins. The first tab catches up as soon as it hears of that, or else in place of its next move or start-over, and then saves as usual. The words also show over a saga whose save another tab has made unreadable.
 
 If the save can't be read, the page says so, and asks before starting afresh. That goes for one that another tab spoils during a saga too: the next move or start-over brings up the question in place of being made. A yes does nothing if the save has changed since the question. The old text is set aside in the browser under `progress.unread`, where nothing reads it.
 
@@ -96,7 +96,7 @@ So are the rules of play.
 
 So are the rules of saving.
 
-- A save is read only if its rules allow every one of its moves. That every such save is read is only tested.
+- A save is read only if its rules allow every one of its moves. That each save which the page writes can be read again is only tested.
 - Adding a move to such a list of moves gives another, whose saga is the same with that move made. A refused move leaves the list alone, and adding a move never drops an earlier one. No list, even a forged one, can make the replay panic.
 - A save replays under the rules that it names, and without nets if it names none.
 - Starting over from a save that can be read keeps exactly the tools that you had collected, and begins a saga with nets. That a fresh start from an unreadable save has nets is only tested.
@@ -117,7 +117,7 @@ The compiler also checks that the page uses chance only to pick a new road, that
 
 - No claim says what a screen draws, what a sentence or a question says, or which move a button makes. The proofs end at the saga and the chapters that the screens are given. Picking out one night's traps from them, and counting for a sentence, are only tested.
 - The claims take these tables as they stand: which shapes slip which parts, which suit each place, which parts are always found there, and each tool's recipe.
-- The claims about saves start from a seed, its rules and a list of moves. They don't cover the JSON, the browser's storage, or how game.stet tells which saga is shown and stores each change. So it's only tested that, after a move, the browser's save still has your road and your earlier moves.
+- The claims about saves start from a seed, its rules and a list of moves. They don't cover the JSON, the browser's storage, or how game.stet tells which saga is shown and stores each change. So it's only tested that, after a move, the browser's save still has your road and your earlier moves, or else the page says that the game isn't saved.
 - It's only tested that the button copies this page's link to the road that is shown, and that opening a link begins a saga on the road that it names.
 - It isn't proved that dealing a road comes to an end, since a camp is dealt again until it's fair. The claims are about calls that return.
 - That a trap has one part of each kind is checked at run time when a save is read.
@@ -128,9 +128,11 @@ The compiler also checks that the page uses chance only to pick a new road, that
 - Old saves: two recorded games replay as they were played, their screens say what they did before nets, apart from the road's number and its button, and 1,000 seeds deal the roads that they always have. If one of these tests fails, the change would alter players' sagas in progress.
 - That every road can be dealt, and run with no capture at all, with nets and without. slow/every_road.stet finds such a run on all of the million, and the ordinary tests search 20. They also check that every tool can be invented.
 - All that the page shows: which shapes and parts are drawn, the ratings, the gods' shelves and reasons, the warnings of the net, the saga's text and totals, and the collection of tools. Page tests play whole games to all three endings, and in seven of them, three with nets, each screen is compared with the model.
-- Links, from one browser's button to another's save: the road leaving the address, How to play, the notice for a bad link, and the text that's shown when a stand-in for the clipboard refuses.
+- Links, from one browser's button to another's save: the road leaving the address, How to play, the road in each question, the notices for a bad link and for one that wasn't followed, and the text that's shown when a stand-in for the clipboard refuses.
 - That a save which names unknown rules can't be read.
-- Saving, reloading, two tabs at once, double clicks, a phone's width, and what the printed saga includes.
+- Saving, reloading, two tabs at once, double clicks, and what the printed saga includes.
+- That what a tab shows is saved or is said not to be, and that it catches up with another tab. Random runs of moves, start-overs, failed saves and reloads are compared with a model.
+- That no word or small picture is cut off, spills out or overlaps another, on each screen and question, with both default fonts, from the least widths up, apart from the two ranges under Limits. It's measured in the typeface that the testing machine has.
 - That a damaged save is kept until you agree to lose it, whenever the damage comes, and that starting afresh then keeps the tools that the question counted.
 - That the keyboard reaches each tooltip, apart from the names of the shapes, which the rules list, and that at night the button with the focus is in sight.
 - That a tap shows a night's words inside the window, that only one night's show at a time, that they are never out of date, and that the bench and the picked shape are left alone.
@@ -146,6 +148,6 @@ How the drawings look was checked by eye. So was how a saga of nine chapters bre
 | art/ | The drawings |
 | night/, morning.stet, book.stet, shed.stet | The screens |
 | share.stet | The road's number, and the button that copies its link |
-| game.stet | The saved game, which is a seed, its rules and a list of moves |
+| game.stet | The saved game, which is a seed, its rules and a list of moves, and any play that couldn't be saved |
 
-The page uses Stet's look, tabs, dialogs, tooltips and icons. Its tooltips don't open for a finger, so a tapped night's words are in its floating panel. It leaves out extra/sortable, since parts are picked and not put in order, and toasts, since each message belongs beside the control that it's about. It has no tables.
+The page uses Stet's look, tabs, dialogs, tooltips and icons. Its tooltips don't open for a finger, so a tapped night's words are in its floating panel. It leaves out extra/sortable, since parts are picked and not put in order, and toasts, since each message belongs beside the control that it's about, or has to stay without covering one. It has no tables.

@@ -1,5 +1,7 @@
 # Reviews
 
+The ticket of 6b568ee settled both bugs and all six questions below. README.md says what holds now.
+
 ## 2027-01-09, at 4183522
 
 One bug, which takes a damaged or hand-edited save. None was found in the rules of play, or in what a link carries.
