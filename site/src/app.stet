@@ -161,7 +161,9 @@ view LinkNotice() {
     <p class="notice" role="alert">
       match fault {
         :no_road => "That link names no road."
-        :overtaken(road) => "The link to Road {road} wasn’t followed, because another tab changed the save."
+        :overtaken(
+          road
+        ) => "The link to Road {road} wasn’t followed, because another tab changed the save."
       }
     </p>
   }
