@@ -1,6 +1,7 @@
 #!/usr/bin/env node
 // Checks that every screen and question fits, from the narrowest window up, with the usual default
-// font and a larger one. This drives Chromium itself, since a page test can't set the default font.
+// font and a larger one. This drives Chromium itself, since a page test can't set the default font,
+// and has no scroll bar.
 import { spawn } from "node:child_process"
 import { once } from "node:events"
 import { existsSync, mkdtempSync, readFileSync } from "node:fs"
@@ -44,8 +45,12 @@ function saveAfter(count) {
   return JSON.stringify({ journal, tools: ["clothes_peg", "rolling_pin"] })
 }
 
-const firstNet = ["linen twine", "driftwood log", "herring", "drawstring", "Imagine it"]
 const finished = saveAfter(moves.length)
+const firstNet = {
+  says: "holds in a net",
+  query: "?road=2027",
+  buttons: ["To the fire", "linen twine", "driftwood log", "herring", "drawstring", "Imagine it"],
+}
 
 // A scene is reached by its save, its query and its buttons, and must then say `says`. If it has a
 // `tap`, it's the words of that night that are measured.
@@ -53,7 +58,7 @@ const scenes = [
   { says: "Light the fire" },
   { says: "That link names no road", query: "?road=loki" },
   { says: "Stay free for nine nights", query: "?road=2027" },
-  { says: "holds in a net", query: "?road=2027", buttons: ["To the fire", ...firstNet] },
+  firstNet,
   { says: "The first night", save: saveAfter(0), tap: "night-0" },
   { says: "The first night", save: saveAfter(0), tap: "night-8" },
   { says: "can’t be read", save: `{"tools": ["net", 7]}`, query: "?road=999999" },
@@ -94,9 +99,10 @@ function measure() {
     marks.push({ name, node: element, element, ...element.getBoundingClientRect().toJSON() })
   }
 
+  const screenWidth = document.documentElement.clientWidth
   if (top.scrollWidth > top.clientWidth) faults.push("it scrolls sideways")
   for (const [at, mark] of marks.entries()) {
-    if (mark.left < 0 || mark.right > innerWidth) faults.push(`${mark.name} is off the screen`)
+    if (mark.left < 0 || mark.right > screenWidth) faults.push(`${mark.name} is off the screen`)
 
     // It has to be inside whatever clips it, and the nearest thing that is painted behind it.
     let isOnPaint = false
@@ -137,7 +143,7 @@ const origin = `http://127.0.0.1:${server.address().port}`
 async function withTab(font, use) {
   const profile = mkdtempSync(join(tmpdir(), "fit-"))
   const browser = spawn(process.env.CHROME_PATH ?? "chromium", [
-    "--headless", "--no-sandbox", "--hide-scrollbars", "--force-prefers-reduced-motion",
+    "--headless", "--no-sandbox", "--force-prefers-reduced-motion",
     "--remote-debugging-pipe", `--user-data-dir=${profile}`, `--blink-settings=defaultFontSize=${font}`,
   ], { stdio: ["ignore", "ignore", "ignore", "pipe", "pipe"], timeout: 300_000 })
 
@@ -198,7 +204,7 @@ async function show(tab, { says, save, query = "", buttons = [] }) {
 }
 
 async function measureAt(tab, width, tap) {
-  await tab("Emulation.setDeviceMetricsOverride", { width, height: 700, deviceScaleFactor: 1, mobile: false })
+  await tab("Emulation.setDeviceMetricsOverride", { width, height: 600, deviceScaleFactor: 1, mobile: false })
   await until(tab, width => innerWidth == width, width)
   if (tap) {
     const { x, y } = await run(tab, id => document.getElementById(id).getBoundingClientRect().toJSON(), tap)
@@ -210,7 +216,37 @@ async function measureAt(tab, width, tap) {
   return run(tab, measure)
 }
 
+function report(where, faults) {
+  for (const fault of new Set(faults)) {
+    console.error(`${where}: ${fault}`)
+    process.exitCode = 1
+  }
+}
+
+// This runs in the page, once the first net has been imagined.
+function inspectCords() {
+  const faults = [], [twine, rope] = ["linen", "rope"].map(part => document.querySelector(`.find[data-part=${part}]`))
+  const card = rope.getBoundingClientRect()
+  if (innerWidth - document.documentElement.clientWidth != 15) faults.push("there is no scroll bar of 15 pixels")
+  if (twine.getBoundingClientRect().right > card.left) faults.push("the twine isn't left of the rope")
+  for (const shape of ["hare", "adder"]) {
+    const { left, right } = rope.querySelector(`[aria-label=${shape}]`).getBoundingClientRect()
+    if (left < card.left || right > card.right) faults.push(`the rope's ${shape} is cut off`)
+  }
+
+  return faults
+}
+
+async function checkFirstNet(tab) {
+  await show(tab, firstNet)
+  for (const width of [360, 366, 375, 752, 1223]) {
+    const { faults } = await measureAt(tab, width)
+    report(`the first net, width ${width}`, [...faults, ...await run(tab, inspectCords)])
+  }
+}
+
 async function check(tab, font, pointer) {
+  await tab("Emulation.setScrollbarsHidden", { hidden: true })
   await tab("Emulation.setTouchEmulationEnabled", { enabled: pointer == "finger" })
   for (const [number, scene] of scenes.entries()) {
     if (scene.tap && pointer == "mouse") continue
@@ -223,13 +259,13 @@ async function check(tab, font, pointer) {
     for (const width of widths[font].filter(width => width < 480 || pointer == "mouse")) {
       const { faults, sizes } = await measureAt(tab, width, scene.tap)
       const shrunk = sizes.filter(({ size }, at) => width < 480 && size < usual[at].size)
-      for (const fault of new Set([...faults, ...shrunk.map(({ name }) => `${name} is smaller`)])) {
-        console.error(`font ${font}, width ${width}, ${pointer}, scene ${number} (${scene.says}): ${fault}`)
-        process.exitCode = 1
-      }
+      const where = `font ${font}, width ${width}, ${pointer}, scene ${number} (${scene.says})`
+      report(where, [...faults, ...shrunk.map(({ name }) => `${name} is smaller`)])
     }
   }
 }
+
+await withTab(16, checkFirstNet)
 
 // On a phone there is also a finger, for which the look's controls are larger.
 await Promise.all(["mouse", "finger"].flatMap(pointer =>
