@@ -1,7 +1,7 @@
 #!/usr/bin/env node
-// Checks that every screen and question fits, from the narrowest window up, with the usual default
-// font and a larger one. This drives Chromium itself, since a page test can't set the default font,
-// and has no scroll bar.
+// Checks that every screen and question fits, with the usual default font and a larger one, with a
+// scroll bar and without. This drives Chromium itself, since a page test can't set either.
+// The fullest night is measured at every width, and with --every-width so is every screen and question.
 import { spawn } from "node:child_process"
 import { once } from "node:events"
 import { existsSync, mkdtempSync, readFileSync } from "node:fs"
@@ -11,12 +11,20 @@ import { tmpdir } from "node:os"
 import { extname, join } from "node:path"
 import { setTimeout as sleep } from "node:timers/promises"
 
-// For each default font, the least width beside a scroll bar and without one, and then the widths on
-// either side of a change of layout. With the usual font, the tiles don't fit just above 720 and
-// 1180 pixels (README.md, Limits), so there it's the first widths at which they do.
-const widths = {
-  16: [305, 320, 359, 360, 480, 481, 720, 740, 859, 860, 1180, 1210],
-  20: [345, 360, 449, 450, 480, 481, 600, 720, 721, 860, 900, 901, 1074, 1075, 1181, 1475, 1476],
+// For each default font, the least width, and then the widths on either side of a change of layout.
+const edges = {
+  16: [320, 359, 360, 480, 481, 720, 721, 859, 860, 1180, 1181, 1759, 1760],
+  20: [360, 449, 450, 480, 481, 600, 720, 721, 860, 900, 901, 1074, 1075, 1181, 1475, 1476, 1759, 1760],
+}
+
+// By this width the page has stopped growing, with either font.
+const widest = 2220
+const isThorough = process.argv.includes("--every-width")
+
+function widthsFor(scene, font, pointer) {
+  const [least] = edges[font]
+  const isSwept = isThorough ? !scene.tap : scene.isFullest && pointer == "mouse"
+  return isSwept ? Array.from({ length: widest - least + 1 }, (_, at) => least + at) : edges[font]
 }
 
 // Each night's traps, and then its flight. By the Falls the gods have every part and have seen every
@@ -68,7 +76,7 @@ const scenes = [
   { says: "Try this road again", save: finished, buttons: ["The saga"] },
   { says: "Still to be invented", save: finished, buttons: ["The tools"] },
   ...moves.flatMap(({ flee }, at) => flee ? [
-    { says: "Ways out of here", save: saveAfter(at) },
+    { says: "Ways out of here", save: saveAfter(at), isFullest: at == moves.length - 1 },
     { says: "What the gods built", save: saveAfter(at + 1) },
   ] : []),
 ]
@@ -99,22 +107,28 @@ function measure() {
     marks.push({ name, node: element, element, ...element.getBoundingClientRect().toJSON() })
   }
 
+  // What is in a box has to be inside whatever clips it, and whatever is painted behind it. Only a
+  // badge such as "secret" may straddle the edge of what it's pinned to.
+  const frames = new Map([[top, []]])
+  function framesOf(box) {
+    if (frames.has(box)) return frames.get(box)
+    const style = getComputedStyle(box), clips = style.overflowX != "visible"
+    const found = framesOf(box.parentElement).filter(frame => frame.clips || style.position != "absolute")
+    if (clips || style.backgroundColor != "rgba(0, 0, 0, 0)") {
+      found.push({ box, clips, ...box.getBoundingClientRect().toJSON() })
+    }
+
+    frames.set(box, found)
+    return found
+  }
+
   const screenWidth = document.documentElement.clientWidth
   if (top.scrollWidth > top.clientWidth) faults.push("it scrolls sideways")
   for (const [at, mark] of marks.entries()) {
     if (mark.left < 0 || mark.right > screenWidth) faults.push(`${mark.name} is off the screen`)
-
-    // It has to be inside whatever clips it, and the nearest thing that is painted behind it.
-    let isOnPaint = false
-    for (let box = mark.element; box != top; box = box.parentElement) {
-      const style = getComputedStyle(box), { left, right, top, bottom } = box.getBoundingClientRect()
-      const isPainted = style.backgroundColor != "rgba(0, 0, 0, 0)"
+    for (const { box, left, right, top, bottom } of framesOf(mark.element)) {
       const beyond = Math.max(left - mark.left, mark.right - right, top - mark.top, mark.bottom - bottom)
-      if (beyond > 0.5 && (style.overflowX != "visible" || isPainted && !isOnPaint)) {
-        faults.push(`${mark.name} spills out of ${box.localName}.${box.classList[0] ?? ""}`)
-      }
-
-      isOnPaint ||= isPainted
+      if (beyond > 0.5) faults.push(`${mark.name} spills out of ${box.localName}.${box.classList[0] ?? ""}`)
     }
 
     for (const other of marks.slice(0, at)) {
@@ -126,11 +140,21 @@ function measure() {
     }
   }
 
-  return { faults, sizes }
+  return { width: innerWidth, faults, sizes: innerWidth <= 480 ? sizes : [] }
+}
+
+// The page's window is a frame, which can be resized several times as fast, since it needn't be painted.
+const holder = `<!doctype html><body style="margin: 0"><iframe src="/licenses.txt" frameborder="0"></iframe>`
+
+// This runs in the page. A wide window is zoomed in if it's 880 high, which leaves it less room.
+function resize(width) {
+  Object.assign(frameElement, { width, height: width < 1760 ? 600 : 880 })
+  if (innerWidth != width) throw new Error(`the window is ${innerWidth} wide`)
 }
 
 const types = { ".html": "text/html", ".js": "text/javascript", ".css": "text/css" }
 const server = createServer((request, response) => {
+  if (request.url == "/window") return response.writeHead(200, { "content-type": "text/html" }).end(holder)
   const file = join(process.env.SITE, request.url.split("?")[0].replace(/\/$/, "/index.html"))
   response.writeHead(existsSync(file) ? 200 : 404, { "content-type": types[extname(file)] ?? "" })
   response.end(existsSync(file) ? readFileSync(file) : "")
@@ -145,7 +169,7 @@ async function withTab(font, use) {
   const browser = spawn(process.env.CHROME_PATH ?? "chromium", [
     "--headless", "--no-sandbox", "--force-prefers-reduced-motion",
     "--remote-debugging-pipe", `--user-data-dir=${profile}`, `--blink-settings=defaultFontSize=${font}`,
-  ], { stdio: ["ignore", "ignore", "ignore", "pipe", "pipe"], timeout: 300_000 })
+  ], { stdio: ["ignore", "ignore", "ignore", "pipe", "pipe"], timeout: isThorough ? 7_200_000 : 300_000 })
 
   const replies = [], exited = once(browser, "close")
   let unread = ""
@@ -166,7 +190,12 @@ async function withTab(font, use) {
   try {
     const { targetId } = await send("Target.createTarget", { url: "about:blank" })
     const { sessionId } = await send("Target.attachToTarget", { targetId, flatten: true })
-    await use((method, params) => send(method, params, sessionId))
+    const tab = (method, params) => send(method, params, sessionId)
+    await tab("Page.setBypassCSP", { enabled: true })
+    await tab("Emulation.setDeviceMetricsOverride", { width: widest, height: 880, deviceScaleFactor: 1, mobile: false })
+    await tab("Page.navigate", { url: `${origin}/window` })
+    await until(tab, path => location.pathname == path, "/licenses.txt")
+    await use(tab)
   } finally {
     browser.stdio[3].write(JSON.stringify({ id: replies.length, method: "Browser.close" }) + "\0")
     await exited
@@ -175,7 +204,7 @@ async function withTab(font, use) {
 }
 
 async function run(tab, code, ...values) {
-  const expression = `(${code})(...${JSON.stringify(values)})`
+  const expression = `frames[0]?.eval(${JSON.stringify(`(${code})(...${JSON.stringify(values)})`)})`
   return (await tab("Runtime.evaluate", { expression, returnByValue: true })).result.value
 }
 
@@ -187,10 +216,11 @@ async function until(tab, code, value) {
 }
 
 async function show(tab, { says, save, query = "", buttons = [] }) {
-  await tab("Page.navigate", { url: `${origin}/licenses.txt` })
+  await run(tab, () => location.replace("/licenses.txt"))
   await until(tab, path => location.pathname == path, "/licenses.txt")
   await run(tab, save => save ? localStorage.setItem("progress", save) : localStorage.clear(), save)
-  await tab("Page.navigate", { url: `${origin}/${query}` })
+  await run(tab, resize, 480)
+  await run(tab, address => location.replace(address), `/${query}`)
   for (const label of buttons) {
     await until(tab, label => {
       const button = [...document.querySelectorAll("button:enabled")]
@@ -203,17 +233,19 @@ async function show(tab, { says, save, query = "", buttons = [] }) {
   await until(tab, words => document.body?.innerText.includes(words), says)
 }
 
-async function measureAt(tab, width, tap) {
-  await tab("Emulation.setDeviceMetricsOverride", { width, height: 600, deviceScaleFactor: 1, mobile: false })
-  await until(tab, width => innerWidth == width, width)
-  if (tap) {
+async function measureAt(tab, widths, tap) {
+  if (!tap) return run(tab, `widths => widths.map(width => ((${resize})(width), (${measure})()))`, widths)
+  const found = []
+  for (const width of widths) {
+    await run(tab, resize, width)
     const { x, y } = await run(tab, id => document.getElementById(id).getBoundingClientRect().toJSON(), tap)
     await tab("Input.dispatchTouchEvent", { type: "touchStart", touchPoints: [{ x: x + 15, y: y + 15 }] })
     await tab("Input.dispatchTouchEvent", { type: "touchEnd", touchPoints: [] })
     await until(tab, id => document.getElementById(id)?.checkVisibility(), "tapped-tip")
+    found.push(await run(tab, measure))
   }
 
-  return run(tab, measure)
+  return found
 }
 
 function report(where, faults) {
@@ -240,13 +272,13 @@ function inspectCords() {
 async function checkFirstNet(tab) {
   await show(tab, firstNet)
   for (const width of [360, 366, 375, 752, 1223]) {
-    const { faults } = await measureAt(tab, width)
+    const [{ faults }] = await measureAt(tab, [width])
     report(`the first net, width ${width}`, [...faults, ...await run(tab, inspectCords)])
   }
 }
 
-async function check(tab, font, pointer) {
-  await tab("Emulation.setScrollbarsHidden", { hidden: true })
+async function check(tab, font, bar, pointer) {
+  await tab("Emulation.setScrollbarsHidden", { hidden: bar == "no scroll bar" })
   await tab("Emulation.setTouchEmulationEnabled", { enabled: pointer == "finger" })
   for (const [number, scene] of scenes.entries()) {
     if (scene.tap && pointer == "mouse") continue
@@ -255,11 +287,10 @@ async function check(tab, font, pointer) {
     if (rem != `${font}px`) throw new Error(`the default font is ${rem}`)
 
     // Up to 480 pixels, no text is smaller than it is there.
-    const usual = (await measureAt(tab, 480, scene.tap)).sizes
-    for (const width of widths[font].filter(width => width < 480 || pointer == "mouse")) {
-      const { faults, sizes } = await measureAt(tab, width, scene.tap)
-      const shrunk = sizes.filter(({ size }, at) => width < 480 && size < usual[at].size)
-      const where = `font ${font}, width ${width}, ${pointer}, scene ${number} (${scene.says})`
+    const [{ sizes: usual }] = await measureAt(tab, [480], scene.tap)
+    for (const { width, faults, sizes } of await measureAt(tab, widthsFor(scene, font, pointer), scene.tap)) {
+      const shrunk = sizes.filter(({ size }, at) => size < usual[at].size)
+      const where = `font ${font}, width ${width}, ${bar}, ${pointer}, scene ${number} (${scene.says})`
       report(where, [...faults, ...shrunk.map(({ name }) => `${name} is smaller`)])
     }
   }
@@ -267,8 +298,9 @@ async function check(tab, font, pointer) {
 
 await withTab(16, checkFirstNet)
 
-// On a phone there is also a finger, for which the look's controls are larger.
-await Promise.all(["mouse", "finger"].flatMap(pointer =>
-  Object.keys(widths).map(font => withTab(font, tab => check(tab, font, pointer)))))
+// The look's controls are larger for a finger.
+await Promise.all(Object.keys(edges).flatMap(font => ["scroll bar", "no scroll bar"].map(async bar => {
+  for (const pointer of ["mouse", "finger"]) await withTab(font, tab => check(tab, font, bar, pointer))
+})))
 
 server.close()
