@@ -10,7 +10,7 @@ header { display: flex; flex-wrap: wrap; justify-content: space-between; align-i
   position: relative;
   display: grid;
   grid-template-columns: auto 1fr;
-  grid-template-rows: auto 27px;
+  grid-template-rows: auto minmax(27px, auto);
   align-items: center;
   gap: 0 0.4rem;
   padding: 0.5rem 0.2rem 0.35rem 0.45rem;
@@ -23,11 +23,14 @@ header { display: flex; flex-wrap: wrap; justify-content: space-between; align-i
 
 .tile > :global(.picture) { grid-row: span 2 }
 .tile b { font-size: 0.95rem; line-height: 1.15 }
-.tile small { display: flex; align-items: center; gap: 2px; color: inherit; font-size: 0.74rem; white-space: nowrap }
+.tile small { display: flex; align-items: center; gap: 2px; color: inherit; font-size: 0.74rem }
 .tile > span { position: absolute; top: -8px; right: 8px; display: flex }
 .tile:hover { background: #d6c9ad }
 .tile[aria-pressed="true"] { background: var(--vellum); box-shadow: 0 0 0 3px var(--flame), 0 0 18px #f0813066 }
 .secret { padding: 0 0.45rem; border-radius: 1rem; background: #3d4690; color: #fff; font-size: 0.72rem; line-height: 1.35 }
+
+/* A tile that is short of room puts "slipped by" on two lines, and keeps its shapes on one. */
+.tile :global(.tokens) { flex-wrap: nowrap }
 
 footer { display: flex; justify-content: space-between; align-items: center; gap: 1rem; min-height: 3.2rem; margin-top: 0.4rem }
 footer button { flex: none; min-height: 2.7rem; padding-inline: 1.6rem }
