@@ -1,4 +1,4 @@
-.ledger { display: grid; gap: 0.3rem; padding: 0.6rem 0.8rem 0.7rem; border-radius: 12px; background: var(--panel) }
+.ledger { container-type: inline-size; display: grid; gap: 0.3rem; padding: 0.6rem 0.8rem 0.7rem; border-radius: 12px; background: var(--panel) }
 header { display: flex; flex-wrap: wrap; justify-content: space-between; align-items: center; column-gap: 0.6rem; min-height: 30px }
 .sightings { --token-size: 27px; display: flex; align-items: center; gap: 0.4rem; color: var(--dim); font-size: 0.85rem }
 .shelf { display: grid; grid-template-columns: 1.1rem 1fr; gap: 0.2rem }
@@ -42,6 +42,13 @@ ol {
   .ledger { padding-inline: 0.4rem }
   .find { --picture-size: 24px; --token-size: 23px }
   .find small { font-size: 0.64rem }
+}
+
+/* Four parts and a label beside them need 333px, and a scroll bar can leave less. Without one the
+   ledger has all but 32px of the window, and a phone keeps its labels at the side. */
+@container (width < min(333px, 100vw - 33px)) {
+  .shelf { grid-template-columns: 1fr }
+  h4 { writing-mode: horizontal-tb; rotate: none; text-align: start }
 }
 
 /* A shelf stays one row, so that the newest part is still on the left. */
