@@ -57,11 +57,27 @@ const finished = saveAfter(moves.length)
 const firstNet = {
   says: "holds in a net",
   query: "?road=2027",
-  buttons: ["To the fire", "linen twine", "driftwood log", "herring", "drawstring", "Imagine it"],
+  steps: ["To the fire", "linen twine", "driftwood log", "herring", "drawstring", "Imagine it"],
 }
 
-// A scene is reached by its save, its query and its buttons, and must then say `says`. If it has a
-// `tap`, it's the words of that night that are measured.
+// Two sagas from before nets. In the second, the fen's three traps reveal no way out.
+const free = `{"journal": ${readFileSync("site/src/rules/old_saves/free.json", "utf8")}}`
+const cornered = JSON.stringify({ journal: { seed: 392, moves: [
+  move("rope log honey gate"), move("hare"), "make_camp",
+  ...["linen anvil herring jaws", "horsehair anvil herring jaws", "horsehair anvil herring gate"].map(move),
+] } })
+
+const everyTool = JSON.stringify({ journal: { seed: 79 }, tools: `basket swing tongs lasso cradle scales
+  padlock key_ring sieve fiddle shears purse loom umbrella clothes_peg net rolling_pin bell quern anchor
+  candle comb fork mirror`.split(/\s+/) })
+
+// These run in the page.
+const refuseSaves = () => { Storage.prototype.setItem = () => { throw new DOMException("", "QuotaExceededError") } }
+const refuseCopies = () => { navigator.clipboard.writeText = () => Promise.reject(new DOMException("", "NotAllowedError")) }
+const saveElsewhere = () => localStorage.setItem("progress", `{"journal": {"seed": 5}}`)
+
+// A scene is reached by its save, its query and its steps, and must then say `says`. A step is a
+// button's label or a function. If it has a `tap`, it's the words of that night that are measured.
 const scenes = [
   { says: "Light the fire" },
   { says: "That link names no road", query: "?road=loki" },
@@ -71,10 +87,16 @@ const scenes = [
   { says: "The first night", save: saveAfter(0), tap: "night-8" },
   { says: "can’t be read", save: `{"tools": ["net", 7]}`, query: "?road=999999" },
   { says: "Give up this saga?", save: saveAfter(1), query: "?road=999999" },
-  { says: "Erase this saga?", save: finished, buttons: ["Start over"] },
-  { says: "Nothing is written yet", save: saveAfter(0), buttons: ["The saga"] },
-  { says: "Try this road again", save: finished, buttons: ["The saga"] },
-  { says: "Still to be invented", save: finished, buttons: ["The tools"] },
+  { says: "Erase this saga?", save: finished, steps: ["Start over"] },
+  { says: "Nothing is written yet", save: saveAfter(0), steps: ["The saga"] },
+  { says: "Try this road again", save: finished, steps: ["The saga"] },
+  { says: "Still to be invented", save: finished, steps: ["The tools"] },
+  { says: "24 of 24", save: everyTool, steps: ["The tools"] },
+  { says: "Loki goes free", save: free },
+  { says: "You must run as yourself", save: cornered },
+  { says: "This game isn’t saved", save: cornered, steps: ["The flight", refuseSaves, "Flee in his own skin"] },
+  { says: "copy it by hand", save: free, steps: ["The saga", refuseCopies, "Copy a link to this road"] },
+  { says: "wasn’t followed", save: free, query: "?road=999999", steps: ["The flight", saveElsewhere, "Erase it"] },
   ...moves.flatMap(({ flee }, at) => flee ? [
     { says: "Ways out of here", save: saveAfter(at), isFullest: at == moves.length - 1 },
     { says: "What the gods built", save: saveAfter(at + 1) },
@@ -215,21 +237,21 @@ async function until(tab, code, value) {
   }
 }
 
-async function show(tab, { says, save, query = "", buttons = [] }) {
+// This runs in the page, and returns false if the button isn't there yet.
+function press(label) {
+  const button = [...document.querySelectorAll("button:enabled")]
+    .find(button => (button.ariaLabel ?? button.textContent) == label)
+  button?.click()
+  return button != null
+}
+
+async function show(tab, { says, save, query = "", steps = [] }) {
   await run(tab, () => location.replace("/licenses.txt"))
   await until(tab, path => location.pathname == path, "/licenses.txt")
   await run(tab, save => save ? localStorage.setItem("progress", save) : localStorage.clear(), save)
   await run(tab, resize, 480)
   await run(tab, address => location.replace(address), `/${query}`)
-  for (const label of buttons) {
-    await until(tab, label => {
-      const button = [...document.querySelectorAll("button:enabled")]
-        .find(button => (button.ariaLabel ?? button.textContent) == label)
-      button?.click()
-      return button != null
-    }, label)
-  }
-
+  for (const step of steps) await (typeof step == "string" ? until(tab, press, step) : run(tab, step))
   await until(tab, words => document.body?.innerText.includes(words), says)
 }
 
