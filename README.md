@@ -12,6 +12,8 @@ After changing a rule, also search every road, which takes about five minutes on
 
     stet build slow/every_road.stet -o tmp/every_road && tmp/every_road
 
+After changing a style or a screen, run `slow/every_width.sh`, which takes about ten minutes.
+
 It's written in Stet, whose pages are experimental, and needs Node 22.15 or later to build. It has been tried only in Chromium. The game and the tools that you collect are saved in the browser.
 
 ## How to play
@@ -58,8 +60,7 @@ If that text is still well-formed JSON with a "tools" list at its top level, sta
 
 ## Limits
 
-- The page fits a window from 320 pixels wide with the usual default font of 16 pixels, and from 360 with one of 20. Nothing narrower or larger is supported, and nor are forced colors.
-- With the usual font, the shapes on a part's tile can still cover its name at widths of about 721 to 739 and 1181 to 1209 pixels. That is left because the owner asked that the page keep its look from 360 pixels up.
+- The page fits a window of every width from 320 pixels with the usual default font of 16 pixels, and from 360 with one of 20, with a scroll bar or without one. Nothing narrower or larger is supported, and nor are forced colors.
 - A browser that's killed may lose the last minute of play, since the save is in local storage.
 - Play that isn't saved is lost at a reload, or when another tab saves, and so are the tools that it gave.
 - Damage to a save that leaves every move legal can't be told from play, so the page goes on from it without a question.
@@ -132,7 +133,7 @@ The compiler also checks that the page uses chance only to pick a new road, that
 - That a save which names unknown rules can't be read.
 - Saving, reloading, two tabs at once, double clicks, and what the printed saga includes.
 - That what a tab shows is saved or is said not to be, and that it catches up with another tab. Random runs of moves, start-overs, failed saves and reloads are compared with a model.
-- That no word or small picture is cut off, spills out or overlaps another, on each screen and question, with both default fonts, from the least widths up, apart from the two ranges under Limits. It's measured in the typeface that the testing machine has.
+- That no word or small picture is cut off, spills out or overlaps another, on each screen and question, with both default fonts, with a scroll bar of 15 pixels and without one. That includes a part's name and shapes, on its tile and on the gods' shelf. slow/every_width.sh tries each width from the least to 2220 pixels, where the page has stopped growing. test/fit.mjs does so for the fullest night, and tries the rest, and a tapped night's words, on both sides of each change of layout. It's measured in the typeface that the testing machine has.
 - That a damaged save is kept until you agree to lose it, whenever the damage comes, and that starting afresh then keeps the tools that the question counted.
 - That the keyboard reaches each tooltip, apart from the names of the shapes, which the rules list, and that at night the button with the focus is in sight.
 - That a tap shows a night's words inside the window, that only one night's show at a time, that they are never out of date, and that the bench and the picked shape are left alone.
