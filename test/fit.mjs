@@ -166,7 +166,7 @@ function measure() {
 }
 
 // The page's window is a frame, which can be resized several times as fast, since it needn't be painted.
-const holder = `<!doctype html><body style="margin: 0"><iframe src="/licenses.txt" frameborder="0"></iframe>`
+const holder = `<!doctype html><body style="margin: 0; opacity: 0"><iframe src="/licenses.txt" frameborder="0"></iframe>`
 
 // This runs in the page. A wide window is zoomed in if it's 880 high, which leaves it less room.
 function resize(width) {
@@ -299,30 +299,36 @@ async function checkFirstNet(tab) {
   }
 }
 
-async function check(tab, font, bar, pointer) {
-  await tab("Emulation.setScrollbarsHidden", { hidden: bar == "no scroll bar" })
+// The look's controls are larger for a finger.
+async function usePointer(tab, pointer) {
   await tab("Emulation.setTouchEmulationEnabled", { enabled: pointer == "finger" })
+  await until(tab, pointer => matchMedia("(pointer: coarse)").matches == (pointer == "finger"), pointer)
+}
+
+async function check(tab, font, bar) {
+  await tab("Emulation.setScrollbarsHidden", { hidden: bar == "no scroll bar" })
   for (const [number, scene] of scenes.entries()) {
-    if (scene.tap && pointer == "mouse") continue
     await show(tab, scene)
     const rem = await run(tab, () => getComputedStyle(document.documentElement).fontSize)
     if (rem != `${font}px`) throw new Error(`the default font is ${rem}`)
+    for (const pointer of scene.tap ? ["finger"] : ["mouse", "finger"]) {
+      await usePointer(tab, pointer)
 
-    // Up to 480 pixels, no text is smaller than it is there.
-    const [{ sizes: usual }] = await measureAt(tab, [480], scene.tap)
-    for (const { width, faults, sizes } of await measureAt(tab, widthsFor(scene, font, pointer), scene.tap)) {
-      const shrunk = sizes.filter(({ size }, at) => size < usual[at].size)
-      const where = `font ${font}, width ${width}, ${bar}, ${pointer}, scene ${number} (${scene.says})`
-      report(where, [...faults, ...shrunk.map(({ name }) => `${name} is smaller`)])
+      // Up to 480 pixels, no text is smaller than it is there.
+      const [{ sizes: usual }] = await measureAt(tab, [480], scene.tap)
+      for (const { width, faults, sizes } of await measureAt(tab, widthsFor(scene, font, pointer), scene.tap)) {
+        const shrunk = sizes.filter(({ size }, at) => size < usual[at].size)
+        const where = `font ${font}, width ${width}, ${bar}, ${pointer}, scene ${number} (${scene.says})`
+        report(where, [...faults, ...shrunk.map(({ name }) => `${name} is smaller`)])
+      }
     }
   }
 }
 
-await withTab(16, checkFirstNet)
-
-// The look's controls are larger for a finger.
-await Promise.all(Object.keys(edges).flatMap(font => ["scroll bar", "no scroll bar"].map(async bar => {
-  for (const pointer of ["mouse", "finger"]) await withTab(font, tab => check(tab, font, bar, pointer))
-})))
+await Promise.all([
+  withTab(16, checkFirstNet),
+  ...Object.keys(edges).flatMap(font =>
+    ["scroll bar", "no scroll bar"].map(bar => withTab(font, tab => check(tab, font, bar)))),
+])
 
 server.close()
