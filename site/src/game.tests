@@ -1,7 +1,7 @@
-import test_tabs { css, open_tab }
+import test_tabs { css, open_tab, role }
 import ./playing {
-  choose, flee, imagine, old_trap, open_road, open_saved, parts_in, reach_second_dawn, spend_night,
-  text_of,
+  choose, flee, imagine, old_trap, open_road, open_saved, opening, parts_in, reach_second_dawn,
+  spend_night, text_of,
 }
 import ./rules/gods { first_trap }
 import ./rules/model { Model, random_game }
@@ -59,6 +59,27 @@ test "a tab that has missed a save catches up, and doesn't play in a saga that i
   expect parts_in(tab, ".contraption > ") == ""
   imagine(tab, old_trap)
   expect parts_in(tab, ".clue") == "log"
+}
+
+test "if another tab removes the save, a saved game goes back to the first screen" {
+  tab = open_tab("/?road=1")
+  tab.click("To the fire")
+  imagine(tab, opening)
+  tab.store(:local, "progress", none)
+  expect tab.is_visible("Light the fire") and tab.count(role(:alert)) == 0
+  expect tab.stored_keys(:local).is_empty()
+}
+
+test "a start-over that finds another tab's saga leads to that saga's fire" {
+  tab = open_tab("/")
+  tab.store(:local, "progress", `{"journal": {"seed": 1}}`, is_heard: false)
+  choose(tab, ["Light the fire", "To the fire", "The saga"])
+  expect text_of(tab, ".road") == "Road 1"
+  tab.store(:local, "progress", `{"journal": {"seed": 5}}`, is_heard: false)
+  tab.click("Start over")
+  expect tab.is_visible(css(".night h2"))
+  tab.click("The saga")
+  expect text_of(tab, ".road") == "Road 5"
 }
 
 test "a save that can't be read gives way to a new game" {
@@ -196,6 +217,7 @@ test "a yes to losing one unreadable save doesn't replace another save" {
   tab.store(:local, "progress", since, is_heard: each(true, false))
   tab.click("Start afresh")
   expect tab.stored(:local, "progress") == since
+  expect not tab.is_visible("Stay free for nine nights")
 }
 
 test "after a fresh start that the browser can't save, the game goes on" {

@@ -308,6 +308,16 @@ test "a bad link leaves a saga alone, and its notice stays until a move, a new s
   expect not tab.is_visible(notice)
 }
 
+test "a bad link's notice goes even at a move that can't be saved" {
+  tab = open_tab("/?road=1")
+  tab.click("To the fire")
+  tab.visit("/?road=loki")
+  expect tab.texts(role(:alert)) == [notice]
+  tab.set_storage_full(true)
+  imagine(tab, opening)
+  expect tab.texts(role(:alert)) == ["This game isn’t saved."]
+}
+
 test "a bad link's notice goes at a fresh start from a save that can't be read" {
   tab = open_saved("nonsense", address: "/?road=loki")
   expect tab.is_visible(notice) and tab.stored(:local, "progress") == "nonsense"

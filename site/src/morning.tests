@@ -1,9 +1,27 @@
-import test_tabs { css, wait }
+import test_tabs { css, open_tab, wait }
 import ./playing {
-  flee, imagine, old_trap, open_road, parts_in, reach_second_dawn, shapes_in, spend_night, text_of,
+  choose, flee, imagine, old_trap, open_road, parts_in, reach_second_dawn, shapes_in, spend_night,
+  text_of,
 }
 
 with test_tabs
+
+test "the example in README.md plays as shown, from the link to the first morning" {
+  tab = open_tab("/?road=2027")
+  choose(tab, ["To the fire", "bast rope", "river stones", "honeycomb", "wicker gate"])
+  expect text_of(tab, ".advice")
+    == "The fire will leave the river stones, and the gods will learn that secret."
+  tab.click("Imagine it")
+  expect text_of(tab, ".way b") == "Falcon | Fly | Mare | Hare"
+  expect text_of(tab, ".way small") == "safe | not revealed | safe | safe"
+  choose(tab, ["Hare", "Flee as a hare"])
+  wait(2s)
+  expect text_of(tab, "article h3") == "The hare slips the bast rope"
+  expect parts_in(tab, ".contraption > ") == "rope stones honey gate"
+  expect text_of(tab, ".reasons small")
+    == "known of old | from your ashes, on the first night | known of old | known of old"
+  expect text_of(tab, ".invention h4") == "How we got the basket"
+}
 
 test "a trap works for the gods as it did in the smoke" {
   tab = open_road()

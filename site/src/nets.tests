@@ -1,5 +1,5 @@
 // The rules of the net, as they are played and shown on road 1.
-import test_tabs { BrowserTab, css }
+import test_tabs { BrowserTab, css, open_tab }
 import ./playing {
   choose, fen_net, flee, imagine, open_road_with_nets, opening, parts_in, shapes_in, spend_night,
   text_of,
@@ -65,6 +65,24 @@ test "the bench says what a net will cost, and then the gods have all of it" {
   choose(tab, ["bast rope"])
   expect shapes_in(tab, "#flaws-linen ") == "crone"
     and shapes_in(tab, "#flaws-drawstring ") == "salmon"
+}
+
+test "a part holds in a net before the net is whole, and again in the gods' net" {
+  tab = open_tab("/?road=2027")
+  choose(tab, ["To the fire", "linen twine", "honeycomb", "drawstring"])
+  expect text_of(tab, ".advice") == "Choose a weight."
+  expect text_of(tab, "#flaws-linen, #flaws-honey, #flaws-drawstring")
+    == "untried | holds in a net | untried"
+  expect shapes_in(tab, "#flaws-rope ") == "hare adder"
+  expect shapes_in(tab, "#flaws-gate ") == "falcon mare"
+
+  imagine(tab, ["driftwood log"])
+  flee(tab, "Mare")
+  expect text_of(tab, ".reasons li:has(> i) b") == "Linen twine | Honeycomb | Drawstring"
+  expect text_of(tab, ".reasons i") == "holds in a net | holds in a net | holds in a net"
+  expect shapes_in(tab, ".reasons li:nth-child(2) ") == "seal mare"
+  expect tab.count(css(".dragging")) == 0 and not tab.screen().contains("through the river")
+  expect text_of(tab, ".invention h4") == "How we got the net"
 }
 
 test "a seal slips the log of the gods' net, and the saga goes on" {

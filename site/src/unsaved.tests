@@ -2,7 +2,7 @@
 import json
 import test_tabs { BrowserTab, css, open_tab, role, wait }
 import ./playing {
-  choose, flee, imagine, old_trap, open_saved, opening, parts_in, spend_night, text_of,
+  choose, fen_net, flee, imagine, old_trap, open_saved, opening, parts_in, spend_night, text_of,
 }
 import ./rules/journal { Journal, Move }
 import ./rules/model { Model, kinds, parts_of, traps_from }
@@ -42,6 +42,69 @@ test "every screen says that the game isn't saved, until a move saves all of it"
   tab.reload()
   expect text_of(tab, "h2").starts_with("The second night")
   expect_one_tool(tab, "cradle")
+}
+
+test "a first fire that can't be saved has the notice, and is gone after a reload" {
+  tab = open_tab("/")
+  tab.set_storage_full(true)
+  choose(tab, ["Light the fire", "To the fire"])
+  expect text_of(tab, "h2").starts_with("The first night") and tab.is_visible(notice)
+  tab.reload()
+  expect tab.is_visible("Light the fire") and not tab.is_visible(notice)
+  expect tab.stored_keys(:local).is_empty()
+}
+
+test "an ending that wasn't saved keeps its tools, if starting over can be saved" {
+  tab = open_link()
+  spend_night(tab, opening, "Fly")
+  imagine(tab, fen_net)
+  tab.set_storage_full(true)
+  flee(tab, "Fly")
+  expect text_of(tab, ".ending h3") == "Loki is bound in the net" and tab.is_visible(notice)
+  tab.click("Read the saga")
+  expect tab.is_visible(notice)
+
+  tab.set_storage_full(false)
+  choose(tab, ["Try this road again", "Erase it"])
+  expect not tab.is_visible(notice)
+  tab.reload()
+  expect text_of(tab, "h2").starts_with("The first night")
+  tab.click("The tools")
+  expect text_of(tab, ".invented h4") == "How we got the cradle | How we got the net"
+  expect text_of(tab, ".count").starts_with("2 of 24")
+}
+
+test "a linked road that can't be saved gives way to the saved saga at a reload" {
+  tab = open_link()
+  imagine(tab, opening)
+  tab.set_storage_full(true)
+  tab.visit("/?road=6")
+  choose(tab, ["Give it up", "The saga"])
+  expect text_of(tab, ".road") == "Road 6" and tab.is_visible(notice)
+  tab.reload()
+  expect road_shown(tab) == 1 and not tab.is_visible(notice)
+  expect text_of(tab, ".remaining") == "Time for 2 more traps tonight"
+}
+
+test "each tab keeps its own unsaved play, until one of them saves" {
+  first = open_link()
+  first.set_storage_full(true)
+  imagine(first, opening)
+  second = open_tab("/")
+  choose(second, ["The saga", "The tools"])
+  second.reload()
+  expect first.is_visible(notice) and not second.is_visible(notice)
+  expect text_of(first, ".remaining") == "Time for 2 more traps tonight"
+  expect text_of(second, ".remaining") == "Time for 3 more traps tonight"
+  imagine(second, old_trap)
+  expect first.is_visible(notice) and second.is_visible(notice)
+
+  first.set_storage_full(false)
+  flee(first, "Fly")
+  for tab in [first, second] {
+    expect text_of(tab, "article h3") == "The fly slips the iron chain"
+    expect not tab.is_visible(notice)
+  }
 }
 
 test "another tab's save wins over unsaved play, and the first tab then saves as usual" {
