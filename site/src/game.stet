@@ -1,71 +1,14 @@
 // The game in progress, which the browser keeps between visits.
-import json { Json }
+import json
 import storage
-import widgets/dialog
-import ./rules/chapters { chapters }
+import ./questions { may_erase, may_erase_unreadable }
 import ./rules/journal { Journal, Move }
 import ./rules/links { road_numbered }
+import ./rules/progress { Progress, read_save }
 import ./rules/road { roads }
 import ./rules/rulebook { newest_rules }
 import ./rules/saga { Saga }
 import ./rules/salvage { salvaged_tools }
-import ./rules/tools { Tool }
-
-// `tools` has what was invented in earlier sagas.
-data Progress { journal: Journal? = none, tools: List<Tool> = [] }
-
-Progress is Json
-
-fn Progress.collected(self) -> List<Tool> {
-  claim every tool: Tool {
-    result.has(tool) == (@tools.has(tool) or @has_invented(tool))
-  }
-
-  journal = @journal else return @tools
-  invented = chapters(journal.saga()).filter_map(chapter => chapter.invention)
-  @tools + invented.filter(tool => not @tools.has(tool))
-}
-
-spec fn Progress.has_invented(self, tool: Tool) -> Bool {
-  journal = @journal else return false
-  any chapter in chapters(journal.saga()) { chapter.invention == tool }
-}
-
-// Another tab may have saved since the player made up their mind. So each change is told which
-// journal was `shown` then, and is for that one alone.
-fn Progress.start_over(edit self, shown: Journal?, seed: Int) -> Bool {
-  claim result == (old @journal == shown)
-  claim if old @journal != shown { identical(self, old self) }
-
-  // No tool is lost with the old saga, and none is gained. The new one has nets.
-  claim if old @journal == shown {
-    @tools == (old self).collected() and @journal == Journal { seed, rules: :nets, moves: [] }
-  }
-
-  if @journal != shown { return false }
-  @tools = @collected()
-  @journal = Journal { seed, rules: newest_rules }
-  true
-}
-
-fn Progress.play(edit self, shown: Journal?, move: Move) {
-  claim if old @journal != shown { identical(self, old self) }
-  claim if old @journal == shown and shown is not none { Journal.record(move: move) called }
-  claim @tools == old @tools
-  claim @journal?.rules == (old @journal)?.rules
-
-  if @journal != shown { return }
-  if edit @journal is some(journal) { journal.record(move) }
-}
-
-// To skip a field that isn't known, or a move that is refused, would be to lose it without a word.
-fn read_save(text: Str) -> Progress? {
-  // No move of a save that is read is left out of its saga.
-  claim if result?.journal is some(journal) { journal.plays_to_its_end() }
-
-  found = json.decode_strict<Progress>(text) catch _ { return none }
-  if found.journal is some(journal) and not journal.plays_to_its_end() { none } else { found }
-}
 
 const save_key = "progress"
 
@@ -166,37 +109,10 @@ fn offer(seed: Int, cause: Cause) -> Text {
   if cause == :link { " The link that you opened leads to Road {seed}." } else { "" }
 }
 
-fn may_erase(journal: Journal, offered: Str) -> Bool {
-  if journal.moves.is_empty() { return true }
-  is_over = journal.saga().ending() is not none
-  await dialog.confirm(
-    if is_over { "Erase this saga?" } else { "Give up this saga?" },
-    detail: "Its chapters will be lost, but you keep the tools.{offered}",
-    accept: if is_over { "Erase it" } else { "Give it up" },
-    is_destructive: true,
-  )
-}
-
-fn may_erase_unreadable(text: Str, offered: Str) -> Bool {
-  kept = salvaged_tools(text).size
-  outcome: Text = if kept == 0 {
-    "its saga and its tools will be lost"
-  } else {
-    "its saga will be lost, but {kept.with_noun("tool", "tools")} will be kept"
-  }
-
-  await dialog.confirm(
-    "Your saved game can’t be read",
-    detail: "It is damaged, or comes from a newer version of this page. If you start afresh, {outcome}.{offered}",
-    accept: "Start afresh",
-    is_destructive: true,
-  )
-}
-
 // Returns false if `shown` is no longer the saga.
 fn replace_saga(shown: Journal?, seed: Int) -> Bool {
   @link_fault = none
-  change_progress(it => it.start_over(shown, seed))
+  change_progress(it => it.begin_saga(shown, seed))
 }
 
 fn replace_unreadable(text: Str, seed: Int) {
