@@ -1,5 +1,4 @@
 // The frame of the page, and which screen is in it.
-import browser
 import icons { Icon }
 import widgets/dialog
 import widgets/tabs
@@ -7,11 +6,11 @@ import widgets/tooltips
 import ./book { Book }
 import ./game
 import ./help { Help }
+import ./link
 import ./morning { Morning }
 import ./night/night { Night }
 import ./prologue { Prologue }
 import ./rules/chapters { chapters }
-import ./rules/links { road_given }
 import ./rules/rulebook { newest_rules }
 import ./rules/saga { Saga }
 import ./share { BrowserCopier, Copier }
@@ -45,18 +44,12 @@ table Screen | label: Str {
 var is_help_open = false
 
 fn begin() {
-  if await game.take_new_road() { @is_help_open = true }
+  if (await game.take_new_road()).turns_to_fire { @is_help_open = true }
 }
 
-// The road leaves the address first, so that a link is followed once, whatever comes of it.
 fn follow_link() {
-  given = road_given(Window.address()) else return
-  address = URL(window.location.href)
-  address.search_params.delete("road")
-  window.history.replace_state(window.history.state, "", address)
-
   is_first_fire = game.saga is none
-  if await game.take_linked_road(given) and is_first_fire { @is_help_open = true }
+  if await link.follow() and is_first_fire { @is_help_open = true }
 }
 
 view Page() {
@@ -91,11 +84,11 @@ view Game(saga: Saga) {
   }
 
   fn take_new_road() {
-    if await game.take_new_road() { @screen = :flight }
+    if (await game.take_new_road()).turns_to_fire { @screen = :flight }
   }
 
   fn retrace_road() {
-    if await game.retrace_road() { @screen = :flight }
+    if (await game.retrace_road()).turns_to_fire { @screen = :flight }
   }
 
   <header id="masthead" class="masthead">
@@ -157,16 +150,7 @@ view UnsavedNotice() {
 }
 
 view LinkNotice() {
-  if game.link_fault is some(fault) {
-    <p class="notice" role="alert">
-      match fault {
-        :no_road => "That link names no road."
-        :overtaken(
-          road
-        ) => "The link to Road {road} wasn’t followed, because another tab changed the save."
-      }
-    </p>
-  }
+  if link.notice is some(words) { <p class="notice" role="alert">{words}</p> }
 }
 
 view Stage(saga: Saga, on.finish) {
