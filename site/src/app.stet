@@ -13,6 +13,7 @@ import ./prologue { Prologue }
 import ./rules/chapters { chapters }
 import ./rules/rulebook { newest_rules }
 import ./rules/saga { Saga }
+import ./save
 import ./share { BrowserCopier, Copier }
 import ./shed { Shed }
 import ./trail { TappedTip, Trail }
@@ -23,17 +24,17 @@ with Copier = BrowserCopier {}
 claim never uses Random except [game.take_new_road]
 
 // No saga in which a move has been made is erased without a yes.
-claim before game.replace_saga(shown, _) {
+claim before save.replace_saga(shown, _) {
   (shown?.moves.size else 0) == 0 or dialog.confirm returned true
 }
 
 // Nor is a save that can't be read. The other two writes first look for one, and find none.
-claim before game.replace_unreadable(_, _) { dialog.confirm returned true }
-claim before game.replace_saga(_, _) { game.unreadable_save returned none }
-claim before game.save_move(_) { game.unreadable_save returned none }
+claim before save.replace_unreadable(_, _) { dialog.confirm returned true }
+claim before save.replace_saga(_, _) { save.unreadable_text returned none }
+claim before save.record_move(_) { save.unreadable_text returned none }
 
 // Nothing else writes the save.
-claim never uses Storage.set except [game.replace_saga, game.replace_unreadable, game.save_move]
+claim never uses Storage.set except [save.replace_saga, save.replace_unreadable, save.record_move]
 
 table Screen | label: Str {
   flight     | "The flight"
@@ -124,7 +125,7 @@ view Game(saga: Saga) {
   </header>
   <TappedTip saga={saga}/>
   <main>
-    if game.is_unsaved { <UnsavedNotice/> }
+    if save.is_unsaved { <UnsavedNotice/> }
     <LinkNotice/>
     <tabs.Panel id="screens">
       // The stage is only hidden, so that a half-made trap is still there after a look elsewhere.

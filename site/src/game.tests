@@ -1,10 +1,13 @@
+import json
 import test_tabs { css, open_tab, role }
 import ./playing {
   choose, flee, imagine, old_trap, open_road, open_saved, opening, parts_in, reach_second_dawn,
   spend_night, text_of,
 }
 import ./rules/gods { first_trap }
+import ./rules/journal { Journal, Move }
 import ./rules/model { Model, random_game }
+import ./rules/progress { Progress, read_save }
 import ./rules/rulebook { Rules }
 
 with test_tabs

@@ -2,16 +2,17 @@
 import browser
 import ./game
 import ./rules/links { road_given, road_numbered }
+import ./save
 
-// `revision` is the game's, as it was when the notice went up.
+// `revision` is the save's, as it was when the notice went up.
 data Notice { words: Text, revision: Int }
 
 var posted: Notice? = none
 
 // A notice lasts until the next move or new saga, in this tab or another.
-pub live notice: Text? = if @posted?.revision == game.revision { @posted?.words } else { none }
+pub live notice: Text? = if @posted?.revision == save.revision { @posted?.words } else { none }
 
-fn post(words: Str) { @posted = Notice { words, revision: game.revision } }
+fn post(words: Str) { @posted = Notice { words, revision: save.revision } }
 
 // Returns whether the page should turn to the fire, as it does after any start-over.
 pub fn follow() -> Bool {
@@ -26,7 +27,7 @@ pub fn follow() -> Bool {
     await game.start_over(seed, postscript: " The link that you opened leads to Road {seed}.")
   if outcome.is_overtaken {
     // The other tab's save would take the notice away, if it were heard of later.
-    game.catch_up()
+    save.catch_up()
     post("The link to Road {seed} wasn’t followed, because another tab changed the save.")
   }
 
