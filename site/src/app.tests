@@ -1,7 +1,7 @@
 import test_tabs { css, open_tab, role, wait }
 import ./playing {
-  choose, get_bound, flee, imagine, old_trap, open_road, open_saved, parts_in, reach_second_dawn,
-  shapes_in, spend_night, text_of,
+  choose, flee, get_bound, imagine, open_old_saga, open_saved, parts_in, reach_second_dawn,
+  rope_trap, shapes_in, spend_night, text_of,
 }
 
 with test_tabs
@@ -14,7 +14,7 @@ test "the first screen shows a net, and the two shapes that slip its stones" {
 }
 
 test "the trail shows the mornings behind, and the ways out ahead" {
-  tab = open_road()
+  tab = open_old_saga()
   reach_second_dawn(tab)
   flee(tab, "Fly")
   stop = css(".trail li:nth-child(1)")
@@ -27,7 +27,7 @@ test "the trail shows the mornings behind, and the ways out ahead" {
 }
 
 test "a half-made trap survives a look at the saga" {
-  tab = open_road()
+  tab = open_old_saga()
   choose(tab, ["iron chain", "gold ring"])
   tab.click("The saga")
   tab.click("The flight")
@@ -37,7 +37,7 @@ test "a half-made trap survives a look at the saga" {
 test "if three traps reveal no way out, Loki runs as himself and is caught" {
   // On this road the second night is in the fen, with parts that none of its shapes can slip.
   tab = open_saved(`{"journal": {"seed": 392}}`)
-  spend_night(tab, old_trap, "Hare")
+  spend_night(tab, rope_trap, "Hare")
   imagine(tab, ["linen twine", "anvil", "herring", "iron jaws"])
   imagine(tab, ["horsehair"])
   expect tab.is_disabled("Flee")
@@ -48,8 +48,8 @@ test "if three traps reveal no way out, Loki runs as himself and is caught" {
 }
 
 test "giving up a saga has to be confirmed, and keeps its tools" {
-  tab = open_road()
-  spend_night(tab, old_trap, "Hare")
+  tab = open_old_saga()
+  spend_night(tab, rope_trap, "Hare")
   tab.click("Start over")
   tab.click("Cancel")
   expect text_of(tab, "h2").starts_with("The second night")
@@ -61,16 +61,16 @@ test "giving up a saga has to be confirmed, and keeps its tools" {
 }
 
 test "starting over on the first night clears the bench" {
-  tab = open_road()
-  imagine(tab, old_trap)
+  tab = open_old_saga()
+  imagine(tab, rope_trap)
   tab.click("Start over")
   tab.click("Give it up")
   expect parts_in(tab, ".contraption > ") == "" and parts_in(tab, ".clue") == ""
 }
 
 test "a new road clears the bench, even if its first camp is the same" {
-  tab = open_road()
-  imagine(tab, old_trap)
+  tab = open_old_saga()
+  imagine(tab, rope_trap)
   tab.click("Hare")
 
   // Road 196 begins with the same parts as road 1, as one road in 81 does.
@@ -81,7 +81,7 @@ test "a new road clears the bench, even if its first camp is the same" {
 }
 
 test "a finished saga gives way to a new one" {
-  tab = open_road()
+  tab = open_old_saga()
   get_bound(tab)
   tab.click("The saga")
   tab.click("Begin a new saga")
@@ -92,7 +92,7 @@ test "a finished saga gives way to a new one" {
 }
 
 test "a finished saga isn't erased without a question" {
-  tab = open_road()
+  tab = open_old_saga()
   get_bound(tab)
   tab.click("The saga")
   tab.click(each("Start over", "Begin a new saga", "Try this road again"))
@@ -114,7 +114,7 @@ test "the rules are shown at the start, and again on request" {
 
 test "every screen fits a small phone, and each stage opens at its top" {
   set_time_limit(120s)
-  tab = open_road()
+  tab = open_old_saga()
   tab.resize(360, 700)
   reach_second_dawn(tab)
 
@@ -134,7 +134,7 @@ test "every screen fits a small phone, and each stage opens at its top" {
 }
 
 test "a resting mouse doesn't go on showing a road that another tab has left" {
-  tab = open_road()
+  tab = open_old_saga()
   tab.hover(css(".trail li:nth-child(5)"))
   wait(1s)
   expect tab.texts(role(:tooltip)) == ["The Seal Skerry: salmon, seal, falcon, fly"]
@@ -144,7 +144,7 @@ test "a resting mouse doesn't go on showing a road that another tab has left" {
 }
 
 test "however a night's words were opened, another tab can't leave them out of date" {
-  (tab, stop) = (open_road(), css(".trail li:first-child"))
+  (tab, stop) = (open_old_saga(), css(".trail li:first-child"))
   tab.click("The tools")
   match each("mouse", "keyboard", "finger") {
     "mouse" => tab.hover(stop)
@@ -154,7 +154,7 @@ test "however a night's words were opened, another tab can't leave them out of d
 
   wait(1s)
   expect tab.texts(role(:tooltip)) == ["The House of Four Doors: falcon, fly, mare, hare"]
-  spend_night(open_tab("/"), old_trap, "Hare")
+  spend_night(open_tab("/"), rope_trap, "Hare")
   expect tab.texts(role(:tooltip))
     .all(words => words == "The House of Four Doors: escaped as a hare")
   tab.hover(css("h1"))

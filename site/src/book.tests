@@ -1,12 +1,12 @@
 import test_tabs { css }
 import ./playing {
-  flee, get_bound, go_free, imagine, spend_night, open_road, parts_in, shapes_in, text_of,
+  flee, get_bound, go_free, imagine, open_old_saga, parts_in, shapes_in, spend_night, text_of,
 }
 
 with test_tabs
 
 test "the saga is blank until the first morning" {
-  tab = open_road()
+  tab = open_old_saga()
   tab.click("The saga")
   expect tab.is_visible("Nothing is written yet. A chapter is added each morning.")
   expect tab.count(css(".leaf")) == 0
@@ -14,7 +14,7 @@ test "the saga is blank until the first morning" {
 
 test "nine mornings with two captures set Loki free, and the saga tells each" {
   set_time_limit(120s)
-  tab = open_road()
+  tab = open_old_saga()
   go_free(tab)
   expect text_of(tab, ".captures") == "Caught 2 of 3"
   expect text_of(tab, ".ending h3") == "Loki goes free"
@@ -42,7 +42,7 @@ test "nine mornings with two captures set Loki free, and the saga tells each" {
 }
 
 test "the third capture binds him" {
-  tab = open_road()
+  tab = open_old_saga()
   get_bound(tab)
   expect text_of(tab, ".ending h3") == "Loki is bound"
   tab.click("Read the saga")
@@ -52,7 +52,7 @@ test "the third capture binds him" {
 }
 
 test "nights of several traps are told in full, and a part is traced to its first finding" {
-  tab = open_road()
+  tab = open_old_saga()
   imagine(tab, ["bast rope", "river stones", "gold ring", "iron jaws"])
   imagine(tab, ["iron chain"])
   spend_night(tab, ["bast rope", "driftwood log", "honeycomb"], "Mare")
@@ -74,7 +74,7 @@ test "nights of several traps are told in full, and a part is traced to its firs
 }
 
 test "the printed saga has its chapters and ending, and no controls" {
-  tab = open_road()
+  tab = open_old_saga()
   get_bound(tab)
   tab.click("Read the saga")
   expect tab.is_visible("Print the saga") and tab.is_visible("The tools")

@@ -1,8 +1,8 @@
 import json
 import test_tabs { css, open_tab, role }
 import ./playing {
-  choose, flee, imagine, old_trap, open_road, open_saved, opening, parts_in, reach_second_dawn,
-  spend_night, text_of,
+  chain_trap, choose, flee, imagine, open_old_saga, open_saved, parts_in, reach_second_dawn,
+  rope_trap, spend_night, text_of,
 }
 import ./rules/gods { first_trap }
 import ./rules/journal { Journal, Move }
@@ -13,14 +13,14 @@ import ./rules/rulebook { Rules }
 with test_tabs
 
 test "a double click imagines a trap once" {
-  tab = open_road()
+  tab = open_old_saga()
   choose(tab, ["iron chain", "river stones", "gold ring", "iron jaws"])
   tab.double_click("Imagine it")
   expect parts_in(tab, ".clue") == "jaws"
 }
 
 test "a reload doesn't undo a capture" {
-  tab = open_road()
+  tab = open_old_saga()
   reach_second_dawn(tab)
   flee(tab, "Fly")
   tab.reload()
@@ -28,10 +28,10 @@ test "a reload doesn't undo a capture" {
 }
 
 test "two tabs play one game, and neither keeps a trap from a night that is over" {
-  first = open_road()
+  first = open_old_saga()
   second = open_tab("/")
   choose(second, ["iron chain", "river stones", "gold ring", "iron jaws"])
-  imagine(first, old_trap)
+  imagine(first, rope_trap)
   second.click("Imagine it")
   expect parts_in(first, ".clue") == "log jaws"
   flee(first, "Hare")
@@ -41,33 +41,33 @@ test "two tabs play one game, and neither keeps a trap from a night that is over
 }
 
 test "giving up one saga doesn't erase another that a second tab has begun since" {
-  first = open_road()
-  spend_night(first, old_trap, "Hare")
+  first = open_old_saga()
+  spend_night(first, rope_trap, "Hare")
   second = open_tab("/")
   first.click("Start over")
   second.click("Start over")
   second.click("Give it up")
-  spend_night(second, old_trap, "Mare")
+  spend_night(second, rope_trap, "Mare")
   first.click("Give it up")
   expect text_of(first, "h2").starts_with("The second night")
   expect text_of(second, "h2").starts_with("The second night")
 }
 
 test "a tab that has missed a save catches up, and doesn't play in a saga that it never showed" {
-  tab = open_road()
-  choose(tab, old_trap)
+  tab = open_old_saga()
+  choose(tab, rope_trap)
   tab.store(:local, "progress", `{"journal": {"seed": 5}}`, is_heard: false)
   tab.click("Imagine it")
   expect text_of(tab, ".remaining") == "Time for 3 more traps tonight"
   expect parts_in(tab, ".contraption > ") == ""
-  imagine(tab, old_trap)
+  imagine(tab, rope_trap)
   expect parts_in(tab, ".clue") == "log"
 }
 
 test "if another tab removes the save, a saved game goes back to the first screen" {
   tab = open_tab("/?road=1")
   tab.click("To the fire")
-  imagine(tab, opening)
+  imagine(tab, chain_trap)
   tab.store(:local, "progress", none)
   expect tab.is_visible("Light the fire") and tab.count(role(:alert)) == 0
   expect tab.stored_keys(:local).is_empty()
@@ -171,23 +171,23 @@ test "a save that was played is read, and an edited one just if the model allows
 }
 
 test "the game goes on when the browser can't save it" {
-  tab = open_road()
+  tab = open_old_saga()
   tab.set_storage_full(true)
-  imagine(tab, old_trap)
+  imagine(tab, rope_trap)
   flee(tab, "Hare")
   expect text_of(tab, "article h3") == "The hare slips the bast rope"
 }
 
 test "clicking at random breaks nothing" {
   set_time_limit(120s)
-  tab = open_road()
+  tab = open_old_saga()
   reach_second_dawn(tab)
   tab.run_random_steps(150)
 }
 
 test "a move doesn't replace an unreadable save that another tab has written" {
-  tab = open_road()
-  choose(tab, old_trap)
+  tab = open_old_saga()
+  choose(tab, rope_trap)
   newer = `{"journal": {"seed": 1, "pace": 2}, "tools": ["net"]}`
   tab.store(:local, "progress", newer)
   tab.click("Imagine it")
@@ -196,9 +196,9 @@ test "a move doesn't replace an unreadable save that another tab has written" {
 
 test "no control replaces a save that has become unreadable, until the player agrees to lose it" {
   control = each("Light the fire", "Imagine it", "Flee as a hare", "Start over", "Give it up")
-  tab = if control == "Light the fire" { open_tab("/") } else { open_road() }
+  tab = if control == "Light the fire" { open_tab("/") } else { open_old_saga() }
   if control != "Light the fire" {
-    imagine(tab, old_trap)
+    imagine(tab, rope_trap)
     choose(tab, ["iron chain", "Hare"])
   }
 
@@ -227,7 +227,7 @@ test "after a fresh start that the browser can't save, the game goes on" {
   tab = open_saved("nonsense")
   tab.set_storage_full(true)
   choose(tab, ["Light the fire", "Start afresh", "To the fire"])
-  imagine(tab, old_trap)
+  imagine(tab, rope_trap)
   expect text_of(tab, ".remaining") == "Time for 2 more traps tonight"
   tab.set_storage_full(false)
   tab.click(css(".kind:first-child .tile[aria-pressed=false]"))

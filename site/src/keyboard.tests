@@ -1,6 +1,6 @@
 // What a mouse can find out, a sighted player with only a keyboard can too.
 import test_tabs { BrowserTab, css, role, wait }
-import ./playing { choose, flee, open_road, reach_second_dawn, text_of }
+import ./playing { choose, flee, open_old_saga, reach_second_dawn, text_of }
 import ./rules/shapes { Shape }
 
 with test_tabs
@@ -18,13 +18,13 @@ fn tips_by_keyboard(tab: BrowserTab) -> List<Text> {
 }
 
 test "the keyboard can read the road ahead" {
-  tips = tips_by_keyboard(open_road())
+  tips = tips_by_keyboard(open_old_saga())
   expect tips.has("Ironwood: falcon, hare, adder, crone")
   expect tips.has("Franang’s Falls: salmon, seal, adder, crone")
 }
 
 test "the rules name the picture of each shape" {
-  tab = open_road()
+  tab = open_old_saga()
   tab.click("How to play")
   for shape in Shape.all {
     expect text_of(tab, ".legend li:has([data-shape={shape.name}])") == shape.label
@@ -32,7 +32,7 @@ test "the rules name the picture of each shape" {
 }
 
 test "on every screen, Tab reaches each tooltip that the rules don't spell out" {
-  tab = open_road()
+  tab = open_old_saga()
   reach_second_dawn(tab)
   screen = each("night", "morning", "The saga", "The tools")
   if screen != "night" { flee(tab, "Fly") }
@@ -44,7 +44,7 @@ test "on every screen, Tab reaches each tooltip that the rules don't spell out" 
 }
 
 test "in a narrow window, the smoke doesn't hide the part that has the focus" {
-  tab = open_road()
+  tab = open_old_saga()
   tab.resize(700, 620)
   tab.focus("Falcon")
   for _ in 0..8 { tab.press("shift+tab") }
@@ -55,7 +55,7 @@ test "in a narrow window, the smoke doesn't hide the part that has the focus" {
 test "the control that has the focus is in sight, in either direction and at any size" {
   set_time_limit(120s)
   (width, height) = each((360, 700), (720, 600), (640, 400), (1000, 700), (1280, 800))
-  tab = open_road()
+  tab = open_old_saga()
   tab.resize(width, height)
   reach_second_dawn(tab)
   choose(tab, ["anvil", "Adder"])

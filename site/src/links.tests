@@ -1,8 +1,8 @@
 // Opening a link to a road, and passing one on.
 import test_tabs { BrowserTab, css, open_tab, role, wait }
 import ./playing {
-  choose, flee, get_bound, imagine, old_trap, open_road, open_saved, opening, parts_in, shapes_in,
-  spend_night, text_of,
+  chain_trap, choose, flee, get_bound, imagine, open_old_saga, open_saved, parts_in, rope_trap,
+  shapes_in, spend_night, text_of,
 }
 
 with test_tabs
@@ -162,8 +162,8 @@ test "a link replaces a saga with no move without a question, and keeps the tool
 }
 
 test "a link asks before it erases a saga with a move, even one on the same road" {
-  (tab, road, is_over) = (open_road(), each(1, 2027), each(true, false))
-  if is_over { get_bound(tab) } else { spend_night(tab, old_trap, "Hare") }
+  (tab, road, is_over) = (open_old_saga(), each(1, 2027), each(true, false))
+  if is_over { get_bound(tab) } else { spend_night(tab, rope_trap, "Hare") }
   tab.click("The tools")
   (save, tools) = (tab.stored(:local, "progress"), text_of(tab, ".invented h4"))
   question: Str = if is_over { "Erase this saga?" } else { "Give up this saga?" }
@@ -197,8 +197,8 @@ test "a link asks before it erases a save that can't be read" {
 }
 
 test "a link's question says where it leads, and Start over's doesn't" {
-  (tab, is_over) = (open_road(), each(false, true))
-  if is_over { get_bound(tab) } else { imagine(tab, opening) }
+  (tab, is_over) = (open_old_saga(), each(false, true))
+  if is_over { get_bound(tab) } else { imagine(tab, chain_trap) }
   save = tab.stored(:local, "progress")
   question: Str = if is_over { "Erase this saga?" } else { "Give up this saga?" }
   detail = "Its chapters will be lost, but you keep the tools."
@@ -220,8 +220,8 @@ test "so does its question about a save that can't be read" {
 }
 
 test "a yes to a link doesn't erase a move that another tab has made since" {
-  first = open_road()
-  imagine(first, old_trap)
+  first = open_old_saga()
+  imagine(first, rope_trap)
   second = open_tab("/?road=2027")
   flee(first, "Hare")
   second.click("Give it up")
@@ -229,7 +229,7 @@ test "a yes to a link doesn't erase a move that another tab has made since" {
 }
 
 test "if another tab's link was followed first, a yes says so until the next move, and a no doesn't" {
-  imagine(open_road(), opening)
+  imagine(open_old_saga(), chain_trap)
   (first, second) = (open_tab("/?road=5"), open_tab("/?road=6"))
   first.click("Give it up")
   save = first.stored(:local, "progress")
@@ -246,9 +246,9 @@ test "if another tab's link was followed first, a yes says so until the next mov
     }
 
   match each("move", "new saga", "other tab", "reload") {
-    "move" => imagine(second, old_trap)
+    "move" => imagine(second, rope_trap)
     "new saga" => second.click("Start over")
-    "other tab" => imagine(first, old_trap)
+    "other tab" => imagine(first, rope_trap)
     else => second.reload()
   }
 
@@ -256,8 +256,8 @@ test "if another tab's link was followed first, a yes says so until the next mov
 }
 
 test "a link to the road that is being played clears the bench, in every tab" {
-  first = open_road()
-  imagine(first, old_trap)
+  first = open_old_saga()
+  imagine(first, rope_trap)
   first.click("Hare")
   expect first.count(css(".way[aria-pressed=true]")) == 1
   second = open_tab("/?road=1")
@@ -290,8 +290,8 @@ test "a query with no road gives the first screen, and no notice" {
 }
 
 test "a bad link leaves a saga alone, and its notice stays until a move, a new saga or a reload" {
-  tab = open_road()
-  imagine(tab, old_trap)
+  tab = open_old_saga()
+  imagine(tab, rope_trap)
   save = tab.stored(:local, "progress")
   tab.visit("/?road=loki")
   choose(tab, ["The saga", "The flight", "iron chain", "Start over", "Cancel"])
@@ -314,7 +314,7 @@ test "a bad link's notice goes even at a move that can't be saved" {
   tab.visit("/?road=loki")
   expect tab.texts(role(:alert)) == [notice]
   tab.set_storage_full(true)
-  imagine(tab, opening)
+  imagine(tab, chain_trap)
   expect tab.texts(role(:alert)) == ["This game isn’t saved."]
 }
 
@@ -331,7 +331,7 @@ test "a bad link's notice is in sight on a phone, and isn't printed" {
   screen = each("first screen", "night", "morning")
   if screen != "first screen" { tab.store(:local, "progress", `{"journal": {"seed": 1}}`) }
   if screen == "morning" {
-    imagine(tab, old_trap)
+    imagine(tab, rope_trap)
     flee(tab, "Hare")
   }
 

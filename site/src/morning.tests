@@ -1,7 +1,7 @@
 import test_tabs { css, open_tab, wait }
 import ./playing {
-  choose, flee, imagine, old_trap, open_road, parts_in, reach_second_dawn, shapes_in, spend_night,
-  text_of,
+  choose, flee, imagine, open_old_saga, parts_in, reach_second_dawn, rope_trap, shapes_in,
+  spend_night, text_of,
 }
 
 with test_tabs
@@ -24,8 +24,8 @@ test "the example in README.md plays as shown, from the link to the first mornin
 }
 
 test "a trap works for the gods as it did in the smoke" {
-  tab = open_road()
-  imagine(tab, old_trap)
+  tab = open_old_saga()
+  imagine(tab, rope_trap)
   flee(tab, "Mare")
   expect parts_in(tab, ".contraption > ") == "rope log honey gate"
   expect shapes_in(tab, ".runner.dashing") == "mare"
@@ -37,7 +37,7 @@ test "a trap works for the gods as it did in the smoke" {
 }
 
 test "the gods use what they found, and not what burned" {
-  tab = open_road()
+  tab = open_old_saga()
   imagine(tab, ["bast rope", "river stones", "gold ring", "iron jaws"])
   flee(tab, "Hare")
   expect parts_in(tab, ".contraption > ") == "rope log honey jaws"
@@ -48,7 +48,7 @@ test "the gods use what they found, and not what burned" {
 }
 
 test "the gods pass over their newest parts to catch a shape that they have seen" {
-  tab = open_road()
+  tab = open_old_saga()
   reach_second_dawn(tab)
   expect shapes_in(tab, ".sightings ") == "fly"
   expect shapes_in(tab, ".find .seen ") == "fly"
@@ -66,7 +66,7 @@ test "the gods pass over their newest parts to catch a shape that they have seen
 }
 
 test "a tie is counted, and goes to the newest parts" {
-  tab = open_road()
+  tab = open_old_saga()
   reach_second_dawn(tab)
   imagine(tab, ["anvil"])
   flee(tab, "Adder")
@@ -77,8 +77,8 @@ test "a tie is counted, and goes to the newest parts" {
 }
 
 test "each night starts with an empty bench, and nothing revealed" {
-  tab = open_road()
-  imagine(tab, old_trap)
+  tab = open_old_saga()
+  imagine(tab, rope_trap)
   flee(tab, "Hare")
   tab.click("Run until nightfall")
   expect text_of(tab, "h2") == "The second night Frigg’s Fen"
@@ -87,8 +87,8 @@ test "each night starts with an empty bench, and nothing revealed" {
 }
 
 test "a trap that is built again gives the world a different tool" {
-  tab = open_road()
-  imagine(tab, old_trap)
+  tab = open_old_saga()
+  imagine(tab, rope_trap)
   flee(tab, "Hare")
   expect text_of(tab, ".invention h4") == "How we got the basket"
   expect tab.count(css("[data-tool=basket]")) == 1
@@ -100,8 +100,8 @@ test "a trap that is built again gives the world a different tool" {
 }
 
 test "the morning can't be skipped while the chase is on" {
-  tab = open_road()
-  imagine(tab, old_trap)
+  tab = open_old_saga()
+  imagine(tab, rope_trap)
   tab.click("Hare")
   tab.click("Flee as a hare")
   expect tab.is_disabled("Run until nightfall")
@@ -110,8 +110,8 @@ test "the morning can't be skipped while the chase is on" {
 }
 
 test "only the shapes that the gods had seen before this morning are ringed" {
-  tab = open_road()
-  spend_night(tab, old_trap, "Mare")
+  tab = open_old_saga()
+  spend_night(tab, rope_trap, "Mare")
   imagine(tab, ["bast rope", "clay pot", "honeycomb", "drawstring"])
   flee(tab, "Adder")
   expect shapes_in(tab, ".reasons .token ") == "seal falcon fly mare hare adder"

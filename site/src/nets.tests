@@ -1,7 +1,7 @@
 // The rules of the net, as they are played and shown on road 1.
 import test_tabs { BrowserTab, css, open_tab }
 import ./playing {
-  choose, fen_net, flee, imagine, open_road_with_nets, opening, parts_in, shapes_in, spend_night,
+  chain_trap, choose, fen_net, flee, imagine, open_new_saga, parts_in, shapes_in, spend_night,
   text_of,
 }
 
@@ -11,8 +11,8 @@ const falls_cage: List<Str> = ["linen twine", "river stones", "apple", "bent bou
 const falls_net: List<Str> = ["linen twine", "river stones", "apple", "drawstring"]
 
 fn reach_fen() -> BrowserTab {
-  tab = open_road_with_nets()
-  spend_night(tab, opening, "Fly")
+  tab = open_new_saga()
+  spend_night(tab, chain_trap, "Fly")
   tab
 }
 
@@ -157,8 +157,8 @@ test "a first capture in a net binds him, and a reload doesn't free him" {
 
 test "the gods can come by a net that Loki never imagined" {
   set_time_limit(120s)
-  tab = open_road_with_nets()
-  spend_night(tab, opening, "Falcon")
+  tab = open_new_saga()
+  spend_night(tab, chain_trap, "Falcon")
   spend_night(tab, ["bast rope", "clay pot", "honeycomb", "drawstring"], "Salmon")
   spend_night(tab, ["iron chain", "driftwood log", "apple", "bent bough"], "Falcon")
   spend_night(tab, ["iron chain", "clay pot", "apple", "drawstring"], "Fly")
@@ -193,7 +193,7 @@ test "a net binds him on the ninth morning too" {
 }
 
 test "the first night warns of the net, and the rules explain it" {
-  tab = open_road_with_nets()
+  tab = open_new_saga()
   expect text_of(tab, ".warning")
     == "The net waits at Franang’s Falls. Your first trap there must be one, and the gods will find all of it."
   tab.click("How to play")

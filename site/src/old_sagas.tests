@@ -4,8 +4,8 @@ import json
 import sha256 { sha256 }
 import test_tabs { css, open_tab, wait }
 import ./playing {
-  choose, fen_net, flee, imagine, open_road, open_saved, opening, parts_in, shapes_in, spend_night,
-  text_of,
+  chain_trap, choose, fen_net, flee, imagine, open_old_saga, open_saved, parts_in, shapes_in,
+  spend_night, text_of,
 }
 import ./rules/journal { Journal }
 
@@ -63,7 +63,7 @@ test "an old save with no move is played out without nets, and the road is then 
   always(
     () => tab.count(css(".warning")) == 0,
     () => {
-      spend_night(tab, opening, "Fly")
+      spend_night(tab, chain_trap, "Fly")
       imagine(tab, fen_net)
       expect shapes_in(tab, ".runaway") == "salmon seal fly adder crone"
       expect parts_in(tab, ".clue") == "pot"
@@ -89,7 +89,7 @@ test "an old save with no move is played out without nets, and the road is then 
   choose(tab, ["The tools"])
   expect tab.is_visible("How we got the bell")
   choose(tab, ["The flight"])
-  spend_night(tab, opening, "Fly")
+  spend_night(tab, chain_trap, "Fly")
   imagine(tab, fen_net)
   expect shapes_in(tab, ".runaway") == "fly"
     and parts_in(tab, ".clue") == "linen pot honey drawstring"
@@ -102,7 +102,7 @@ test "however a saga is begun, it has nets" {
   (tab, controls) = match each("first visit", "old tools", "old saga", "unknown rules") {
     "first visit" => (open_tab("/"), "Light the fire, To the fire")
     "old tools" => (open_saved(`{"tools": ["bell"]}`), "Light the fire, To the fire")
-    "old saga" => (open_road(), "Start over")
+    "old saga" => (open_old_saga(), "Start over")
     else => (
       open_saved(`{"journal": {"seed": 1, "rules": "harpoons"}}`),
       "Light the fire, Start afresh, To the fire",

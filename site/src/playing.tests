@@ -7,8 +7,9 @@ import test_tabs { BrowserTab, css, open_blank_tab, wait }
 import ./rules/parts { Part }
 import ./rules/shapes { Shape }
 
-pub const old_trap: List<Str> = ["bast rope", "driftwood log", "honeycomb", "wicker gate"]
-pub const opening: List<Str> = ["iron chain", "driftwood log", "honeycomb", "wicker gate"]
+// The rope trap is the one that the gods know from the start. The chain trap differs by its cord.
+pub const rope_trap: List<Str> = ["bast rope", "driftwood log", "honeycomb", "wicker gate"]
+pub const chain_trap: List<Str> = ["iron chain", "driftwood log", "honeycomb", "wicker gate"]
 pub const fen_net: List<Str> = ["linen twine", "clay pot", "honeycomb", "drawstring"]
 
 pub fn open_saved(progress: Str, address: Str = "/") -> BrowserTab {
@@ -18,12 +19,11 @@ pub fn open_saved(progress: Str, address: Str = "/") -> BrowserTab {
   tab
 }
 
-// This saga is from before nets had rules.
-pub fn open_road() -> BrowserTab { open_saved(`{"journal": {"seed": 1}}`) }
+// Road 1 as a new player gets it, with nets.
+pub fn open_new_saga() -> BrowserTab { open_saved(`{"journal": {"seed": 1, "rules": "nets"}}`) }
 
-pub fn open_road_with_nets() -> BrowserTab {
-  open_saved(`{"journal": {"seed": 1, "rules": "nets"}}`)
-}
+// Road 1 from a save that was made before nets had rules. No saga that is begun now is like this.
+pub fn open_old_saga() -> BrowserTab { open_saved(`{"journal": {"seed": 1}}`) }
 
 pub fn choose(tab: BrowserTab, parts: [Str]) {
   for part in parts { tab.click(part) }
@@ -59,7 +59,7 @@ pub fn flee(tab: BrowserTab, shape: Str) {
 // On the first night the gods find the chain, and Loki escapes as a fly. On the second they find
 // the pot, and he is about to choose between the fly and the adder.
 pub fn reach_second_dawn(tab: BrowserTab) {
-  imagine(tab, ["iron chain", "driftwood log", "honeycomb", "wicker gate"])
+  imagine(tab, chain_trap)
   flee(tab, "Fly")
   tab.click("Run until nightfall")
   imagine(tab, ["bast rope", "clay pot", "honeycomb", "drawstring"])
@@ -72,16 +72,16 @@ pub fn spend_night(tab: BrowserTab, parts: [Str], shape: Str) {
   if tab.is_visible("Run until nightfall") { tab.click("Run until nightfall") }
 }
 
-// The gods find the jaws on the first night, and catch him three times with the same trap.
+// In an old saga, the gods find the jaws on the first night, and catch him three times with them.
 pub fn get_bound(tab: BrowserTab) {
   spend_night(tab, ["bast rope", "driftwood log", "gold ring", "iron jaws"], "Fly")
   spend_night(tab, ["linen twine", "clay pot", "apple", "drawstring"], "Salmon")
   spend_night(tab, ["iron chain", "driftwood log", "apple", "bent bough"], "Falcon")
 }
 
-// He is caught on the fourth and eighth mornings.
+// In an old saga, he is caught on the fourth and eighth mornings, and lasts all nine.
 pub fn go_free(tab: BrowserTab) {
-  spend_night(tab, old_trap, "Falcon")
+  spend_night(tab, rope_trap, "Falcon")
   spend_night(tab, ["linen twine", "clay pot", "apple", "drawstring"], "Fly")
   spend_night(tab, ["iron chain", "driftwood log", "herring", "bent bough"], "Hare")
   spend_night(tab, ["iron chain", "clay pot", "apple", "bent bough"], "Hare")

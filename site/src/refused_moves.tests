@@ -1,6 +1,6 @@
 // A save with a move that its rules refuse can't be read.
 import test_tabs { BrowserTab, open_tab }
-import ./playing { choose, get_bound, imagine, old_trap, open_road, open_saved, text_of }
+import ./playing { choose, get_bound, imagine, open_old_saga, open_saved, rope_trap, text_of }
 
 with test_tabs
 
@@ -43,10 +43,10 @@ test "a flight that the rules refuse is asked about, and only the listed tools a
 }
 
 test "if another tab writes such a save, the next move brings up the question, and isn't made" {
-  (tab, save) = (open_road(), net_save("hare"))
+  (tab, save) = (open_old_saga(), net_save("hare"))
   tab.store(:local, "progress", save, is_heard: each(true, false))
   expect text_of(tab, ".tile b").contains("Iron chain")
-  imagine(tab, old_trap)
+  imagine(tab, rope_trap)
   expect tab.is_visible(question)
   tab.click("Cancel")
   expect text_of(tab, ".remaining") == "Time for 3 more traps tonight"
@@ -58,7 +58,7 @@ test "a part that isn't at the camp, or a camp before a flight, makes a save unr
 }
 
 test "so does one more move at the end of a finished saga" {
-  tab = open_road()
+  tab = open_old_saga()
   get_bound(tab)
   finished = tab.stored(:local, "progress") else panic("nothing was saved")
   expect_unreadable(finished.replace(`]},"tools"`, `,"make_camp"]},"tools"`))

@@ -1,7 +1,7 @@
 // What starting afresh keeps from a save that can't be read.
 import json
 import test_tabs { BrowserTab, css }
-import ./playing { choose, old_trap, open_road, open_saved, spend_night, text_of }
+import ./playing { choose, open_old_saga, open_saved, rope_trap, spend_night, text_of }
 import ./rules/tools { Tool }
 
 with test_tabs
@@ -126,8 +126,8 @@ test "whatever the damage, exactly the tools that the list names are kept, once 
 }
 
 test "tools that only a saga's moves gave are lost with it, even if it is on screen" {
-  tab = open_road()
-  spend_night(tab, old_trap, "Hare")
+  tab = open_old_saga()
+  spend_night(tab, rope_trap, "Hare")
   expect collection(tab) == ["basket"]
   save = tab.stored(:local, "progress") else panic("nothing was saved")
   tab.store(:local, "progress", save.replace(`"tools":[]`, `"tools":["bell",7]`))

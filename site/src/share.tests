@@ -1,5 +1,5 @@
 import test_tabs { css, role }
-import ./playing { choose, get_bound, open_road, open_road_with_nets, open_saved, text_of }
+import ./playing { choose, get_bound, open_new_saga, open_old_saga, open_saved, text_of }
 
 with test_tabs
 
@@ -12,13 +12,13 @@ RefusingCopier is Copier {
 }
 
 test "the saga names its road from the first night, with nets or without" {
-  tab = if each(true, false) { open_road_with_nets() } else { open_road() }
+  tab = if each(true, false) { open_new_saga() } else { open_old_saga() }
   tab.click("The saga")
   expect text_of(tab, "#book-title + .share .road") == "Road 1"
 }
 
 test "the printed saga names its road, and has nothing of the link" {
-  tab = open_road()
+  tab = open_old_saga()
   get_bound(tab)
   tab.click("Read the saga")
   tab.click(button)
@@ -27,7 +27,7 @@ test "the printed saga names its road, and has nothing of the link" {
 }
 
 test "the keyboard copies the link" {
-  tab = open_road()
+  tab = open_old_saga()
   tab.click("The saga")
   tab.press_in(css("#book-title"), "tab")
   expect tab.is_focused(button) and not tab.is_visible("Link copied.")
@@ -53,7 +53,7 @@ test "if the browser won't copy, the link is shown, and has the focus"
 }
 
 test "when another tab changes the road, so do the number and the link" {
-  tab = open_road()
+  tab = open_old_saga()
   choose(tab, ["The saga", button])
   tab.store(:local, "progress", `{"journal": {"seed": 5}}`)
   expect text_of(tab, ".road") == "Road 5" and not tab.is_visible("Link copied.")

@@ -1,7 +1,7 @@
 // What a mouse can find out about the road, a finger can too.
 import test_tabs { BoundingBox, BrowserTab, css, open_blank_tab, open_tab, role, wait }
 import ./playing {
-  choose, flee, imagine, old_trap, open_road, parts_in, reach_second_dawn, text_of,
+  chain_trap, choose, flee, imagine, open_old_saga, parts_in, reach_second_dawn, rope_trap, text_of,
 }
 import ./rules/road { nights }
 
@@ -58,7 +58,7 @@ test "a tap elsewhere puts the words away, and still picks its part" {
 
 test "a tap on a night that is over shows how it ended" {
   tab = open_touch_screen()
-  imagine(tab, ["iron chain", "driftwood log", "honeycomb", "wicker gate"])
+  imagine(tab, chain_trap)
   flee(tab, "Fly")
   tab.click("Run until nightfall")
   tab.tap(night(1))
@@ -101,7 +101,7 @@ test "a tap reaches a control that the words lie over" {
 }
 
 test "a finger, a mouse and the keyboard take turns, and never show two nights' words at once" {
-  tab = open_road()
+  tab = open_old_saga()
   fen = "Frigg’s Fen: salmon, seal, fly, adder"
   ironwood = "Ironwood: falcon, hare, adder, crone"
   tab.tap(night(2))
@@ -123,7 +123,7 @@ test "a finger, a mouse and the keyboard take turns, and never show two nights' 
 }
 
 test "words that a finger puts away don't come back while it rests there" {
-  tab = open_road()
+  tab = open_old_saga()
   tab.tap(night(5))
   expect shows_whole(tab, "The Seal Skerry: salmon, seal, falcon, fly")
   tab.finger_down(css("h1"), 5.0, 5.0)
@@ -131,7 +131,7 @@ test "words that a finger puts away don't come back while it rests there" {
 }
 
 test "a mouse's click on a night leaves no words behind" {
-  tab = open_road()
+  tab = open_old_saga()
   tab.click(night(5))
   tab.hover(css(".captures"))
   expect lasting_tips(tab) == []
@@ -141,7 +141,7 @@ test "the words of a tapped night follow what another tab does" {
   tab = open_touch_screen()
   tab.tap(night(1))
   other = open_tab("/")
-  imagine(other, old_trap)
+  imagine(other, rope_trap)
   flee(other, "Hare")
   expect tips(tab) == ["The House of Four Doors: escaped as a hare"]
   tab.tap(night(5))

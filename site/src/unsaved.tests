@@ -2,7 +2,7 @@
 import json
 import test_tabs { BrowserTab, css, open_tab, role, wait }
 import ./playing {
-  choose, fen_net, flee, imagine, old_trap, open_saved, opening, parts_in, spend_night, text_of,
+  chain_trap, choose, fen_net, flee, imagine, open_saved, parts_in, rope_trap, spend_night, text_of,
 }
 import ./rules/journal { Journal, Move }
 import ./rules/model { Model, kinds, parts_of, traps_from }
@@ -28,7 +28,7 @@ test "every screen says that the game isn't saved, until a move saves all of it"
   tab = open_link()
   expect not tab.is_visible(notice)
   tab.set_storage_full(true)
-  imagine(tab, opening)
+  imagine(tab, chain_trap)
   expect tab.texts(role(:alert)) == [notice] and not tab.is_visible("Dismiss")
   flee(tab, "Fly")
   for screen in ["The tools", "The saga", "The flight"] {
@@ -56,7 +56,7 @@ test "a first fire that can't be saved has the notice, and is gone after a reloa
 
 test "an ending that wasn't saved keeps its tools, if starting over can be saved" {
   tab = open_link()
-  spend_night(tab, opening, "Fly")
+  spend_night(tab, chain_trap, "Fly")
   imagine(tab, fen_net)
   tab.set_storage_full(true)
   flee(tab, "Fly")
@@ -76,7 +76,7 @@ test "an ending that wasn't saved keeps its tools, if starting over can be saved
 
 test "a linked road that can't be saved gives way to the saved saga at a reload" {
   tab = open_link()
-  imagine(tab, opening)
+  imagine(tab, chain_trap)
   tab.set_storage_full(true)
   tab.visit("/?road=6")
   choose(tab, ["Give it up", "The saga"])
@@ -89,14 +89,14 @@ test "a linked road that can't be saved gives way to the saved saga at a reload"
 test "each tab keeps its own unsaved play, until one of them saves" {
   first = open_link()
   first.set_storage_full(true)
-  imagine(first, opening)
+  imagine(first, chain_trap)
   second = open_tab("/")
   choose(second, ["The saga", "The tools"])
   second.reload()
   expect first.is_visible(notice) and not second.is_visible(notice)
   expect text_of(first, ".remaining") == "Time for 2 more traps tonight"
   expect text_of(second, ".remaining") == "Time for 3 more traps tonight"
-  imagine(second, old_trap)
+  imagine(second, rope_trap)
   expect first.is_visible(notice) and second.is_visible(notice)
 
   first.set_storage_full(false)
@@ -110,10 +110,10 @@ test "each tab keeps its own unsaved play, until one of them saves" {
 test "another tab's save wins over unsaved play, and the first tab then saves as usual" {
   first = open_link()
   first.set_storage_full(true)
-  imagine(first, opening)
+  imagine(first, chain_trap)
   first.set_storage_full(false)
   second = open_tab("/")
-  imagine(second, old_trap)
+  imagine(second, rope_trap)
   save = second.stored(:local, "progress")
   second.close()
 
@@ -132,7 +132,7 @@ test "another tab's save wins over unsaved play, and the first tab then saves as
 test "a tab catches up while storage is still full, and leaves the other tab's text alone" {
   tab = open_link()
   tab.set_storage_full(true)
-  spend_night(tab, opening, "Fly")
+  spend_night(tab, chain_trap, "Fly")
   save = `{"journal": {"seed": 5}}`
   is_heard = each(true, false)
   tab.store(:local, "progress", save, is_heard: is_heard)
@@ -144,7 +144,7 @@ test "a tab catches up while storage is still full, and leaves the other tab's t
 test "unsaved play outlasts making room by removing the save" {
   tab = open_link()
   tab.set_storage_full(true)
-  imagine(tab, opening)
+  imagine(tab, chain_trap)
   tab.store(:local, "progress", none, is_heard: each(true, false))
   tab.set_storage_full(false)
   expect tab.is_visible(notice)
@@ -157,7 +157,7 @@ test "unsaved play outlasts making room by removing the save" {
 test "a saga isn't shown as saved once its save can't be read, and doesn't replace that" {
   tab = open_link()
   tab.set_storage_full(each(true, false))
-  imagine(tab, opening)
+  imagine(tab, chain_trap)
   tab.set_storage_full(false)
   tab.store(:local, "progress", "nonsense")
   expect tab.is_visible(notice)
@@ -194,7 +194,7 @@ test "the notice comes into sight, covers no control, and isn't printed" {
   tab = open_link()
   tab.resize(width, height)
   tab.set_storage_full(true)
-  imagine(tab, opening)
+  imagine(tab, chain_trap)
   expect_notice_in_the_clear(tab, height)
   flee(tab, "Fly")
   for screen in ["The flight", "The tools", "The saga"] {

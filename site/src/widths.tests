@@ -1,7 +1,7 @@
 // The tiles in the windows where they have the least room. test/fit.mjs tries every width.
 import test_tabs { BoundingBox, BrowserTab, css, open_blank_tab }
 import ./narrow { is_inside }
-import ./playing { choose, old_trap, parts_in, shapes_in, spend_night, text_of }
+import ./playing { choose, parts_in, rope_trap, shapes_in, spend_night, text_of }
 
 with test_tabs
 
@@ -48,7 +48,7 @@ test "the first night's tiles fit just above each change of layout" {
 test "on a tablet, a ringed shape doesn't cover its part's name" {
   set_time_limit(120s)
   tab = open_link(1, 1194, 834)
-  spend_night(tab, old_trap, "Hare")
+  spend_night(tab, rope_trap, "Hare")
   expect text_of(tab, "h2 small") == "Frigg’s Fen"
   expect misfits(tab) == []
   expect text_of(tab, ".tile[data-part=rope] > b") == "Bast rope"

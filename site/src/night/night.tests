@@ -1,10 +1,10 @@
 import test_tabs { css, open_tab }
-import ../playing { choose, imagine, old_trap, open_road, parts_in, shapes_in, text_of }
+import ../playing { choose, imagine, open_old_saga, parts_in, rope_trap, shapes_in, text_of }
 
 with test_tabs
 
 test "a trap can't be imagined until it has a part of each kind" {
-  tab = open_road()
+  tab = open_old_saga()
   expect text_of(tab, ".advice") == "Choose a cord, a weight, a bait and a hinge."
   choose(tab, ["bast rope", "gold ring", "iron chain"])
   expect text_of(tab, ".advice") == "Choose a weight and a hinge."
@@ -13,7 +13,7 @@ test "a trap can't be imagined until it has a part of each kind" {
 }
 
 test "imagining shows which shapes slip, and leaves the part that it warned of" {
-  tab = open_road()
+  tab = open_old_saga()
   choose(tab, ["iron chain", "river stones", "honeycomb", "wicker gate"])
   expect text_of(tab, ".advice")
     == "The fire will leave the iron chain, and the gods will learn that secret."
@@ -27,7 +27,7 @@ test "imagining shows which shapes slip, and leaves the part that it warned of" 
 }
 
 test "a part's flaws are hidden until it is tried, and it is secret until it is left" {
-  tab = open_road()
+  tab = open_old_saga()
   expect text_of(tab, "#flaws-stones") == "untried"
   expect shapes_in(tab, "#flaws-rope ") == "hare adder"
   expect text_of(tab, "#owner-chain") == "secret"
@@ -37,8 +37,8 @@ test "a part's flaws are hidden until it is tried, and it is secret until it is 
 }
 
 test "the same trap can't be imagined twice, and the night ends after three" {
-  tab = open_road()
-  imagine(tab, old_trap)
+  tab = open_old_saga()
+  imagine(tab, rope_trap)
   expect tab.is_disabled("Imagine it")
   expect text_of(tab, ".remaining") == "Time for 2 more traps tonight"
   imagine(tab, ["iron chain"])
@@ -55,14 +55,14 @@ test "a reload doesn't take a trap back" {
   tab = open_tab("/")
   tab.click("Light the fire")
   tab.click("To the fire")
-  imagine(tab, old_trap)
+  imagine(tab, rope_trap)
   tab.reload()
   expect parts_in(tab, ".clue") == "log"
   expect shapes_in(tab, ".runaway") == "seal falcon mare hare adder"
 }
 
 test "the gods' shelves gain only what was left in the ashes, newest first" {
-  tab = open_road()
+  tab = open_old_saga()
   expect text_of(tab, ".find small") == "bast rope | driftwood log | honeycomb | wicker gate"
   imagine(tab, ["iron chain", "river stones", "gold ring", "iron jaws"])
   imagine(tab, ["wicker gate"])
@@ -72,11 +72,11 @@ test "the gods' shelves gain only what was left in the ashes, newest first" {
 }
 
 test "only a shape that has slipped one of tonight's traps can flee" {
-  tab = open_road()
+  tab = open_old_saga()
   expect tab.is_disabled("Flee")
   tab.click("Hare")
   expect tab.is_disabled("Flee as a hare")
-  imagine(tab, old_trap)
+  imagine(tab, rope_trap)
   expect not tab.is_disabled("Flee as a hare")
   tab.click("Fly")
   expect tab.is_disabled("Flee as a fly")
@@ -84,7 +84,7 @@ test "only a shape that has slipped one of tonight's traps can flee" {
 }
 
 test "the ways out say how they stand against what the gods can build" {
-  tab = open_road()
+  tab = open_old_saga()
   imagine(tab, ["bast rope", "driftwood log", "gold ring", "iron jaws"])
   expect text_of(tab, ".way b") == "Falcon | Fly | Mare | Hare"
   expect shapes_in(tab, ".tomorrow ") == "salmon seal fly adder"
@@ -96,7 +96,7 @@ test "the ways out say how they stand against what the gods can build" {
 }
 
 test "the counsel says what each rating means" {
-  tab = open_road()
+  tab = open_old_saga()
   imagine(tab, ["bast rope", "driftwood log", "gold ring", "iron jaws"])
   tab.click("Fly")
   expect text_of(tab, ".counsel") == "Every trap that they can build would catch the fly."
