@@ -1,7 +1,7 @@
 import test_tabs { css, open_tab, role, wait }
 import ./playing {
   choose, flee, get_bound, imagine, open_old_saga, open_saved, parts_in, reach_second_dawn,
-  rope_trap, shapes_in, spend_night, text_of,
+  rope_trap, shapes_in, spend_night, text_of, tools_in,
 }
 
 with test_tabs
@@ -56,8 +56,7 @@ test "giving up a saga has to be confirmed, and keeps its tools" {
   tab.click("Start over")
   tab.click("Give it up")
   expect text_of(tab, "h2").starts_with("The first night")
-  tab.click("The tools")
-  expect text_of(tab, ".invented h4") == "How we got the basket"
+  expect tools_in(tab) == ["basket"]
 }
 
 test "starting over on the first night clears the bench" {

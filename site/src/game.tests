@@ -1,8 +1,8 @@
 import json
 import test_tabs { css, open_tab, role }
 import ./playing {
-  chain_trap, choose, flee, imagine, open_old_saga, open_saved, parts_in, reach_second_dawn,
-  rope_trap, spend_night, text_of,
+  chain_trap, choose, flee, imagine, open_link, open_old_saga, open_saved, parts_in,
+  reach_second_dawn, rope_trap, spend_night, text_of,
 }
 import ./rules/gods { first_trap }
 import ./rules/journal { Journal, Move }
@@ -65,8 +65,7 @@ test "a tab that has missed a save catches up, and doesn't play in a saga that i
 }
 
 test "if another tab removes the save, a saved game goes back to the first screen" {
-  tab = open_tab("/?road=1")
-  tab.click("To the fire")
+  tab = open_link(1)
   imagine(tab, chain_trap)
   tab.store(:local, "progress", none)
   expect tab.is_visible("Light the fire") and tab.count(role(:alert)) == 0
@@ -86,10 +85,8 @@ test "a start-over that finds another tab's saga leads to that saga's fire" {
 }
 
 test "a save that can't be read gives way to a new game" {
-  two_cords = `{"cord": "rope", "weight": "chain", "bait": "honey", "hinge": "gate"}`
-  tab = open_saved(
-    each("nonsense", `{"journal": {"seed": 1, "moves": [{"imagine": ` + two_cords + "}]}}")
-  )
+  two_cords = `{"journal": {"seed": 1, "moves": [{"imagine": {"cord": "rope", "weight": "chain", "bait": "honey", "hinge": "gate"}}]}}`
+  tab = open_saved(each("nonsense", two_cords))
   tab.click("Light the fire")
   tab.click("Start afresh")
   expect tab.is_visible("Stay free for nine nights")

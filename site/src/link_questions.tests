@@ -1,6 +1,9 @@
 // Every question that a link can bring up, whatever another tab saves while it is open.
+import json
 import test_tabs { BrowserTab, css, role, wait }
-import ./playing { open_saved, text_of }
+import ./playing { open_saved, save_of, text_of }
+import ./rules/journal { Journal }
+import ./rules/traps { Trap }
 
 with test_tabs
 
@@ -9,13 +12,13 @@ const bound: Str = embed "rules/old_saves/bound.json"
 type Save = begun | finished | nonsense | damaged | new_road | removed
 
 fn Save.text(self) -> Text? {
-  trap = `{"imagine": {"cord": "chain", "weight": "log", "bait": "honey", "hinge": "gate"}}`
+  chain = Trap { cord: :chain, weight: :log, bait: :honey, hinge: :gate }
   match self {
-    :begun => `{"journal": {"seed": 1, "moves": [` + trap + "]}}"
-    :finished => `{"journal": ` + bound + "}"
+    :begun => save_of(Journal { seed: 1, moves: [:imagine(chain)] })
+    :finished => save_of(json.decode<Journal>(bound))
     :nonsense => "nonsense"
-    :damaged => `{"journal": {"seed": 1, "moves": ["make_camp"]}, "tools": ["bell"]}`
-    :new_road => `{"journal": {"seed": 5}}`
+    :damaged => save_of(Journal { seed: 1, moves: [:make_camp] }, tools: [:bell])
+    :new_road => save_of(Journal { seed: 5 })
     :removed => none
   }
 }

@@ -1,8 +1,8 @@
 // Opening a link to a road, and passing one on.
 import test_tabs { BrowserTab, css, open_tab, role, wait }
 import ./playing {
-  chain_trap, choose, flee, get_bound, imagine, open_old_saga, open_saved, parts_in, rope_trap,
-  shapes_in, spend_night, text_of,
+  chain_trap, choose, first_net, flee, get_bound, imagine, open_link, open_old_saga, open_saved,
+  parts_in, rope_trap, shapes_in, spend_night, text_of, tools_in,
 }
 
 with test_tabs
@@ -30,7 +30,7 @@ fn expect_welcome(tab: BrowserTab) {
 }
 
 fn slip_first_net(tab: BrowserTab) {
-  imagine(tab, ["linen twine", "driftwood log", "herring", "drawstring"])
+  imagine(tab, first_net)
   expect shapes_in(tab, ".runaway") == "seal mare"
   flee(tab, "Mare")
   expect tab.count(css(".morning .net")) == 1
@@ -62,8 +62,7 @@ test "a link opens on its road's first night, and a reload doesn't follow it aga
 }
 
 test "a copied link gives a friend the road, and none of the moves or tools" {
-  tab = open_tab("/?road=2027")
-  tab.click("To the fire")
+  tab = open_link(2027)
   slip_first_net(tab)
   save = tab.stored(:local, "progress")
   link = copy_link(tab)
@@ -72,8 +71,7 @@ test "a copied link gives a friend the road, and none of the moves or tools" {
 
   friend = open_tab(link, browser: "friend")
   expect_welcome(friend)
-  friend.click("The tools")
-  expect friend.is_visible("0 of 24 invented, in all your sagas")
+  expect tools_in(friend) == []
 }
 
 test "a link from a saga before nets gives its road with nets, and without its tools" {
@@ -90,8 +88,7 @@ test "a link from a saga before nets gives its road with nets, and without its t
   friend.click("To the fire")
   expect parts_in(friend, ".tile") == "rope chain log stones honey gold gate jaws"
   expect_first_night(friend, 1)
-  friend.click("The tools")
-  expect friend.is_visible("0 of 24 invented, in all your sagas")
+  expect tools_in(friend) == []
 }
 
 type Road = Int where 0 <= it <= 999_999
@@ -121,8 +118,7 @@ test "the first road and the last can be opened" {
   (road, second, third) =
     each((0, "Frigg’s Fen", "The Dwarves’ Forge"), (999999, "The Dwarves’ Forge", "The World Tree"))
 
-  tab = open_tab("/?road={road}")
-  tab.click("To the fire")
+  tab = open_link(road)
   expect_first_night(tab, road)
   expect tab.name_of(css("#night-1")).cut(':').0 == second
   expect tab.name_of(css("#night-2")).cut(':').0 == third
@@ -141,8 +137,8 @@ test "leading zeros and the rest of the address are ignored" {
 }
 
 test "after a link, Start over still picks a road by chance" {
-  tab = open_tab("/?road=2027")
-  choose(tab, ["To the fire", "Start over", "The saga"])
+  tab = open_link(2027)
+  choose(tab, ["Start over", "The saga"])
   expect text_of(tab, ".road").starts_with("Road ") and text_of(tab, ".road") != "Road 2027"
 }
 
@@ -157,15 +153,13 @@ test "a link replaces a saga with no move without a question, and keeps the tool
   expect tab.is_visible(help) == is_help_shown
   if is_help_shown { tab.click("To the fire") }
   expect_first_night(tab, 2027)
-  tab.click("The tools")
-  expect text_of(tab, ".invented h4") == "How we got the bell"
+  expect tools_in(tab) == ["bell"]
 }
 
 test "a link asks before it erases a saga with a move, even one on the same road" {
   (tab, road, is_over) = (open_old_saga(), each(1, 2027), each(true, false))
   if is_over { get_bound(tab) } else { spend_night(tab, rope_trap, "Hare") }
-  tab.click("The tools")
-  (save, tools) = (tab.stored(:local, "progress"), text_of(tab, ".invented h4"))
+  (save, tools) = (tab.stored(:local, "progress"), tools_in(tab))
   question: Str = if is_over { "Erase this saga?" } else { "Give up this saga?" }
 
   tab.visit("/?road={road}")
@@ -178,8 +172,7 @@ test "a link asks before it erases a saga with a move, even one on the same road
   tab.click(if is_over { "Erase it" } else { "Give it up" })
   expect not tab.is_visible(help)
   expect_first_night(tab, road)
-  tab.click("The tools")
-  expect text_of(tab, ".invented h4") == tools
+  expect tools_in(tab) == tools
 }
 
 test "a link asks before it erases a save that can't be read" {
@@ -192,8 +185,7 @@ test "a link asks before it erases a save that can't be read" {
   tab.visit("/?road=2027")
   tab.click("Start afresh")
   expect_welcome(tab)
-  tab.click("The tools")
-  expect text_of(tab, ".invented h4") == "How we got the bell"
+  expect tools_in(tab) == ["bell"]
 }
 
 test "a link's question says where it leads, and Start over's doesn't" {
@@ -309,8 +301,7 @@ test "a bad link leaves a saga alone, and its notice stays until a move, a new s
 }
 
 test "a bad link's notice goes even at a move that can't be saved" {
-  tab = open_tab("/?road=1")
-  tab.click("To the fire")
+  tab = open_link(1)
   tab.visit("/?road=loki")
   expect tab.texts(role(:alert)) == [notice]
   tab.set_storage_full(true)

@@ -1,18 +1,14 @@
 // The narrowest window that the page is meant for.
-import test_tabs { BoundingBox, BrowserTab, css, open_blank_tab, role }
-import ./playing { imagine }
+import test_tabs { BoundingBox, BrowserTab, css, role }
+import ./playing { Device, first_net, imagine, open_link }
 
 with test_tabs
 
 const screen = BoundingBox { x: 0.0, y: 0.0, width: 320.0, height: 700.0 }
 
 fn imagine_first_net() -> BrowserTab {
-  tab = open_blank_tab()
-  tab.add_touch_screen()
-  tab.resize(320, 700)
-  tab.visit("/?road=2027")
-  tab.click("To the fire")
-  imagine(tab, ["linen twine", "driftwood log", "herring", "drawstring"])
+  tab = open_link(2027, device: Device { width: 320, height: 700, has_touch: true })
+  imagine(tab, first_net)
   tab.scroll_by(css(".bench"), 0.0, -5000.0)
   tab
 }

@@ -1,8 +1,8 @@
 // The rules of the net, as they are played and shown on road 1.
-import test_tabs { BrowserTab, css, open_tab }
+import test_tabs { BrowserTab, css }
 import ./playing {
-  chain_trap, choose, fen_net, flee, imagine, open_new_saga, parts_in, shapes_in, spend_night,
-  text_of,
+  chain_trap, choose, fen_net, flee, imagine, open_link, open_new_saga, parts_in, shapes_in,
+  spend_night, text_of,
 }
 
 with test_tabs
@@ -68,8 +68,8 @@ test "the bench says what a net will cost, and then the gods have all of it" {
 }
 
 test "a part holds in a net before the net is whole, and again in the gods' net" {
-  tab = open_tab("/?road=2027")
-  choose(tab, ["To the fire", "linen twine", "honeycomb", "drawstring"])
+  tab = open_link(2027)
+  choose(tab, ["linen twine", "honeycomb", "drawstring"])
   expect text_of(tab, ".advice") == "Choose a weight."
   expect text_of(tab, "#flaws-linen, #flaws-honey, #flaws-drawstring")
     == "untried | holds in a net | untried"

@@ -4,8 +4,8 @@ import json
 import sha256 { sha256 }
 import test_tabs { css, open_tab, wait }
 import ./playing {
-  chain_trap, choose, fen_net, flee, imagine, open_old_saga, open_saved, parts_in, shapes_in,
-  spend_night, text_of,
+  chain_trap, choose, fen_net, flee, imagine, open_old_saga, open_saved, parts_in, save_of,
+  shapes_in, spend_night, text_of, tools_in,
 }
 import ./rules/journal { Journal }
 
@@ -20,8 +20,7 @@ fn reading(save: Str) -> Text {
   tab = open_saved("")
   var screens = List<Text>()
   for made in 0..=journal.moves.size {
-    so_far = json.encode(Journal { ..journal, moves: journal.moves[..made] })
-    tab.store(:local, "progress", `{"journal": ` + so_far + "}")
+    tab.store(:local, "progress", save_of(Journal { ..journal, moves: journal.moves[..made] }))
     tab.reload()
     wait(2s)
     expect tab.count(css(".net, .pattern")) == 0
@@ -86,9 +85,8 @@ test "an old save with no move is played out without nets, and the road is then 
   choose(tab, ["Read the saga", "Try this road again", "Erase it"])
   expect parts_in(tab, ".tile") == "rope chain log stones honey gold gate jaws"
   expect text_of(tab, ".warning").starts_with("The net waits")
-  choose(tab, ["The tools"])
-  expect tab.is_visible("How we got the bell")
-  choose(tab, ["The flight"])
+  expect tools_in(tab).has("bell")
+  tab.click("The flight")
   spend_night(tab, chain_trap, "Fly")
   imagine(tab, fen_net)
   expect shapes_in(tab, ".runaway") == "fly"

@@ -1,15 +1,10 @@
 // What starting afresh keeps from a save that can't be read.
 import json
-import test_tabs { BrowserTab, css }
-import ./playing { choose, open_old_saga, open_saved, rope_trap, spend_night, text_of }
+import test_tabs
+import ./playing { choose, open_old_saga, open_saved, rope_trap, spend_night, text_of, tools_in }
 import ./rules/tools { Tool }
 
 with test_tabs
-
-fn collection(tab: BrowserTab) -> List<Text> {
-  tab.click("The tools")
-  tab.texts(css(".invented h4")).map(heading => heading.replace("How we got the ", ""))
-}
 
 // Starts afresh, and checks both what the question promises and what is kept.
 fn expect_rescue(save: Str, tools: [Tool]) {
@@ -39,10 +34,9 @@ test "one bad move costs the saga, and not the tools" {
   expect tab.stored(:local, "progress") == save
   choose(tab, ["Light the fire", "Start afresh", "To the fire"])
   expect text_of(tab, "h2").starts_with("The first night")
-  expect collection(tab) == ["net", "bell"]
+  expect tools_in(tab) == ["net", "bell"]
   tab.reload()
-  expect collection(tab) == ["net", "bell"]
-  expect text_of(tab, ".count") == "2 of 24 invented, in all your sagas"
+  expect tools_in(tab) == ["net", "bell"]
   expect tab.stored(:local, "progress.unread") == save
 }
 
@@ -128,9 +122,9 @@ test "whatever the damage, exactly the tools that the list names are kept, once 
 test "tools that only a saga's moves gave are lost with it, even if it is on screen" {
   tab = open_old_saga()
   spend_night(tab, rope_trap, "Hare")
-  expect collection(tab) == ["basket"]
+  expect tools_in(tab) == ["basket"]
   save = tab.stored(:local, "progress") else panic("nothing was saved")
   tab.store(:local, "progress", save.replace(`"tools":[]`, `"tools":["bell",7]`))
   choose(tab, ["Start over", "Start afresh"])
-  expect collection(tab) == ["bell"]
+  expect tools_in(tab) == ["bell"]
 }

@@ -1,5 +1,6 @@
 import test_tabs { css, role }
-import ./playing { choose, get_bound, open_new_saga, open_old_saga, open_saved, text_of }
+import ./playing { choose, get_bound, open_new_saga, open_old_saga, open_saved, save_of, text_of }
+import ./rules/journal { Journal }
 
 with test_tabs
 
@@ -63,7 +64,7 @@ test "when another tab changes the road, so do the number and the link" {
 
 test "a seed that no link can name is shown, with no link to copy" {
   seed = each(-1, 1000000)
-  tab = open_saved(`{"journal": {"seed": ` + "{seed}}}")
+  tab = open_saved(save_of(Journal { seed }))
   tab.click("The saga")
   expect text_of(tab, ".share") == "Road {seed}" and not tab.is_visible(button)
 }

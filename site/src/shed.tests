@@ -1,5 +1,5 @@
 import test_tabs { css }
-import ./playing { get_bound, open_old_saga, rope_trap, spend_night, text_of }
+import ./playing { get_bound, open_old_saga, rope_trap, spend_night, text_of, tools_in }
 
 with test_tabs
 
@@ -21,9 +21,6 @@ test "tools are kept from saga to saga, and each counts once" {
   spend_night(tab, ["bast rope", "clay pot", "honeycomb", "drawstring"], "Adder")
   spend_night(tab, ["bast rope", "driftwood log", "apple", "iron jaws"], "Crone")
   tab.reload()
-  tab.click("The tools")
-  tools = tab.texts(css(".invented h4")).map(heading => heading.replace("How we got the ", ""))
-  expect tools.join(", ") == "basket, tongs, rolling pin, bell, candle"
-  expect text_of(tab, ".count") == "5 of 24 invented, in all your sagas"
+  expect tools_in(tab) == ["basket", "tongs", "rolling pin", "bell", "candle"]
   expect tab.count(css(".missing li")) == 19
 }

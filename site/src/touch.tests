@@ -1,19 +1,15 @@
 // What a mouse can find out about the road, a finger can too.
-import test_tabs { BoundingBox, BrowserTab, css, open_blank_tab, open_tab, role, wait }
+import test_tabs { BoundingBox, BrowserTab, css, open_tab, role, wait }
 import ./playing {
-  chain_trap, choose, flee, imagine, open_old_saga, parts_in, reach_second_dawn, rope_trap, text_of,
+  Device, chain_trap, choose, flee, imagine, open_old_saga, parts_in, reach_second_dawn, rope_trap,
+  text_of,
 }
 import ./rules/road { nights }
 
 with test_tabs
 
 fn open_touch_screen(width: Int = 360, height: Int = 700) -> BrowserTab {
-  tab = open_blank_tab()
-  tab.add_touch_screen()
-  tab.resize(width, height)
-  tab.store(:local, "progress", `{"journal": {"seed": 1}}`)
-  tab.visit("/")
-  tab
+  open_old_saga(device: Device { width, height, has_touch: true })
 }
 
 fn night(number: Int) -> Text { css(".trail li:nth-child({number})") }

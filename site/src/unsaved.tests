@@ -1,31 +1,20 @@
 // Play that the browser wouldn't save.
 import json
-import test_tabs { BrowserTab, css, open_tab, role, wait }
+import test_tabs { BrowserTab, css, open_tab, role }
 import ./playing {
-  chain_trap, choose, fen_net, flee, imagine, open_saved, parts_in, rope_trap, spend_night, text_of,
+  chain_trap, choose, fen_net, flee, imagine, make_move, open_link, open_saved, parts_in, rope_trap,
+  spend_night, text_of, tools_in,
 }
 import ./rules/journal { Journal, Move }
-import ./rules/model { Model, kinds, parts_of, traps_from }
+import ./rules/model { Model, kinds, traps_from }
 import ./rules/tools { Tool }
 
 with test_tabs
 
 const notice: Str = "This game isn’t saved."
 
-fn open_link() -> BrowserTab {
-  tab = open_tab("/?road=1")
-  tab.click("To the fire")
-  tab
-}
-
-fn expect_one_tool(tab: BrowserTab, tool: Str) {
-  tab.click("The tools")
-  expect text_of(tab, ".invented h4") == "How we got the {tool}"
-  expect text_of(tab, ".count").starts_with("1 of 24")
-}
-
 test "every screen says that the game isn't saved, until a move saves all of it" {
-  tab = open_link()
+  tab = open_link(1)
   expect not tab.is_visible(notice)
   tab.set_storage_full(true)
   imagine(tab, chain_trap)
@@ -41,7 +30,7 @@ test "every screen says that the game isn't saved, until a move saves all of it"
   expect not tab.is_visible(notice)
   tab.reload()
   expect text_of(tab, "h2").starts_with("The second night")
-  expect_one_tool(tab, "cradle")
+  expect tools_in(tab) == ["cradle"]
 }
 
 test "a first fire that can't be saved has the notice, and is gone after a reload" {
@@ -55,7 +44,7 @@ test "a first fire that can't be saved has the notice, and is gone after a reloa
 }
 
 test "an ending that wasn't saved keeps its tools, if starting over can be saved" {
-  tab = open_link()
+  tab = open_link(1)
   spend_night(tab, chain_trap, "Fly")
   imagine(tab, fen_net)
   tab.set_storage_full(true)
@@ -69,13 +58,11 @@ test "an ending that wasn't saved keeps its tools, if starting over can be saved
   expect not tab.is_visible(notice)
   tab.reload()
   expect text_of(tab, "h2").starts_with("The first night")
-  tab.click("The tools")
-  expect text_of(tab, ".invented h4") == "How we got the cradle | How we got the net"
-  expect text_of(tab, ".count").starts_with("2 of 24")
+  expect tools_in(tab) == ["cradle", "net"]
 }
 
 test "a linked road that can't be saved gives way to the saved saga at a reload" {
-  tab = open_link()
+  tab = open_link(1)
   imagine(tab, chain_trap)
   tab.set_storage_full(true)
   tab.visit("/?road=6")
@@ -87,7 +74,7 @@ test "a linked road that can't be saved gives way to the saved saga at a reload"
 }
 
 test "each tab keeps its own unsaved play, until one of them saves" {
-  first = open_link()
+  first = open_link(1)
   first.set_storage_full(true)
   imagine(first, chain_trap)
   second = open_tab("/")
@@ -108,7 +95,7 @@ test "each tab keeps its own unsaved play, until one of them saves" {
 }
 
 test "another tab's save wins over unsaved play, and the first tab then saves as usual" {
-  first = open_link()
+  first = open_link(1)
   first.set_storage_full(true)
   imagine(first, chain_trap)
   first.set_storage_full(false)
@@ -126,11 +113,11 @@ test "another tab's save wins over unsaved play, and the first tab then saves as
   flee(first, "Hare")
   first.reload()
   expect text_of(first, "article h3") == "The hare slips the bast rope"
-  expect_one_tool(first, "basket")
+  expect tools_in(first) == ["basket"]
 }
 
 test "a tab catches up while storage is still full, and leaves the other tab's text alone" {
-  tab = open_link()
+  tab = open_link(1)
   tab.set_storage_full(true)
   spend_night(tab, chain_trap, "Fly")
   save = `{"journal": {"seed": 5}}`
@@ -142,7 +129,7 @@ test "a tab catches up while storage is still full, and leaves the other tab's t
 }
 
 test "unsaved play outlasts making room by removing the save" {
-  tab = open_link()
+  tab = open_link(1)
   tab.set_storage_full(true)
   imagine(tab, chain_trap)
   tab.store(:local, "progress", none, is_heard: each(true, false))
@@ -151,11 +138,11 @@ test "unsaved play outlasts making room by removing the save" {
   flee(tab, "Fly")
   expect not tab.is_visible(notice)
   tab.reload()
-  expect_one_tool(tab, "cradle")
+  expect tools_in(tab) == ["cradle"]
 }
 
 test "a saga isn't shown as saved once its save can't be read, and doesn't replace that" {
-  tab = open_link()
+  tab = open_link(1)
   tab.set_storage_full(each(true, false))
   imagine(tab, chain_trap)
   tab.set_storage_full(false)
@@ -191,7 +178,7 @@ fn expect_notice_in_the_clear(tab: BrowserTab, height: Int) {
 test "the notice comes into sight, covers no control, and isn't printed" {
   set_time_limit(120s)
   (width, height) = each((360, 700), (1280, 800))
-  tab = open_link()
+  tab = open_link(1)
   tab.resize(width, height)
   tab.set_storage_full(true)
   imagine(tab, chain_trap)
@@ -234,20 +221,6 @@ fn Game.next_move(self, is_rival: Bool) -> Move? {
   if is_rival { moves.last() } else { moves.first() }
 }
 
-fn make_move(tab: BrowserTab, move: Move) {
-  match move {
-    :imagine(trap) => imagine(tab, parts_of(trap).map(part => part.label))
-    :flee(shape) => {
-      if shape != :himself { tab.click(css(".way[data-shape={shape.name}]")) }
-      tab.click(css(".ways > button"))
-    }
-    :make_camp => {
-      wait(2s)
-      tab.click("Run until nightfall")
-    }
-  }
-}
-
 fn road_shown(tab: BrowserTab) -> Int {
   tab.click("The saga")
   road = text_of(tab, ".road").strip_prefix("Road ")?.to_int() else panic("no road is named")
@@ -273,7 +246,7 @@ type Steps = List<Step> where it.size <= 8
 
 test "whatever fails and whoever plays, what shows is saved or is said not to be" (steps: Steps) {
   set_time_limit(120s)
-  tab = open_link()
+  tab = open_link(1)
   var saved = Game { seed: 1 }, shown = Game { seed: 1 }, is_behind = false
   for step in steps {
     var played = copy shown
@@ -315,6 +288,5 @@ test "whatever fails and whoever plays, what shows is saved or is said not to be
   }
 
   expect road_shown(tab) == shown.seed
-  tab.click("The tools")
-  expect text_of(tab, ".count").starts_with("{shown.collected().size} of 24")
+  expect tools_in(tab).size == shown.collected().size
 }

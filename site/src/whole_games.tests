@@ -1,9 +1,12 @@
 // Plays whole games by clicking, and after each move compares what the page shows with the model.
 import test_tabs { BrowserTab, css, wait }
-import ./playing { choose, open_saved, parts_in, shapes_in, text_of }
+import ./playing {
+  finish_move, open_saved, parts_in, prepare_move, save_of, shapes_in, text_of, tools_in,
+}
+import ./rules/journal { Journal }
 import ./rules/model {
-  Dawn, Model, cornering_road, kinds, known_of_old, parts_of, random_game, slipped_parts,
-  suited_shapes, traps_from,
+  Model, cornering_road, kinds, known_of_old, parts_of, random_game, slipped_parts, suited_shapes,
+  traps_from,
 }
 import ./rules/parts { Part }
 import ./rules/rulebook { Rules }
@@ -69,7 +72,7 @@ fn check_night(tab: BrowserTab, model: Model) {
 }
 
 fn imagine_trap(tab: BrowserTab, model: Model, trap: Trap) {
-  choose(tab, parts_of(trap).map(part => part.label))
+  prepare_move(tab, :imagine(trap))
   left = model.leftovers(trap)[0]
   expect text_of(tab, ".advice")
     == if model.is_net(trap) {
@@ -80,7 +83,7 @@ fn imagine_trap(tab: BrowserTab, model: Model, trap: Trap) {
       "The fire will leave the {left.label}, and the gods will learn that secret."
     }
 
-  tab.click("Imagine it")
+  finish_move(tab, :imagine(trap))
   expect (tab.count(css(".net")) == 1) == model.is_net(trap)
   expect shapes_in(tab, ".runaway")
     == shape_names(Shape.all.filter(it => not model.holds(trap, it)))
@@ -89,13 +92,13 @@ fn imagine_trap(tab: BrowserTab, model: Model, trap: Trap) {
 }
 
 fn flee_as(tab: BrowserTab, model: Model, shape: Shape) {
+  prepare_move(tab, :flee(shape))
   if shape != :himself {
-    tab.click(css(".way[data-shape={shape.name}]"))
     marked = model.shelves().filter(part => slipped_parts(shape).has(part))
     expect parts_in(tab, ".find.slipped") == part_names(marked)
   }
 
-  tab.click(css(".ways > button"))
+  finish_move(tab, :flee(shape))
   wait(2s)
 }
 
@@ -189,21 +192,18 @@ fn check_saga(tab: BrowserTab, model: Model) {
   expect epilogue.contains("kept the net to himself") == (is_unbuilt and not model.has_nets)
   expect epilogue.contains("they never built it") == (is_unbuilt and model.has_nets)
 
-  tab.click("The tools")
-  expect tab.texts(css(".invented h4")).sorted()
-    == tools.map(tool => "How we got the {tool.label}").sorted()
+  expect tools_in(tab).sorted() == tools.map(tool => "{tool.label}").sorted()
 }
 
 fn check_game(seed: Int, rules: Rules, player: Int) {
-  named = if rules == :nets { `, "rules": "nets"` } else { "" }
-  tab = open_saved(`{"journal": {"seed": ` + "{seed}{named}" + "}}")
+  tab = open_saved(save_of(Journal { seed, rules: if rules == :nets { rules } else { none } }))
   var model = Model(seed, rules)
   for move in random_game(seed, rules, player) {
     if not model.allows(move) { continue }
     match move {
       :imagine(trap) => imagine_trap(tab, model, trap)
       :flee(shape) => flee_as(tab, model, shape)
-      :make_camp => tab.click("Run until nightfall")
+      :make_camp => finish_move(tab, move)
     }
 
     model.play(move)

@@ -1,17 +1,9 @@
 // The tiles in the windows where they have the least room. test/fit.mjs tries every width.
-import test_tabs { BoundingBox, BrowserTab, css, open_blank_tab }
+import test_tabs { BoundingBox, BrowserTab, css }
 import ./narrow { is_inside }
-import ./playing { choose, parts_in, rope_trap, shapes_in, spend_night, text_of }
+import ./playing { Device, choose, open_link, parts_in, rope_trap, shapes_in, spend_night, text_of }
 
 with test_tabs
-
-fn open_link(road: Int, width: Int, height: Int) -> BrowserTab {
-  tab = open_blank_tab()
-  tab.resize(width, height)
-  tab.visit("/?road={road}")
-  tab.click("To the fire")
-  tab
-}
 
 // The tiles whose name or shapes stick out, or overlap each other or any "secret".
 fn misfits(tab: BrowserTab) -> List<Text> {
@@ -34,7 +26,7 @@ fn misfits(tab: BrowserTab) -> List<Text> {
 test "the first night's tiles fit just above each change of layout" {
   set_time_limit(120s)
   (width, height) = each((1200, 800), (721, 800), (737, 800), (1181, 800), (1208, 800), (736, 414))
-  tab = open_link(2027, width, height)
+  tab = open_link(2027, device: Device { width, height })
   expect misfits(tab) == []
   expect shapes_in(tab, ".tile[data-part=rope] ") == "hare adder"
   expect shapes_in(tab, ".tile[data-part=log] ") == "seal mare"
@@ -47,7 +39,7 @@ test "the first night's tiles fit just above each change of layout" {
 
 test "on a tablet, a ringed shape doesn't cover its part's name" {
   set_time_limit(120s)
-  tab = open_link(1, 1194, 834)
+  tab = open_link(1, device: Device { width: 1194, height: 834 })
   spend_night(tab, rope_trap, "Hare")
   expect text_of(tab, "h2 small") == "Frigg’s Fen"
   expect misfits(tab) == []
@@ -59,7 +51,7 @@ test "on a tablet, a ringed shape doesn't cover its part's name" {
 
 test "the tiles fit as the window narrows, and what was picked stays picked" {
   set_time_limit(120s)
-  tab = open_link(2027, 1280, 800)
+  tab = open_link(2027, device: Device { width: 1280, height: 800 })
   choose(tab, ["linen twine", "driftwood log", "Mare"])
   for width in [1280, 1200, 730] {
     tab.resize(width, 800)
@@ -86,7 +78,7 @@ test "where the tiles have room, the first night keeps its columns" {
     (1920, "275+220 504+220 734+220 963+220", "275+907 1205+440"),
   )
 
-  tab = open_link(2027, width, 800)
+  tab = open_link(2027, device: Device { width, height: 800 })
   tiles = tab.bounding_boxes(css(".tile"))
   expect spans(tiles.filter(tile => tile.y == tiles[0].y)) == top_row
   boxes = tab.bounding_boxes(css(".scene, .ledger"))

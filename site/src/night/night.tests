@@ -1,5 +1,5 @@
-import test_tabs { css, open_tab }
-import ../playing { choose, imagine, open_old_saga, parts_in, rope_trap, shapes_in, text_of }
+import test_tabs { open_tab }
+import ../playing { choose, flee, imagine, open_old_saga, parts_in, rope_trap, shapes_in, text_of }
 
 with test_tabs
 
