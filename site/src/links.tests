@@ -2,7 +2,7 @@
 import test_tabs { BrowserTab, css, open_tab, role, wait }
 import ./playing {
   chain_trap, choose, first_net, flee, get_bound, imagine, open_link, open_old_saga, open_saved,
-  parts_in, rope_trap, shapes_in, spend_night, text_of, tools_in,
+  parts_in, rope_trap, shapes_in, spend_night, text_of, tools_in, unsaved_notice,
 }
 
 with test_tabs
@@ -306,7 +306,7 @@ test "a bad link's notice goes even at a move that can't be saved" {
   expect tab.texts(role(:alert)) == [notice]
   tab.set_storage_full(true)
   imagine(tab, chain_trap)
-  expect tab.texts(role(:alert)) == ["This game isn’t saved."]
+  expect tab.texts(role(:alert)) == [unsaved_notice]
 }
 
 test "a bad link's notice goes at a fresh start from a save that can't be read" {

@@ -20,6 +20,8 @@ pub const fen_net: List<Str> = ["linen twine", "clay pot", "honeycomb", "drawstr
 // This net can be imagined on the first night of road 2027.
 pub const first_net: List<Str> = ["linen twine", "driftwood log", "herring", "drawstring"]
 
+pub const unsaved_notice: Str = "This game isn’t saved."
+
 // A save to give the page. It's indented, as the page's own never is, so a test can tell if the
 // page has written it again.
 pub fn save_of(journal: Journal, tools: [Tool] = []) -> Text {
@@ -158,4 +160,11 @@ pub fn tools_in(tab: BrowserTab) -> List<Text> {
   headings = tab.texts(css(".invented h4"))
   expect text_of(tab, ".count") == "{headings.size} of 24 invented, in all your sagas"
   headings.map(heading => heading.strip_prefix("How we got the ") else panic("no tool is named"))
+}
+
+pub fn road_shown(tab: BrowserTab) -> Int {
+  tab.click("The saga")
+  road = text_of(tab, ".road").strip_prefix("Road ")?.to_int() else panic("no road is named")
+  tab.click("The flight")
+  road
 }

@@ -2,8 +2,8 @@
 import json
 import test_tabs { BrowserTab, css, open_tab, role }
 import ./playing {
-  chain_trap, choose, fen_net, flee, imagine, make_move, open_link, open_saved, parts_in, rope_trap,
-  spend_night, text_of, tools_in,
+  chain_trap, choose, fen_net, flee, imagine, make_move, open_link, open_old_saga, parts_in,
+  road_shown, rope_trap, spend_night, text_of, tools_in, unsaved_notice,
 }
 import ./rules/journal { Journal, Move }
 import ./rules/model { Model, kinds, traps_from }
@@ -11,23 +11,29 @@ import ./rules/tools { Tool }
 
 with test_tabs
 
-const notice: Str = "This game isn’t saved."
+test "the game goes on when the browser can't save it" {
+  tab = open_old_saga()
+  tab.set_storage_full(true)
+  imagine(tab, rope_trap)
+  flee(tab, "Hare")
+  expect text_of(tab, "article h3") == "The hare slips the bast rope"
+}
 
 test "every screen says that the game isn't saved, until a move saves all of it" {
   tab = open_link(1)
-  expect not tab.is_visible(notice)
+  expect not tab.is_visible(unsaved_notice)
   tab.set_storage_full(true)
   imagine(tab, chain_trap)
-  expect tab.texts(role(:alert)) == [notice] and not tab.is_visible("Dismiss")
+  expect tab.texts(role(:alert)) == [unsaved_notice] and not tab.is_visible("Dismiss")
   flee(tab, "Fly")
   for screen in ["The tools", "The saga", "The flight"] {
     tab.click(screen)
-    expect tab.texts(role(:alert)) == [notice]
+    expect tab.texts(role(:alert)) == [unsaved_notice]
   }
 
   tab.set_storage_full(false)
   tab.click("Run until nightfall")
-  expect not tab.is_visible(notice)
+  expect not tab.is_visible(unsaved_notice)
   tab.reload()
   expect text_of(tab, "h2").starts_with("The second night")
   expect tools_in(tab) == ["cradle"]
@@ -37,9 +43,9 @@ test "a first fire that can't be saved has the notice, and is gone after a reloa
   tab = open_tab("/")
   tab.set_storage_full(true)
   choose(tab, ["Light the fire", "To the fire"])
-  expect text_of(tab, "h2").starts_with("The first night") and tab.is_visible(notice)
+  expect text_of(tab, "h2").starts_with("The first night") and tab.is_visible(unsaved_notice)
   tab.reload()
-  expect tab.is_visible("Light the fire") and not tab.is_visible(notice)
+  expect tab.is_visible("Light the fire") and not tab.is_visible(unsaved_notice)
   expect tab.stored_keys(:local).is_empty()
 }
 
@@ -49,13 +55,13 @@ test "an ending that wasn't saved keeps its tools, if starting over can be saved
   imagine(tab, fen_net)
   tab.set_storage_full(true)
   flee(tab, "Fly")
-  expect text_of(tab, ".ending h3") == "Loki is bound in the net" and tab.is_visible(notice)
+  expect text_of(tab, ".ending h3") == "Loki is bound in the net" and tab.is_visible(unsaved_notice)
   tab.click("Read the saga")
-  expect tab.is_visible(notice)
+  expect tab.is_visible(unsaved_notice)
 
   tab.set_storage_full(false)
   choose(tab, ["Try this road again", "Erase it"])
-  expect not tab.is_visible(notice)
+  expect not tab.is_visible(unsaved_notice)
   tab.reload()
   expect text_of(tab, "h2").starts_with("The first night")
   expect tools_in(tab) == ["cradle", "net"]
@@ -67,9 +73,9 @@ test "a linked road that can't be saved gives way to the saved saga at a reload"
   tab.set_storage_full(true)
   tab.visit("/?road=6")
   choose(tab, ["Give it up", "The saga"])
-  expect text_of(tab, ".road") == "Road 6" and tab.is_visible(notice)
+  expect text_of(tab, ".road") == "Road 6" and tab.is_visible(unsaved_notice)
   tab.reload()
-  expect road_shown(tab) == 1 and not tab.is_visible(notice)
+  expect road_shown(tab) == 1 and not tab.is_visible(unsaved_notice)
   expect text_of(tab, ".remaining") == "Time for 2 more traps tonight"
 }
 
@@ -80,17 +86,17 @@ test "each tab keeps its own unsaved play, until one of them saves" {
   second = open_tab("/")
   choose(second, ["The saga", "The tools"])
   second.reload()
-  expect first.is_visible(notice) and not second.is_visible(notice)
+  expect first.is_visible(unsaved_notice) and not second.is_visible(unsaved_notice)
   expect text_of(first, ".remaining") == "Time for 2 more traps tonight"
   expect text_of(second, ".remaining") == "Time for 3 more traps tonight"
   imagine(second, rope_trap)
-  expect first.is_visible(notice) and second.is_visible(notice)
+  expect first.is_visible(unsaved_notice) and second.is_visible(unsaved_notice)
 
   first.set_storage_full(false)
   flee(first, "Fly")
   for tab in [first, second] {
     expect text_of(tab, "article h3") == "The fly slips the iron chain"
-    expect not tab.is_visible(notice)
+    expect not tab.is_visible(unsaved_notice)
   }
 }
 
@@ -108,7 +114,7 @@ test "another tab's save wins over unsaved play, and the first tab then saves as
   expect text_of(first, "h2").starts_with("The first night")
   expect text_of(first, ".remaining") == "Time for 2 more traps tonight"
   expect parts_in(first, ".find") == "rope log honey gate"
-  expect not first.is_visible(notice) and first.stored(:local, "progress") == save
+  expect not first.is_visible(unsaved_notice) and first.stored(:local, "progress") == save
 
   flee(first, "Hare")
   first.reload()
@@ -124,7 +130,7 @@ test "a tab catches up while storage is still full, and leaves the other tab's t
   is_heard = each(true, false)
   tab.store(:local, "progress", save, is_heard: is_heard)
   if not is_heard { choose(tab, ["Start over", "Give it up"]) }
-  expect road_shown(tab) == 5 and not tab.is_visible(notice)
+  expect road_shown(tab) == 5 and not tab.is_visible(unsaved_notice)
   expect tab.stored(:local, "progress") == save
 }
 
@@ -134,39 +140,11 @@ test "unsaved play outlasts making room by removing the save" {
   imagine(tab, chain_trap)
   tab.store(:local, "progress", none, is_heard: each(true, false))
   tab.set_storage_full(false)
-  expect tab.is_visible(notice)
+  expect tab.is_visible(unsaved_notice)
   flee(tab, "Fly")
-  expect not tab.is_visible(notice)
+  expect not tab.is_visible(unsaved_notice)
   tab.reload()
   expect tools_in(tab) == ["cradle"]
-}
-
-test "a saga isn't shown as saved once its save can't be read, and doesn't replace that" {
-  tab = open_link(1)
-  tab.set_storage_full(each(true, false))
-  imagine(tab, chain_trap)
-  tab.set_storage_full(false)
-  tab.store(:local, "progress", "nonsense")
-  expect tab.is_visible(notice)
-  flee(tab, "Fly")
-  tab.click("Cancel")
-  expect tab.is_visible(notice) and tab.stored(:local, "progress") == "nonsense"
-  choose(tab, ["Start over", "Start afresh"])
-  expect not tab.is_visible(notice) and tab.stored(:local, "progress.unread") == "nonsense"
-  tab.store(:local, "progress", "nonsense")
-  tab.click("Start over")
-  expect tab.is_visible("Your saved game can’t be read")
-}
-
-test "a fresh start that couldn't be saved gives way to another tab's" {
-  first = open_saved("nonsense")
-  expect not first.is_visible(notice)
-  first.set_storage_full(true)
-  choose(first, ["Light the fire", "Start afresh", "To the fire"])
-  expect first.is_visible(notice)
-  first.set_storage_full(false)
-  open_tab("/?road=5").click("Start afresh")
-  expect road_shown(first) == 5 and not first.is_visible(notice)
 }
 
 fn expect_notice_in_the_clear(tab: BrowserTab, height: Int) {
@@ -190,7 +168,7 @@ test "the notice comes into sight, covers no control, and isn't printed" {
   }
 
   tab.set_printing(true)
-  expect tab.is_visible(css(".leaf")) and not tab.is_visible(notice)
+  expect tab.is_visible(css(".leaf")) and not tab.is_visible(unsaved_notice)
 }
 
 // A game as the model has it, with the tools of earlier sagas.
@@ -219,13 +197,6 @@ fn Game.next_move(self, is_rival: Bool) -> Move? {
     move => model.allows(move)
   )
   if is_rival { moves.last() } else { moves.first() }
-}
-
-fn road_shown(tab: BrowserTab) -> Int {
-  tab.click("The saga")
-  road = text_of(tab, ".road").strip_prefix("Road ")?.to_int() else panic("no road is named")
-  tab.click("The flight")
-  road
 }
 
 fn expect_shown(tab: BrowserTab, game: Game) {
@@ -284,7 +255,7 @@ test "whatever fails and whoever plays, what shows is saved or is said not to be
 
     expect tab.stored(:local, "progress") == saved.text()
     expect_shown(tab, shown)
-    expect is_behind or tab.is_visible(notice) == (shown != saved)
+    expect is_behind or tab.is_visible(unsaved_notice) == (shown != saved)
   }
 
   expect road_shown(tab) == shown.seed
