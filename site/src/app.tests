@@ -1,8 +1,5 @@
-import test_tabs { css, open_tab, role, wait }
-import ./playing {
-  choose, flee, get_bound, imagine, open_old_saga, open_saved, parts_in, reach_second_dawn,
-  rope_trap, shapes_in, spend_night, text_of, tools_in,
-}
+import test_tabs { css, open_tab }
+import ./playing { choose, get_bound, imagine, open_old_saga, open_saved, parts_in, rope_trap, shapes_in, spend_night, text_of, tools_in }
 
 with test_tabs
 
@@ -11,19 +8,6 @@ test "the first screen shows a net, and the two shapes that slip its stones" {
   expect tab.is_visible("Loki Invents the Net")
   expect tab.count(css(".net")) == 1 and shapes_in(tab, ".runaway") == "salmon adder"
   expect tab.count(css(".held")) == 6
-}
-
-test "the trail shows the mornings behind, and the ways out ahead" {
-  tab = open_old_saga()
-  reach_second_dawn(tab)
-  flee(tab, "Fly")
-  stop = css(".trail li:nth-child(1)")
-  expect tab.attribute(stop, "aria-label") == "The House of Four Doors: escaped as a fly"
-  expect tab.attribute(css(".trail [aria-current=step]"), "aria-label")
-    == "Frigg’s Fen: caught as a fly"
-  expect tab.attribute(css(".trail li:nth-child(3)"), "aria-label")
-    == "Ironwood: falcon, hare, adder, crone"
-  expect text_of(tab, ".captures") == "Caught 1 of 3"
 }
 
 test "a half-made trap survives a look at the saga" {
@@ -109,55 +93,4 @@ test "the rules are shown at the start, and again on request" {
   expect not tab.is_visible("Stay free for nine nights")
   tab.click("How to play")
   expect tab.is_visible("Stay free for nine nights")
-}
-
-test "every screen fits a small phone, and each stage opens at its top" {
-  set_time_limit(120s)
-  tab = open_old_saga()
-  tab.resize(360, 700)
-  reach_second_dawn(tab)
-
-  // Imagining a trap leaves the page where it is, scrolled down to the bench.
-  expect tab.bounding_box(css("#masthead")).y < 0
-  expect not tab.overflows_horizontally(css("html"))
-  flee(tab, "Fly")
-  expect tab.bounding_box(css(".morning .scene")).y >= 0
-  for screen in ["The flight", "The saga", "The tools"] {
-    tab.click(screen)
-    expect not tab.overflows_horizontally(css("html"))
-  }
-
-  tab.click("The flight")
-  tab.click("Run until nightfall")
-  expect tab.bounding_box(css(".night h2")).y >= 0
-}
-
-test "a resting mouse doesn't go on showing a road that another tab has left" {
-  tab = open_old_saga()
-  tab.hover(css(".trail li:nth-child(5)"))
-  wait(1s)
-  expect tab.texts(role(:tooltip)) == ["The Seal Skerry: salmon, seal, falcon, fly"]
-  tab.store(:local, "progress", `{"journal": {"seed": 5}}`)
-  wait(1s)
-  expect not tab.texts(role(:tooltip)).has("The Seal Skerry: salmon, seal, falcon, fly")
-}
-
-test "however a night's words were opened, another tab can't leave them out of date" {
-  (tab, stop) = (open_old_saga(), css(".trail li:first-child"))
-  tab.click("The tools")
-  match each("mouse", "keyboard", "finger") {
-    "mouse" => tab.hover(stop)
-    "keyboard" => tab.press_in(css(".trail li:nth-child(2)"), "shift+tab")
-    else => tab.tap(stop)
-  }
-
-  wait(1s)
-  expect tab.texts(role(:tooltip)) == ["The House of Four Doors: falcon, fly, mare, hare"]
-  spend_night(open_tab("/"), rope_trap, "Hare")
-  expect tab.texts(role(:tooltip))
-    .all(words => words == "The House of Four Doors: escaped as a hare")
-  tab.hover(css("h1"))
-  tab.hover(stop)
-  wait(1s)
-  expect tab.texts(role(:tooltip)) == ["The House of Four Doors: escaped as a hare"]
 }

@@ -1,8 +1,5 @@
 import test_tabs { css, open_tab, role }
-import ./playing {
-  chain_trap, choose, flee, imagine, open_link, open_old_saga, parts_in, reach_second_dawn,
-  rope_trap, spend_night, text_of,
-}
+import ./playing { chain_trap, choose, flee, imagine, open_link, open_old_saga, parts_in, reach_second_dawn, rope_trap, spend_night, text_of }
 
 with test_tabs
 

@@ -1,9 +1,6 @@
 // Opening a link to a road, and passing one on.
 import test_tabs { BrowserTab, css, open_tab, role, wait }
-import ./playing {
-  chain_trap, choose, first_net, flee, get_bound, imagine, open_link, open_old_saga, open_saved,
-  parts_in, rope_trap, shapes_in, spend_night, text_of, tools_in, unsaved_notice,
-}
+import ./playing { chain_trap, choose, first_net, flee, get_bound, imagine, open_link, open_old_saga, open_saved, parts_in, rope_trap, shapes_in, spend_night, text_of, tools_in, unsaved_notice }
 
 with test_tabs
 

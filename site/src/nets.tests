@@ -1,9 +1,6 @@
 // The rules of the net, as they are played and shown on road 1.
 import test_tabs { BrowserTab, css }
-import ./playing {
-  chain_trap, choose, fen_net, flee, imagine, open_link, open_new_saga, parts_in, shapes_in,
-  spend_night, text_of,
-}
+import ./playing { chain_trap, choose, fen_net, flee, imagine, open_link, open_new_saga, parts_in, shapes_in, spend_night, text_of }
 
 with test_tabs
 
@@ -202,21 +199,6 @@ test "the first night warns of the net, and the rules explain it" {
   expect rules[1].contains("Each trap but a net leaves one part")
   expect rules[3].starts_with("Fear the net. Any trap with the linen twine and the drawstring")
   expect rules[4].contains("and never out of a net")
-}
-
-test "a net's screens fit a small phone" {
-  set_time_limit(120s)
-  tab = reach_fen()
-  tab.resize(360, 700)
-  imagine(tab, fen_net)
-  expect tab.count(css(".warning")) == 2 and not tab.overflows_horizontally(css("html"))
-  tab.click("How to play")
-  expect not tab.overflows_horizontally(css("dialog"))
-  tab.click("To the fire")
-  flee(tab, "Fly")
-  expect not tab.overflows_horizontally(css("html"))
-  tab.click("Read the saga")
-  expect not tab.overflows_horizontally(css("html"))
 }
 
 test "a net can be imagined, and fled from, by keyboard alone" {

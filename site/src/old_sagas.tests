@@ -3,10 +3,7 @@ import codec
 import json
 import sha256 { sha256 }
 import test_tabs { css, open_tab, wait }
-import ./playing {
-  chain_trap, choose, fen_net, flee, imagine, open_old_saga, open_saved, parts_in, save_of,
-  shapes_in, spend_night, text_of, tools_in,
-}
+import ./playing { chain_trap, choose, fen_net, flee, imagine, open_old_saga, open_saved, parts_in, save_of, shapes_in, spend_night, text_of, tools_in }
 import ./rules/journal { Journal }
 
 with test_tabs

@@ -4,7 +4,7 @@
 //   2. Frigg's Fen: linen, rope; pot, anvil; apple, honey; drawstring, bough.
 //   3. Ironwood: chain, rope; log, stones; herring, apple; bough, jaws.
 import json
-import test_tabs { BrowserTab, css, open_blank_tab, wait }
+import test_tabs { BrowserTab, css, open_blank_tab, role, wait }
 import ./rules/journal { Journal, Move }
 import ./rules/model { parts_of }
 import ./rules/parts { Part }
@@ -167,4 +167,16 @@ pub fn road_shown(tab: BrowserTab) -> Int {
   road = text_of(tab, ".road").strip_prefix("Road ")?.to_int() else panic("no road is named")
   tab.click("The flight")
   road
+}
+
+// The tooltips that appear as Tab goes all the way round the page.
+pub fn tips_by_keyboard(tab: BrowserTab) -> List<Text> {
+  var tips = List<Text>()
+  for _ in 0..tab.count(css("button, [tabindex]")) + 1 {
+    tab.press("tab")
+    wait(500ms)
+    tips.extend(tab.texts(role(:tooltip)))
+  }
+
+  tips
 }

@@ -1,9 +1,94 @@
-// The tiles in the windows where they have the least room. test/fit.mjs tries every width.
-import test_tabs { BoundingBox, BrowserTab, css }
-import ./narrow { is_inside }
-import ./playing { Device, choose, open_link, parts_in, rope_trap, shapes_in, spend_night, text_of }
+// That the page fits its window, at a few telling sizes. test/fit.mjs measures every screen, with a
+// larger font and a scroll bar too.
+import test_tabs { BoundingBox, BrowserTab, css, role }
+import ./playing {
+  Device, chain_trap, choose, fen_net, first_net, flee, imagine, open_link, open_new_saga,
+  open_old_saga, parts_in, reach_second_dawn, rope_trap, shapes_in, spend_night, text_of,
+}
 
 with test_tabs
+
+fn is_inside(inner: BoundingBox, outer: BoundingBox) -> Bool {
+  outer.x <= inner.x <= outer.x + outer.width - inner.width
+    and outer.y <= inner.y <= outer.y + outer.height - inner.height
+}
+
+// A small phone.
+
+test "every screen fits a small phone, and each stage opens at its top" {
+  set_time_limit(120s)
+  tab = open_old_saga()
+  tab.resize(360, 700)
+  reach_second_dawn(tab)
+
+  // Imagining a trap leaves the page where it is, scrolled down to the bench.
+  expect tab.bounding_box(css("#masthead")).y < 0
+  expect not tab.overflows_horizontally(css("html"))
+  flee(tab, "Fly")
+  expect tab.bounding_box(css(".morning .scene")).y >= 0
+  for screen in ["The flight", "The saga", "The tools"] {
+    tab.click(screen)
+    expect not tab.overflows_horizontally(css("html"))
+  }
+
+  tab.click("The flight")
+  tab.click("Run until nightfall")
+  expect tab.bounding_box(css(".night h2")).y >= 0
+}
+
+test "a net's screens fit a small phone" {
+  set_time_limit(120s)
+  tab = open_new_saga()
+  spend_night(tab, chain_trap, "Fly")
+  tab.resize(360, 700)
+  imagine(tab, fen_net)
+  expect tab.count(css(".warning")) == 2 and not tab.overflows_horizontally(css("html"))
+  tab.click("How to play")
+  expect not tab.overflows_horizontally(css("dialog"))
+  tab.click("To the fire")
+  flee(tab, "Fly")
+  expect not tab.overflows_horizontally(css("html"))
+  tab.click("Read the saga")
+  expect not tab.overflows_horizontally(css("html"))
+}
+
+// The narrowest window that the page is meant for.
+
+const narrowest = BoundingBox { x: 0.0, y: 0.0, width: 320.0, height: 700.0 }
+
+fn imagine_first_net() -> BrowserTab {
+  tab = open_link(2027, device: Device { width: 320, height: 700, has_touch: true })
+  imagine(tab, first_net)
+  tab.scroll_by(css(".bench"), 0.0, -5000.0)
+  tab
+}
+
+test "at 320 pixels all nine nights are whole, and so are the words of the first and the last" {
+  set_time_limit(120s)
+  tab = imagine_first_net()
+  expect not tab.overflows_horizontally(css("html"))
+  nights = tab.bounding_boxes(css(".trail li"))
+  expect nights.size == 9 and nights.all(night => is_inside(night, narrowest))
+  for night in ["#night-0", "#night-8"] {
+    tab.tap(css(night))
+    expect is_inside(tab.bounding_box(role(:tooltip)), narrowest)
+    expect not tab.overflows_horizontally(css(".floating-panel"))
+  }
+}
+
+test "at 320 pixels a part's name and shapes are whole and apart, on its tile and on the shelf" {
+  set_time_limit(120s)
+  tab = imagine_first_net()
+  (card, name) = each((".tile[data-part=log]", "b"), (".find[data-part=log]", "small"))
+  marks = tab.bounding_boxes(css("{card} > {name}, {card} .token"))
+  expect marks.size == 3 and not tab.overflows_horizontally(css(card))
+  for at, mark in marks {
+    expect is_inside(mark, tab.bounding_box(css(card)))
+    expect not marks[..at].any(other => other.overlaps(mark))
+  }
+}
+
+// The tiles, in the windows where they have the least room.
 
 // The tiles whose name or shapes stick out, or overlap each other or any "secret".
 fn misfits(tab: BrowserTab) -> List<Text> {

@@ -1,8 +1,9 @@
-// What a mouse can find out about the road, a finger can too.
+// The row of nine nights, and a night's words, whether a mouse, the keyboard or a finger opens
+// them.
 import test_tabs { BoundingBox, BrowserTab, css, open_tab, role, wait }
 import ./playing {
   Device, chain_trap, choose, flee, imagine, open_old_saga, parts_in, reach_second_dawn, rope_trap,
-  text_of,
+  spend_night, text_of, tips_by_keyboard,
 }
 import ./rules/road { nights }
 
@@ -27,6 +28,25 @@ fn shows_whole(tab: BrowserTab, words: Str) -> Bool {
   if tips(tab) != [words] or tab.overflows_horizontally(css(".floating-panel")) { return false }
   box = tab.bounding_box(css(".floating-panel"))
   box.x >= 0.0 and box.y >= 0.0 and box.x + box.width <= tab.bounding_box(css("html")).width
+}
+
+test "the trail shows the mornings behind, and the ways out ahead" {
+  tab = open_old_saga()
+  reach_second_dawn(tab)
+  flee(tab, "Fly")
+  stop = css(".trail li:nth-child(1)")
+  expect tab.attribute(stop, "aria-label") == "The House of Four Doors: escaped as a fly"
+  expect tab.attribute(css(".trail [aria-current=step]"), "aria-label")
+    == "Frigg’s Fen: caught as a fly"
+  expect tab.attribute(css(".trail li:nth-child(3)"), "aria-label")
+    == "Ironwood: falcon, hare, adder, crone"
+  expect text_of(tab, ".captures") == "Caught 1 of 3"
+}
+
+test "the keyboard can read the road ahead" {
+  tips = tips_by_keyboard(open_old_saga())
+  expect tips.has("Ironwood: falcon, hare, adder, crone")
+  expect tips.has("Franang’s Falls: salmon, seal, adder, crone")
 }
 
 test "a tap on a night shows its ways out, until another is tapped" {
@@ -133,6 +153,16 @@ test "a mouse's click on a night leaves no words behind" {
   expect lasting_tips(tab) == []
 }
 
+test "a resting mouse doesn't go on showing a road that another tab has left" {
+  tab = open_old_saga()
+  tab.hover(css(".trail li:nth-child(5)"))
+  wait(1s)
+  expect tab.texts(role(:tooltip)) == ["The Seal Skerry: salmon, seal, falcon, fly"]
+  tab.store(:local, "progress", `{"journal": {"seed": 5}}`)
+  wait(1s)
+  expect not tab.texts(role(:tooltip)).has("The Seal Skerry: salmon, seal, falcon, fly")
+}
+
 test "the words of a tapped night follow what another tab does" {
   tab = open_touch_screen()
   tab.tap(night(1))
@@ -143,4 +173,24 @@ test "the words of a tapped night follow what another tab does" {
   tab.tap(night(5))
   tab.store(:local, "progress", `{"journal": {"seed": 5}}`)
   expect tips(tab) == ["Ægir’s Shore: salmon, seal, mare, crone"]
+}
+
+test "however a night's words were opened, another tab can't leave them out of date" {
+  (tab, stop) = (open_old_saga(), css(".trail li:first-child"))
+  tab.click("The tools")
+  match each("mouse", "keyboard", "finger") {
+    "mouse" => tab.hover(stop)
+    "keyboard" => tab.press_in(css(".trail li:nth-child(2)"), "shift+tab")
+    else => tab.tap(stop)
+  }
+
+  wait(1s)
+  expect tab.texts(role(:tooltip)) == ["The House of Four Doors: falcon, fly, mare, hare"]
+  spend_night(open_tab("/"), rope_trap, "Hare")
+  expect tab.texts(role(:tooltip))
+    .all(words => words == "The House of Four Doors: escaped as a hare")
+  tab.hover(css("h1"))
+  tab.hover(stop)
+  wait(1s)
+  expect tab.texts(role(:tooltip)) == ["The House of Four Doors: escaped as a hare"]
 }
