@@ -1,5 +1,7 @@
 import test_tabs { css }
-import ./playing { flee, get_bound, go_free, imagine, open_old_saga, parts_in, shapes_in, spend_night, text_of }
+import ./playing {
+  flee, get_bound, go_free, imagine, open_old_saga, parts_in, shapes_in, spend_night, text_of,
+}
 
 with test_tabs
 

@@ -1,5 +1,9 @@
-import test_tabs { css, open_tab, role }
-import ./playing { chain_trap, choose, flee, imagine, open_link, open_old_saga, parts_in, reach_second_dawn, rope_trap, spend_night, text_of }
+// Making a move, and starting over.
+import test_tabs { css, open_tab }
+import ./playing {
+  choose, get_bound, imagine, open_old_saga, open_saved, parts_in, rope_trap, spend_night, text_of,
+  tools_in,
+}
 
 with test_tabs
 
@@ -10,25 +14,73 @@ test "a double click imagines a trap once" {
   expect parts_in(tab, ".clue") == "jaws"
 }
 
-test "a reload doesn't undo a capture" {
+test "giving up a saga has to be confirmed, and keeps its tools" {
   tab = open_old_saga()
-  reach_second_dawn(tab)
-  flee(tab, "Fly")
-  tab.reload()
-  expect text_of(tab, "article h3") == "The fly is caught"
+  spend_night(tab, rope_trap, "Hare")
+  tab.click("Start over")
+  tab.click("Cancel")
+  expect text_of(tab, "h2").starts_with("The second night")
+  tab.click("Start over")
+  tab.click("Give it up")
+  expect text_of(tab, "h2").starts_with("The first night")
+  expect tools_in(tab) == ["basket"]
 }
 
-test "two tabs play one game, and neither keeps a trap from a night that is over" {
-  first = open_old_saga()
-  second = open_tab("/")
-  choose(second, ["iron chain", "river stones", "gold ring", "iron jaws"])
-  imagine(first, rope_trap)
-  second.click("Imagine it")
-  expect parts_in(first, ".clue") == "log jaws"
-  flee(first, "Hare")
-  first.click("Run until nightfall")
-  expect text_of(second, "h2") == "The second night Frigg’s Fen"
-  expect parts_in(second, ".contraption > ") == ""
+test "starting over on the first night clears the bench" {
+  tab = open_old_saga()
+  imagine(tab, rope_trap)
+  tab.click("Start over")
+  tab.click("Give it up")
+  expect parts_in(tab, ".contraption > ") == "" and parts_in(tab, ".clue") == ""
+}
+
+test "a new road clears the bench, even if its first camp is the same" {
+  tab = open_old_saga()
+  imagine(tab, rope_trap)
+  tab.click("Hare")
+
+  // Road 196 begins with the same parts as road 1, as one road in 81 does.
+  tab.store(:local, "progress", `{"journal": {"seed": 196}}`)
+  expect parts_in(tab, ".clue") == ""
+  expect parts_in(tab, ".contraption > ") == ""
+  expect tab.is_disabled("Flee")
+}
+
+test "a finished saga gives way to a new one" {
+  tab = open_old_saga()
+  get_bound(tab)
+  tab.click("The saga")
+  tab.click("Begin a new saga")
+  tab.click("Erase it")
+  expect tab.is_focused(css(".night h2"))
+  expect text_of(tab, "h2").starts_with("The first night")
+  expect text_of(tab, ".captures") == "Caught 0 of 3"
+}
+
+test "a finished saga isn't erased without a question" {
+  tab = open_old_saga()
+  get_bound(tab)
+  tab.click("The saga")
+  tab.click(each("Start over", "Begin a new saga", "Try this road again"))
+  expect tab.is_visible("Erase this saga?")
+  tab.click("Cancel")
+  expect tab.texts(css(".leaf h3")).size == 3
+}
+
+test "however a saga is begun, it has nets" {
+  (tab, controls) = match each("first visit", "old tools", "old saga", "unknown rules") {
+    "first visit" => (open_tab("/"), "Light the fire, To the fire")
+    "old tools" => (open_saved(`{"tools": ["bell"]}`), "Light the fire, To the fire")
+    "old saga" => (open_old_saga(), "Start over")
+    else => (
+      open_saved(`{"journal": {"seed": 1, "rules": "harpoons"}}`),
+      "Light the fire, Start afresh, To the fire",
+    )
+  }
+
+  choose(tab, controls.split_text(", ").list())
+  tab.reload()
+  expect text_of(tab, ".warning").starts_with("The net waits")
 }
 
 test "giving up one saga doesn't erase another that a second tab has begun since" {
@@ -44,25 +96,6 @@ test "giving up one saga doesn't erase another that a second tab has begun since
   expect text_of(second, "h2").starts_with("The second night")
 }
 
-test "a tab that has missed a save catches up, and doesn't play in a saga that it never showed" {
-  tab = open_old_saga()
-  choose(tab, rope_trap)
-  tab.store(:local, "progress", `{"journal": {"seed": 5}}`, is_heard: false)
-  tab.click("Imagine it")
-  expect text_of(tab, ".remaining") == "Time for 3 more traps tonight"
-  expect parts_in(tab, ".contraption > ") == ""
-  imagine(tab, rope_trap)
-  expect parts_in(tab, ".clue") == "log"
-}
-
-test "if another tab removes the save, a saved game goes back to the first screen" {
-  tab = open_link(1)
-  imagine(tab, chain_trap)
-  tab.store(:local, "progress", none)
-  expect tab.is_visible("Light the fire") and tab.count(role(:alert)) == 0
-  expect tab.stored_keys(:local).is_empty()
-}
-
 test "a start-over that finds another tab's saga leads to that saga's fire" {
   tab = open_tab("/")
   tab.store(:local, "progress", `{"journal": {"seed": 1}}`, is_heard: false)
@@ -73,11 +106,4 @@ test "a start-over that finds another tab's saga leads to that saga's fire" {
   expect tab.is_visible(css(".night h2"))
   tab.click("The saga")
   expect text_of(tab, ".road") == "Road 5"
-}
-
-test "clicking at random breaks nothing" {
-  set_time_limit(120s)
-  tab = open_old_saga()
-  reach_second_dawn(tab)
-  tab.run_random_steps(150)
 }

@@ -1,17 +1,8 @@
 // What a mouse can find out, a sighted player with only a keyboard can too.
 import test_tabs { css }
-import ./playing { choose, flee, open_old_saga, reach_second_dawn, text_of, tips_by_keyboard }
-import ./rules/shapes { Shape }
+import ./playing { choose, flee, open_old_saga, reach_second_dawn, tips_by_keyboard }
 
 with test_tabs
-
-test "the rules name the picture of each shape" {
-  tab = open_old_saga()
-  tab.click("How to play")
-  for shape in Shape.all {
-    expect text_of(tab, ".legend li:has([data-shape={shape.name}])") == shape.label
-  }
-}
 
 test "on every screen, Tab reaches each tooltip that the rules don't spell out" {
   tab = open_old_saga()

@@ -1,5 +1,8 @@
 import test_tabs { css, open_tab, wait }
-import ./playing { choose, flee, imagine, open_old_saga, parts_in, reach_second_dawn, rope_trap, shapes_in, spend_night, text_of }
+import ./playing {
+  choose, flee, imagine, open_old_saga, parts_in, reach_second_dawn, rope_trap, shapes_in,
+  spend_night, text_of,
+}
 
 with test_tabs
 

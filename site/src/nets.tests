@@ -1,6 +1,9 @@
 // The rules of the net, as they are played and shown on road 1.
 import test_tabs { BrowserTab, css }
-import ./playing { chain_trap, choose, fen_net, flee, imagine, open_link, open_new_saga, parts_in, shapes_in, spend_night, text_of }
+import ./playing {
+  chain_trap, choose, fen_net, flee, imagine, open_link, open_new_saga, parts_in, shapes_in,
+  spend_night, text_of,
+}
 
 with test_tabs
 

@@ -2,8 +2,11 @@
 import codec
 import json
 import sha256 { sha256 }
-import test_tabs { css, open_tab, wait }
-import ./playing { chain_trap, choose, fen_net, flee, imagine, open_old_saga, open_saved, parts_in, save_of, shapes_in, spend_night, text_of, tools_in }
+import test_tabs { css, wait }
+import ./playing {
+  chain_trap, choose, fen_net, flee, imagine, open_saved, parts_in, save_of, shapes_in, spend_night,
+  text_of, tools_in,
+}
 import ./rules/journal { Journal }
 
 with test_tabs
@@ -91,20 +94,4 @@ test "an old save with no move is played out without nets, and the road is then 
   flee(tab, "Fly")
   expect parts_in(tab, ".contraption > ") == "linen log honey drawstring"
   expect text_of(tab, ".captures") == "Caught in the net"
-}
-
-test "however a saga is begun, it has nets" {
-  (tab, controls) = match each("first visit", "old tools", "old saga", "unknown rules") {
-    "first visit" => (open_tab("/"), "Light the fire, To the fire")
-    "old tools" => (open_saved(`{"tools": ["bell"]}`), "Light the fire, To the fire")
-    "old saga" => (open_old_saga(), "Start over")
-    else => (
-      open_saved(`{"journal": {"seed": 1, "rules": "harpoons"}}`),
-      "Light the fire, Start afresh, To the fire",
-    )
-  }
-
-  choose(tab, controls.split_text(", ").list())
-  tab.reload()
-  expect text_of(tab, ".warning").starts_with("The net waits")
 }

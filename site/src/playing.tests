@@ -1,4 +1,5 @@
-// Steps that the page tests share. They play road 1, which begins with these parts at hand:
+// What the page tests share: ways to open the page, to play, and to read back what it shows.
+// Most of them play road 1, which begins with these parts at hand:
 //
 //   1. The House of Four Doors: rope, chain; log, stones; honey, gold; gate, jaws.
 //   2. Frigg's Fen: linen, rope; pot, anvil; apple, honey; drawstring, bough.
@@ -108,7 +109,7 @@ pub fn make_move(tab: BrowserTab, move: Move) {
 pub fn reach_second_dawn(tab: BrowserTab) {
   imagine(tab, chain_trap)
   flee(tab, "Fly")
-  tab.click("Run until nightfall")
+  tab.click(camp_button)
   imagine(tab, ["bast rope", "clay pot", "honeycomb", "drawstring"])
 }
 

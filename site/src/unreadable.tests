@@ -1,7 +1,10 @@
 // A save that can't be read. What a link does with one is in links.tests.
 import json
 import test_tabs { css, open_tab }
-import ./playing { chain_trap, choose, flee, get_bound, imagine, open_link, open_old_saga, open_saved, road_shown, rope_trap, save_of, spend_night, text_of, tools_in, unsaved_notice }
+import ./playing {
+  chain_trap, choose, flee, get_bound, imagine, open_link, open_old_saga, open_saved, road_shown,
+  rope_trap, save_of, spend_night, text_of, tools_in, unsaved_notice,
+}
 import ./rules/gods { first_trap }
 import ./rules/journal { Journal, Move }
 import ./rules/model { Model, random_game }

@@ -1,7 +1,10 @@
 // Play that the browser wouldn't save.
 import json
 import test_tabs { BrowserTab, css, open_tab, role }
-import ./playing { chain_trap, choose, fen_net, flee, imagine, make_move, open_link, open_old_saga, parts_in, road_shown, rope_trap, spend_night, text_of, tools_in, unsaved_notice }
+import ./playing {
+  chain_trap, choose, fen_net, flee, imagine, make_move, open_link, open_old_saga, parts_in,
+  road_shown, rope_trap, spend_night, text_of, tools_in, unsaved_notice,
+}
 import ./rules/journal { Journal, Move }
 import ./rules/model { Model, kinds, traps_from }
 import ./rules/tools { Tool }

@@ -1,8 +1,13 @@
 // Plays whole games by clicking, and after each move compares what the page shows with the model.
 import test_tabs { BrowserTab, css, wait }
-import ./playing { finish_move, open_saved, parts_in, prepare_move, save_of, shapes_in, text_of, tools_in }
+import ./playing {
+  finish_move, open_saved, parts_in, prepare_move, save_of, shapes_in, text_of, tools_in,
+}
 import ./rules/journal { Journal }
-import ./rules/model { Model, cornering_road, kinds, known_of_old, parts_of, random_game, slipped_parts, suited_shapes, traps_from }
+import ./rules/model {
+  Model, cornering_road, kinds, known_of_old, parts_of, random_game, slipped_parts, suited_shapes,
+  traps_from,
+}
 import ./rules/parts { Part }
 import ./rules/rulebook { Rules }
 import ./rules/shapes { Shape }

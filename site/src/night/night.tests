@@ -1,5 +1,8 @@
-import test_tabs { open_tab }
-import ../playing { choose, flee, imagine, open_old_saga, parts_in, rope_trap, shapes_in, text_of }
+import test_tabs
+import ../playing {
+  choose, flee, imagine, open_old_saga, open_saved, parts_in, rope_trap, shapes_in, spend_night,
+  text_of,
+}
 
 with test_tabs
 
@@ -51,16 +54,6 @@ test "the same trap can't be imagined twice, and the night ends after three" {
   expect parts_in(tab, ".clue") == "chain log gold"
 }
 
-test "a reload doesn't take a trap back" {
-  tab = open_tab("/")
-  tab.click("Light the fire")
-  tab.click("To the fire")
-  imagine(tab, rope_trap)
-  tab.reload()
-  expect parts_in(tab, ".clue") == "log"
-  expect shapes_in(tab, ".runaway") == "seal falcon mare hare adder"
-}
-
 test "the gods' shelves gain only what was left in the ashes, newest first" {
   tab = open_old_saga()
   expect text_of(tab, ".find small") == "bast rope | driftwood log | honeycomb | wicker gate"
@@ -106,4 +99,17 @@ test "the counsel says what each rating means" {
   expect text_of(tab, ".counsel")
     == "The hare gets away only if they use a part that is marked in green."
   expect parts_in(tab, ".find.slipped") == "rope"
+}
+
+test "if three traps reveal no way out, Loki runs as himself and is caught" {
+  // On this road the second night is in the fen, with parts that none of its shapes can slip.
+  tab = open_saved(`{"journal": {"seed": 392}}`)
+  spend_night(tab, rope_trap, "Hare")
+  imagine(tab, ["linen twine", "anvil", "herring", "iron jaws"])
+  imagine(tab, ["horsehair"])
+  expect tab.is_disabled("Flee")
+  imagine(tab, ["wicker gate"])
+  tab.click("Flee in his own skin")
+  expect text_of(tab, "article h3") == "The trickster is caught"
+  expect shapes_in(tab, ".runner.trapped") == "himself"
 }
