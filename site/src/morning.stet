@@ -69,15 +69,16 @@ pub view Morning(chapter: Chapter, saga: Saga, on.finish) {
 
 view Reasons(chapter: Chapter) {
   live gods = chapter.morning.gods
+  live parts = chapter.morning.trap.parts()
 
   <section class="reasons">
     <h3>"What the gods built"</h3>
     <ul>
-      for part in chapter.morning.trap.parts() {
+      for part in @parts {
         <li>
           <PartPicture part={part}/>
           <div><b>{capitalized(part.label)}</b> <small>{origin(chapter, part)}</small></div>
-          if chapter.morning.trap.is_net(chapter.rules()) and part.kind != :weight {
+          if chapter.rules().holds_in_net(part, @parts) {
             <i>"holds in a net"</i>
           } else {
             <span class="sr-only">"slipped by"</span>

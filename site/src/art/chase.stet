@@ -28,7 +28,7 @@ pub view Chase(
   >
     <circle class="sun" cx="770" cy="170" r="74" stroke="none"/>
     <Landscape place={place}/>
-    if place == :falls and trap.is_net(rules) {
+    if place.is_dragged_with(trap, rules) {
       <Dragging trap={trap}><Runner rules={rules} trap={trap} shape={shape}/></Dragging>
     } else {
       if shape is :salmon | :seal { <Water/> }

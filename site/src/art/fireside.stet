@@ -2,6 +2,7 @@
 import ../rules/parts { Part }
 import ../rules/road { Place }
 import ../rules/rulebook { Rules }
+import ../rules/saga { Vision }
 import ../rules/shapes { Shape, disguises }
 import ../rules/traps { Trap, assemble }
 import ./beasts { Beast }
@@ -20,13 +21,13 @@ const inside: List<(F64, F64)> = [
   (-26, -16), (26, -16), (-48, -54), (48, -54), (0, -54), (-42, -92), (42, -92), (0, -16),
 ]
 
-// `ashes` has what is left of each trap.
+// `ashes` has the traps that have been burned, each of which leaves a heap.
 pub view Fireside(
   rules: Rules,
   place: Place,
   parts: [Part],
   is_sprung: Bool,
-  ashes: [List<Part>],
+  ashes: [Vision],
   description: Str,
 ) {
   <svg class="scene by-night inked" viewBox="0 0 900 380" role="img" aria-label={description}>
@@ -40,8 +41,14 @@ pub view Fireside(
     <Smoke/>
     <Placed x={120} y={268} size={176}><SeatedLoki/></Placed>
     <Placed x={250} y={296} size={112}><Fire/></Placed>
-    for i, clues in ashes key i {
-      <g transform="translate({310 + ashes[..i].sum(heap_width)} 0)"><Heap clues={clues}/></g>
+    for i, vision in ashes key i {
+      <g transform="translate({310 + ashes[..i].sum(heap_width)} 0)">
+        if vision.trap.is_net(rules) {
+          <NetHeap clues={vision.clues}/>
+        } else {
+          <CageHeap clues={vision.clues}/>
+        }
+      </g>
     }
     <g transform="translate(615 252)">
       <Contraption rules={rules} parts={parts}>
@@ -54,26 +61,31 @@ pub view Fireside(
 }
 
 // Three nets' heaps just fit beside the fire.
-fn heap_width(clues: [Part]) -> Int { 8 + 46 * clues.size }
+fn heap_width(vision: Vision) -> Int { 8 + 46 * vision.clues.size }
 
-view Heap(clues: [Part]) {
-  // Only a net leaves more than one part, and they lie on its pattern.
-  if clues.size > 1 {
-    <g class="pattern">
-      <path class="iron" d="M0 376 q0 -22 22 -22 h146 q22 0 22 22Z"/>
-      <path
-        stroke="#ddd3cb"
-        stroke-width="1.4"
-        d="M11 358 {"l14 16 l14 -16 ".repeat(6)} M11 374 {"l14 -16 l14 16 ".repeat(6)}"
-      />
-    </g>
-  }
+// A net's parts lie on its pattern.
+view NetHeap(clues: [Part]) {
+  <g class="pattern">
+    <path class="iron" d="M0 376 q0 -22 22 -22 h146 q22 0 22 22Z"/>
+    <path
+      stroke="#ddd3cb"
+      stroke-width="1.4"
+      d="M11 358 {"l14 16 l14 -16 ".repeat(6)} M11 374 {"l14 -16 l14 16 ".repeat(6)}"
+    />
+  </g>
   for i, part in clues key part {
     <g class="clue fitted" data-part={part.name}>
-      <Placed x={26.0 + 46.0 * F64(i)} y={if clues.size == 1 { 346 } else { 338 }} size={44}>
-        <Piece part={part}/>
-      </Placed>
-      if clues.size == 1 { <path class="iron" d="M0 368 q10 -14 26 -9 q16 -5 26 9Z"/> }
+      <Placed x={26.0 + 46.0 * F64(i)} y={338} size={44}><Piece part={part}/></Placed>
+    </g>
+  }
+}
+
+// A cage's one part is half buried.
+view CageHeap(clues: [Part]) {
+  for part in clues key part {
+    <g class="clue fitted" data-part={part.name}>
+      <Placed x={26} y={346} size={44}><Piece part={part}/></Placed>
+      <path class="iron" d="M0 368 q10 -14 26 -9 q16 -5 26 9Z"/>
     </g>
   }
 }

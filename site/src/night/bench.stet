@@ -51,7 +51,6 @@ pub view Bench(saga: Saga, edit chosen: List<Part>, on.imagine: Trap) {
 
 view Tile(saga: Saga, part: Part, chosen: [Part], on.choose) {
   live is_chosen = chosen.has(part)
-  live is_flawless = @is_chosen and saga.rules.make_net_of(chosen) and part.kind != :weight
 
   <button
     class="plain tile"
@@ -66,7 +65,7 @@ view Tile(saga: Saga, part: Part, chosen: [Part], on.choose) {
     <small id="flaws-{part.name}">
       if not has_tried(saga, part) {
         <i>"untried"</i>
-      } else if @is_flawless {
+      } else if saga.rules.holds_in_net(part, chosen) {
         "holds in a net"
       } else {
         "slipped by " <Tokens shapes={part.slipped_by()} seen={saga.gods.seen}/>

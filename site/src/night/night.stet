@@ -36,7 +36,7 @@ pub view Night(saga: Saga) {
           place={@place}
           parts={@chosen}
           is_sprung={saga.tonight().any(vision => assemble(@chosen) == vision.trap)}
-          ashes={saga.tonight().map(vision => vision.clues)}
+          ashes={saga.tonight()}
           description="Loki looks into the smoke, and sees {@smoke}."
         />
       </div>

@@ -4,7 +4,7 @@ import ./gods { first_trap }
 import ./parts { Kind, Part, of_kind, slips }
 import ./rulebook { Rules }
 import ./shapes { Shape }
-import ./traps { all_made_from }
+import ./traps { Trap, all_made_from }
 
 pub const nights = 9
 
@@ -43,6 +43,11 @@ claim every place: Place {
   place.ways_out().size == 4
     and place.ways_out().all_distinct(shape => shape)
     and not place.ways_out().has(:himself)
+}
+
+// Whether the gods drag the river with this trap, rather than set it and wait.
+pub fn Place.is_dragged_with(self, trap: Trap, rules: Rules) -> Bool {
+  self == :falls and trap.is_net(rules)
 }
 
 // The parts that always lie about there. Chance supplies the rest.

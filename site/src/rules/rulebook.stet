@@ -14,3 +14,9 @@ pub const newest_rules = Rules.nets
 pub fn Rules.make_net_of(self, parts: [Part]) -> Bool {
   self == :nets and parts.has(:linen) and parts.has(:drawstring)
 }
+
+// Whether `part` is one of a net's `parts` that no shape can slip, whatever its flaws are
+// elsewhere.
+pub fn Rules.holds_in_net(self, part: Part, parts: [Part]) -> Bool {
+  @make_net_of(parts) and parts.has(part) and part.kind != :weight
+}

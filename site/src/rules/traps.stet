@@ -71,6 +71,17 @@ pub fn Trap.flaw(self, shape: Shape, rules: Rules) -> Part? {
   [@bait, @hinge, @cord, @weight].first_where(part => slips(shape, part))
 }
 
+// A shape gets out by just those parts that it slips and that don't hold in a net.
+claim every trap: Trap {
+  every rules: Rules {
+    every shape: Shape {
+      trap.catches(shape, rules) == every part in trap.parts() {
+        rules.holds_in_net(part, trap.parts()) or not slips(shape, part)
+      }
+    }
+  }
+}
+
 // Every trap can be slipped by some shape, though never by Loki as himself.
 claim every trap: Trap {
   every rules: Rules {

@@ -26,7 +26,7 @@ pub fn paragraphs(chapter: Chapter) -> List<Text> {
 }
 
 fn is_dragged(chapter: Chapter) -> Bool {
-  chapter.place == :falls and chapter.morning.trap.is_net(chapter.rules())
+  chapter.place.is_dragged_with(chapter.morning.trap, chapter.rules())
 }
 
 fn the_night(chapter: Chapter) -> Text {
