@@ -24,7 +24,7 @@ header { display: flex; flex-wrap: wrap; justify-content: space-between; align-i
 small { color: inherit; font-size: 0.8rem }
 .revealed small { padding-inline: 0.6rem; border-radius: 1rem; color: #fff }
 .is-safe { background: #2f7030 }
-.is-uncertain { background: #8f5c00 }
+.is-risky { background: #8f5c00 }
 .is-doomed { background: var(--madder) }
 .counsel { display: grid; align-items: center; min-height: 2.6em; font-size: 0.95rem; line-height: 1.3 }
 .primary { min-height: 2.7rem }

@@ -59,15 +59,9 @@ view Way(saga: Saga, shape: Shape, is_chosen: Bool, on.choose) {
     <ShapePicture shape={shape}/>
     <b>{capitalized(shape.label)}</b>
     <small id="chances-{shape.name}" class={if @is_revealed { "is-{@chances.name}" } else { "" }}>
-      if @is_revealed { {verdict(@chances)} } else { "not revealed" }
+      if @is_revealed { {@chances.name} } else { "not revealed" }
     </small>
   </button>
-}
-
-table verdict(chances: Outlook) -> Str {
-  :safe      => "safe"
-  :uncertain => "risky"
-  :doomed    => "doomed"
 }
 
 fn counsel(saga: Saga, runner: Shape?) -> Text {
@@ -91,8 +85,8 @@ fn counsel(saga: Saga, runner: Shape?) -> Text {
 
   match outlook(saga.gods, shape) {
     :safe => "The {shape.label} slips every trap that they can build."
-    :uncertain if saga.gods.can_build_net() => "The {shape.label} gets away only if they use a part that is marked in green. In a net, that has to be the weight."
-    :uncertain => "The {shape.label} gets away only if they use a part that is marked in green."
+    :risky if saga.gods.can_build_net() => "The {shape.label} gets away only if they use a part that is marked in green. In a net, that has to be the weight."
+    :risky => "The {shape.label} gets away only if they use a part that is marked in green."
     :doomed => "Every trap that they can build would catch the {shape.label}."
   }
 }

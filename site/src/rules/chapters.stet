@@ -36,8 +36,6 @@ pub fn chapters(saga: Saga) -> List<Chapter> {
     chapter.visions == saga.visions.filter(vision => vision.night <= night)
   }
 
-  claim every night, chapter in result { chapter.visions.all(vision => vision.night <= night) }
-
   // Its tool comes from its own trap, and is in no earlier chapter.
   claim every night, chapter in result {
     if chapter.invention is some(tool) {

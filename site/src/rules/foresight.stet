@@ -17,7 +17,8 @@ pub fn has_tried(saga: Saga, part: Part) -> Bool {
   first_trap.parts().has(part) or saga.visions.any(vision => vision.trap.parts().has(part))
 }
 
-pub type Outlook = safe | uncertain | doomed
+// The page shows these names to the player.
+pub type Outlook = safe | risky | doomed
 
 pub fn outlook(gods: Gods, shape: Shape) -> Outlook {
   // Safe and doomed are about every trap that the gods can build.
@@ -35,7 +36,7 @@ pub fn outlook(gods: Gods, shape: Shape) -> Outlook {
 
   traps = gods.buildable()
   if traps.all(trap => trap.catches(shape, gods.rules)) { return :doomed }
-  if traps.any(trap => trap.catches(shape, gods.rules)) { :uncertain } else { :safe }
+  if traps.any(trap => trap.catches(shape, gods.rules)) { :risky } else { :safe }
 }
 
 // The gods' choice turns on the order of their finds and on the shapes that they have seen. An
@@ -50,6 +51,6 @@ test "a shape is safe only while it slips every part of some kind" {
   var gods = Gods(each(:cages, :nets))
   expect outlook(gods, :hare) == :safe and outlook(gods, :fly) == :doomed
   gods.find([:chain])
-  expect outlook(gods, :hare) == :uncertain and outlook(gods, :fly) == :uncertain
+  expect outlook(gods, :hare) == :risky and outlook(gods, :fly) == :risky
   expect outlook(gods, :adder) == :safe and outlook(gods, :crone) == :doomed
 }
