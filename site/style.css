@@ -1,10 +1,30 @@
 @import "stet/look";
 
+/* These are the widths at which the layout changes, in all of the sheets. CSS can't name them.
+
+   One in em grows with the browser's default font, and is for a layout that needs room for its
+   words. One in px stays where it is. So 45em and 720px are not the same width, though they meet
+   with the usual font, and nor are 73.75em and 1180px.
+
+     Width           Font of 16   Font of 20   What changes
+     under 22.5em    360          450          The controls wrap, and tiles and shelves are stacked
+     up to 480px     480          480          The pictures of tools and of the gods' parts shrink
+     up to 720px     720          720          A scene's heading goes above it, and the smoke sticks
+     up to 45em      720          900          The bench has a row for each kind, not a column
+     from 53.75em    860          1075         The ways out are beside the gods' shelves
+     up to 1180px    1180         1180         The morning is one column
+     up to 73.75em   1180         1475         The night is one column
+     from 1760px     1760         1760         A tall window is zoomed in
+
+   `edges` in test/fit/widths.mjs has to have both sides of each, and test/fit.mjs fails until it does. */
+
 @palette { color: #e8883a; gray: warm }
 
 :root {
   --ink: #231a17;
   --vellum: #f1e4c6;
+  --parchment: #d6c9ad; /* What a part or a shape is drawn on, where that isn't vellum. */
+  --ember: #54261f; /* What a notice or a warning is written on. */
   --gold: #f2c14e;
   --flame: #f08130;
   --madder: #b23a28;

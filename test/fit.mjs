@@ -7,7 +7,7 @@
 import { withServer, withTab } from "./fit/browser.mjs"
 import * as inPage from "./fit/in_page.mjs"
 import { scenes } from "./fit/scenes.mjs"
-import { edges, everyWidth } from "./fit/widths.mjs"
+import { edges, everyWidth, missedBreakpoints } from "./fit/widths.mjs"
 
 const isThorough = process.argv.includes("--every-width")
 
@@ -69,6 +69,8 @@ async function checkScenes(tab, font, hasBar) {
 }
 
 const timeout = isThorough ? 7_200_000 : 300_000
+
+report("edges, in test/fit/widths.mjs", missedBreakpoints())
 
 await withServer(process.env.SITE, origin => Promise.all(
   Object.keys(edges).flatMap(font => [true, false].map(hasBar =>

@@ -5,13 +5,12 @@ main :global([role="tabpanel"]) { margin: 0; padding: 0 }
 .controls { display: flex; align-items: center; gap: 0.3rem }
 h1 { color: var(--gold); font-size: 1.35rem }
 .masthead :global([role="tablist"]) { margin: 0 0.6rem 0 0; border: 0; box-shadow: none }
-.notice { margin-bottom: 0.6rem; padding: 0.4rem 1rem; border-radius: 8px; background: #54261f; color: var(--vellum); text-align: center }
+.notice { margin-bottom: 0.6rem; padding: 0.4rem 1rem; border-radius: 8px; background: var(--ember); color: var(--vellum); text-align: center }
 
 @media (max-width: 720px) {
   .masthead { justify-content: center }
 }
 
-/* A narrow window, here and in the other sheets: under 360px, or more with a larger default font. */
 @media (width < 22.5em) {
   .controls { flex-wrap: wrap; justify-content: center }
   .masthead :global([role="tablist"]) { flex-basis: 100%; justify-content: center; margin: 0 }

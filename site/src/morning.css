@@ -13,15 +13,17 @@ article p { font-size: 1.05rem }
 
 .reasons { display: grid; gap: 0.5rem; padding: 0.6rem 0.8rem 0.8rem; border-radius: 12px; background: var(--panel) }
 .reasons ul { display: grid; gap: 0.3rem; margin: 0; padding: 0; list-style: none }
-.reasons li { --picture-size: 38px; display: flex; align-items: center; gap: 0.6rem; padding: 0.25rem 0.6rem; border-radius: 8px; background: #d6c9ad; color: var(--ink) }
+.reasons li { --picture-size: 38px; display: flex; align-items: center; gap: 0.6rem; padding: 0.25rem 0.6rem; border-radius: 8px; background: var(--parchment); color: var(--ink) }
 .reasons li div { display: grid; flex: 1; line-height: 1.2 }
 .reasons small, .reasons i { color: inherit; font-size: 0.82rem }
 .reasons p { font-size: 0.95rem; line-height: 1.35 }
 
+/* In px, unlike the night's, since the tale can wrap to whatever room it has. */
 @media (max-width: 1180px) {
   .morning { grid-template-columns: minmax(0, 1fr) }
 }
 
+/* Here style.css takes the heading off its scene. */
 @media (max-width: 720px) {
   .titled h2 { color: inherit; text-shadow: none }
 }

@@ -25,7 +25,7 @@ header { display: flex; flex-wrap: wrap; justify-content: space-between; align-i
 .tile b { font-size: 0.95rem; line-height: 1.15 }
 .tile small { display: flex; align-items: center; gap: 2px; color: inherit; font-size: 0.74rem }
 .tile > span { position: absolute; top: -8px; right: 8px; display: flex }
-.tile:hover { background: #d6c9ad }
+.tile:hover { background: var(--parchment) }
 .tile[aria-pressed="true"] { background: var(--vellum); box-shadow: 0 0 0 3px var(--flame), 0 0 18px #f0813066 }
 .secret { padding: 0 0.45rem; border-radius: 1rem; background: #3d4690; color: #fff; font-size: 0.72rem; line-height: 1.35 }
 
@@ -36,6 +36,7 @@ footer { display: flex; justify-content: space-between; align-items: center; gap
 footer button { flex: none; min-height: 2.7rem; padding-inline: 1.6rem }
 .advice { line-height: 1.3 }
 
+/* In em, since four tiles in a row need room for their words. */
 @media (max-width: 45em) {
   .kinds { grid-template-columns: 1fr }
   .kind { grid-template-columns: 1fr 1fr; row-gap: 0.3rem }

@@ -1,8 +1,8 @@
 .ledger { container-type: inline-size; display: grid; gap: 0.3rem; padding: 0.6rem 0.8rem 0.7rem; border-radius: 12px; background: var(--panel) }
 header { display: flex; flex-wrap: wrap; justify-content: space-between; align-items: center; column-gap: 0.6rem; min-height: 30px }
 .sightings { --token-size: 27px; display: flex; align-items: center; gap: 0.4rem; color: var(--dim); font-size: 0.85rem }
-.shelf { display: grid; grid-template-columns: 1.1rem 1fr; gap: 0.2rem }
-h4 { writing-mode: vertical-rl; rotate: 180deg; font-size: 0.6rem; letter-spacing: 0.06em; text-align: center }
+.shelf { display: grid; grid-template-columns: 1fr; gap: 0.2rem }
+h4 { font-size: 0.6rem; letter-spacing: 0.06em }
 p { margin-top: 0.15rem; color: var(--dim); font-size: 0.82rem; line-height: 1.3 }
 
 /* It is always there, so that its warning is announced, but takes no room until then. */
@@ -27,7 +27,7 @@ ol {
   margin-inline: 2px;
   overflow: hidden;
   border-radius: 6px;
-  background: #d6c9ad;
+  background: var(--parchment);
   color: var(--ink);
   transition: background 0.15s;
 }
@@ -44,17 +44,18 @@ ol {
   .find small { font-size: 0.64rem }
 }
 
-/* Four parts and a label beside them need 333px, and a scroll bar can leave less. Without one the
-   ledger has all but 32px of the window, and a phone keeps its labels at the side. */
-@container (width < min(333px, 100vw - 33px)) {
-  .shelf { grid-template-columns: 1fr }
-  h4 { writing-mode: horizontal-tb; rotate: none; text-align: start }
+/* A shelf's label is above it, unless there is room beside it. Four parts and a label need 333px,
+   and a scroll bar can leave less. Without one the ledger has all but 32px of the window, and a
+   phone keeps its labels at the side. */
+@media (width >= 22.5em) {
+  @container (width >= min(333px, 100vw - 33px)) {
+    .shelf { grid-template-columns: 1.1rem 1fr }
+    h4 { writing-mode: vertical-rl; rotate: 180deg; text-align: center }
+  }
 }
 
 /* A shelf stays one row, so that the newest part is still on the left. */
 @media (width < 22.5em) {
-  .shelf { grid-template-columns: 1fr }
-  h4 { writing-mode: horizontal-tb; rotate: none; text-align: start }
   .find { grid-template: "name" 1fr "picture" 28px "flaws" 28px / minmax(0, 1fr) }
   .find > :global(.picture) { margin-inline: auto }
   .find small { padding-top: 2px; line-height: 1.15; white-space: normal; overflow-wrap: anywhere }

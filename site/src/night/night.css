@@ -1,6 +1,7 @@
 .night { display: grid; grid-template-columns: minmax(0, 1fr) 27.5rem; gap: 1.4rem; align-items: start }
 .camp, .plans { display: grid; gap: 0.7rem }
 
+/* In em, since the bench needs room for its words beside the gods' shelves. */
 @media (max-width: 73.75em) {
   .night { grid-template-columns: minmax(0, 1fr) }
 }

@@ -1,7 +1,7 @@
 .ways { display: grid; gap: 0.5rem; padding: 0.6rem 0.8rem 0.8rem; border-radius: 12px; background: var(--panel) }
 header { display: flex; flex-wrap: wrap; justify-content: space-between; align-items: center }
 .tomorrow { --token-size: 27px; display: flex; align-items: center; gap: 0.4rem; color: var(--dim); font-size: 0.85rem }
-.tomorrow :global(.token:not(.seen)) { background: #d6c9ad }
+.tomorrow :global(.token:not(.seen)) { background: var(--parchment) }
 .shapes { display: grid; grid-template-columns: repeat(4, minmax(0, 1fr)); gap: 0.5rem }
 
 .way {
